@@ -1,0 +1,22 @@
+# Notes
+
+## Open questions about the spec
+- **Does every cell use the same table?** The spec says "a table", so they do. Cells differ only in
+  their links and in how long they have rested.
+- **What lies between the table's rows?** A straight line, rounded up to a whole tick. Outside the
+  rows the nearest one applies, and a cell that has never fired uses the row with the longest rest.
+- **What is one wave?** All the firings that trace back to one stimulus. A stimulus may cover several
+  cells, so that a flat front is one wave.
+- **Where has a wave died?** At each firing from which it got no further, even if the same wave
+  lives on somewhere else.
+- **Is a loop with a smaller loop inside it a reentry?** No, only the smaller one is reported.
+  Otherwise each turn of a spiral would add new and ever longer circuits.
+
+## Rules that must always hold
+1. A cell never fires while it's recovering.
+2. Each recovery lasts as long as the table says for the rest that came before it.
+3. Firings come in time order, and each traces back through recorded causes to one supplied stimulus.
+4. No pulse or stimulus is lost: one that reaches a rested cell fires it.
+5. A reentry is reported only when a chain of causes passes through the same cell twice, and the
+   loop is given.
+6. A wave isn't reported dead at a place that it went on from, or might still go on from.
