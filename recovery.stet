@@ -1,0 +1,80 @@
+// Time, and the table that says how long a cell takes to recover.
+
+// The limit lets any two times be added in an Int. It's over 30 years of nanoseconds.
+pub const max_ticks = 1_000_000_000_000_000_000
+
+// A time or a length of time, in whatever unit the caller chooses.
+pub type Ticks = Int where 0 <= it <= max_ticks
+
+// A cell that has rested for `rest` ticks when it fires then needs `recovery` ticks to recover.
+pub data Row { rest: Int, recovery: Int }
+
+pub type TableProblem = no_rows | bad_rest(Row) | bad_recovery(Row) | conflicting_rows(Row, Row)
+
+pub TableProblem is Shown {
+  fn text(self) -> Text {
+    match self {
+      :no_rows => "the recovery table has no rows"
+      :bad_rest(row) => "a rest of {row.rest} isn't from 0 to {max_ticks}"
+      :bad_recovery(row) => "a recovery of {row.recovery} isn't from 1 to {max_ticks}"
+      :conflicting_rows(a, b) =>
+        "a rest of {a.rest} has two recoveries, {a.recovery} and {b.recovery}"
+    }
+  }
+}
+
+pub type RecoveryTable { pub readonly rows: List<Row> }
+  claim @rows.size > 0
+  claim every row in @rows {
+    0 <= row.rest <= max_ticks and 1 <= row.recovery <= max_ticks
+  }
+  claim every j in 0..@rows.size {
+    every i in 0..j { @rows[i].rest < @rows[j].rest or @rows[i] == @rows[j] }
+  }
+
+// The rows may be in any order.
+pub fn RecoveryTable.new(rows: [Row]) -> RecoveryTable fails TableProblem {
+  claim if succeeds { is_permutation(result.rows, rows) }
+
+  if rows.is_empty() { fail :no_rows }
+  sorted = rows.sorted_by(row => row.rest)
+  for i, row in sorted {
+    if not 0 <= row.rest <= max_ticks { fail :bad_rest(row) }
+
+    // With no recovery at all, a cell could fire forever at one instant.
+    if not 1 <= row.recovery <= max_ticks { fail :bad_recovery(row) }
+    if i > 0 and sorted[i - 1].rest == row.rest and sorted[i - 1] != row {
+      fail :conflicting_rows(sorted[i - 1], row)
+    }
+  }
+
+  RecoveryTable { rows: sorted }
+}
+
+// Returns how long a cell needs to recover if it fires after this much rest. A cell that has never
+// fired has a rest of none, which counts as the longest in the table.
+pub fn RecoveryTable.recovery_after(self, rest: Int?) -> Ticks {
+  claim result >= 1
+  claim every row in @rows {
+    if rest == row.rest { result == row.recovery }
+  }
+
+  last = @rows[@rows.size - 1]
+  ticks = rest else return last.recovery
+  next = @rows.partition_point(row => row.rest <= ticks)
+  if next == 0 { return @rows[0].recovery }
+  if next == @rows.size { return last.recovery }
+  interpolate(@rows[next - 1], @rows[next], ticks)
+}
+
+// Rounds up, so that a cell never fires sooner than the line between the two rows allows.
+fn interpolate(low: Row, high: Row, rest: Int) -> Int {
+  require 0 <= low.rest <= rest < high.rest <= max_ticks
+  require 1 <= low.recovery <= max_ticks and 1 <= high.recovery <= max_ticks
+  claim min(low.recovery, high.recovery) <= result <= max(low.recovery, high.recovery)
+  claim if rest == low.rest { result == low.recovery }
+
+  span = i128(high.rest - low.rest)
+  weighted = i128(low.recovery) * (high.rest - rest) + i128(high.recovery) * (rest - low.rest)
+  Int((weighted + span - 1) / span)
+}
