@@ -1,0 +1,92 @@
+// The cells, and the links that carry pulses between them.
+
+import ./recovery { RecoveryTable, max_ticks }
+
+// Carries a pulse one way, from one cell to another, in `delay` ticks. Cells are numbered from 0.
+pub data Link { from: Int, to: Int, delay: Int }
+
+pub type TissueProblem = bad_cell_count(Int) | unknown_cell(Link) | bad_delay(Link)
+
+pub TissueProblem is Shown {
+  fn text(self) -> Text {
+    match self {
+      :bad_cell_count(count) => "a tissue can't have {count} cells"
+      :unknown_cell(link) => "the link from {link.from} to {link.to} names a cell that isn't there"
+      :bad_delay(link) =>
+        "the delay of {link.delay} from cell {link.from} to {link.to} isn't from 0 to {max_ticks}"
+    }
+  }
+}
+
+pub type Tissue {
+  pub readonly cell_count: Size,
+  pub readonly links: List<Link>,
+  pub readonly recovery: RecoveryTable,
+
+  // For each cell, the positions in `links` of those that leave it.
+  pub readonly links_from: List<List<Size>>,
+}
+  claim every link in @links {
+    0 <= link.from < @cell_count and 0 <= link.to < @cell_count and 0 <= link.delay <= max_ticks
+  }
+  claim @links_from.size == @cell_count and is_index_of(@links_from, @links)
+
+spec fn is_index_of(links_from: [List<Size>], links: [Link]) -> Bool {
+  (every cell, ids in links_from {
+    every id in ids { id < links.size and links[id].from == cell }
+  })
+    and every id, link in links {
+      0 <= link.from < links_from.size and links_from[link.from].has(id)
+    }
+}
+
+pub fn Tissue.new(cell_count: Int, take links: List<Link>, take recovery: RecoveryTable) -> Tissue
+    fails TissueProblem {
+  claim if succeeds {
+    result.cell_count == cell_count
+      and result.links == old links
+      and identical(result.recovery, old recovery)
+  }
+
+  size = Size.of(cell_count) else fail :bad_cell_count(cell_count)
+  var links_from = List.filled(size, List<Size>())
+  for id, link in links {
+    invariant links_from.size == size and is_index_of(links_from, links[..id])
+
+    if not (0 <= link.from < size and 0 <= link.to < size) { fail :unknown_cell(link) }
+    if not 0 <= link.delay <= max_ticks { fail :bad_delay(link) }
+    links_from[link.from].push(id)
+  }
+
+  Tissue { cell_count: size, links, recovery, links_from }
+}
+
+// Returns the two links that let a pulse pass either way between two cells.
+pub fn Link.both_ways(a: Int, b: Int, delay: Int) -> List<Link> {
+  [Link { from: a, to: b, delay }, Link { from: b, to: a, delay }]
+}
+
+// Returns links that join each cell both ways to the next, and the last to the first.
+pub fn Link.ring(cell_count: Size, delay: Int) -> List<Link> {
+  var links = List<Link>()
+  for cell in 0..cell_count {
+    links += Link.both_ways(cell, (cell + 1) % cell_count, delay)
+  }
+
+  links
+}
+
+// Returns links that join each cell of a rectangle both ways to the four beside it. The cell in
+// column x and row y is number y * width + x.
+pub fn Link.sheet(width: Size, height: Size, delay: Int) -> List<Link> {
+  var links = List<Link>()
+  for y in 0..height {
+    for x in 0..width {
+      cell = y * width + x
+      if x + 1 < width { links += Link.both_ways(cell, cell + 1, delay) }
+      if y + 1 < height { links += Link.both_ways(cell, cell + width, delay) }
+    }
+  }
+
+  links
+}

@@ -1,0 +1,37 @@
+import ./recovery { Row }
+
+fn tissue_of(cell_count: Int, links: [Link]) -> Tissue {
+  Tissue(cell_count, links, RecoveryTable([Row { rest: 0, recovery: 5 }]))
+}
+
+fn neighbors(tissue: Tissue) -> List<List<Int>> {
+  tissue.links_from.map(ids => ids.map(id => tissue.links[id].to).sorted())
+}
+
+test "a link goes one way" {
+  expect neighbors(tissue_of(3, [Link { from: 2, to: 0, delay: 0 }])) == [[], [], [0]]
+}
+
+test "a ring joins its last cell to its first" {
+  expect neighbors(tissue_of(4, Link.ring(4, 1))) == [[1, 3], [0, 2], [1, 3], [0, 2]]
+}
+
+test "a sheet doesn't wrap around at its edges" {
+  expect neighbors(tissue_of(6, Link.sheet(3, 2, 1)))
+    == [[1, 3], [0, 2, 4], [1, 5], [0, 4], [1, 3, 5], [2, 4]]
+}
+
+test "a tissue may be empty, but no smaller" {
+  expect tissue_of(0, Link.ring(0, 1) + Link.sheet(0, 3, 1)).links.is_empty()
+  expect tissue_of(-1, []) fails :bad_cell_count(-1)
+}
+
+test "a link has to join cells that exist" {
+  cell = each(-1, 2)
+  expect tissue_of(2, [Link { from: cell, to: 0, delay: 1 }]) fails :unknown_cell(_)
+  expect tissue_of(2, [Link { from: 0, to: cell, delay: 1 }]) fails :unknown_cell(_)
+}
+
+test "a delay has to be in range" {
+  expect tissue_of(2, Link.both_ways(0, 1, each(-1, max_ticks + 1))) fails :bad_delay(_)
+}
