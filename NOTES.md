@@ -20,3 +20,8 @@
 5. A reentry is reported only when a chain of causes passes through the same cell twice, and the
    loop is given.
 6. A wave isn't reported dead at a place that it went on from, or might still go on from.
+
+## Other rules
+- If several things reach a rested cell at the same tick, the cause is the stimulus that's listed
+  first, or else the pulse of the earliest firing, along the link that's listed first.
+- A cell may link to itself, and two cells may have several links.

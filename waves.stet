@@ -1,14 +1,16 @@
-// Sends pulses through linked cells that fire and then have to recover.
+// Sends pulses through linked cells that fire and then have to recover. `run` returns a History,
+// whose methods say what the waves did.
 
 pub module
+
+part engine
 
 import ./recovery
 import ./tissue
 
-pub type Ticks = recovery.Ticks
-
 pub const max_ticks = recovery.max_ticks
 
+pub type Ticks = recovery.Ticks
 pub type Row = recovery.Row
 pub type RecoveryTable = recovery.RecoveryTable
 pub type TableProblem = recovery.TableProblem
@@ -16,3 +18,65 @@ pub type TableProblem = recovery.TableProblem
 pub type Link = tissue.Link
 pub type Tissue = tissue.Tissue
 pub type TissueProblem = tissue.TissueProblem
+
+// A position in the list of stimuli. A wave is all the firings that trace back to that stimulus.
+pub type WaveId = Size
+
+// A position in a History's `firings`.
+pub type FiringId = Size
+
+// Fires each of these cells at `time`, unless it's recovering.
+pub data Stimulus { time: Int, cells: List<Int> }
+
+// `link` is a position in the tissue's `links`.
+pub data Pulse { sender: FiringId, link: Size }
+
+pub type Cause = stimulus(WaveId) | pulse(Pulse)
+
+// The cell is recovering from `time` until just before `recovered_at`.
+pub data Firing { cell: Size, time: Ticks, recovered_at: Int, cause: Cause, wave: WaveId }
+
+// Everything that happened up to and including the time `until`.
+pub type History {
+  pub readonly tissue: Tissue,
+  pub readonly stimuli: List<Stimulus>,
+  pub readonly until: Ticks,
+  pub readonly firings: List<Firing>,
+}
+
+pub data UnknownCell { wave: WaveId, cell: Int }
+
+pub type RunProblem = bad_time(Int) | unknown_cell(UnknownCell) | too_many_firings(Size)
+
+pub RunProblem is Shown {
+  fn text(self) -> Text {
+    match self {
+      :bad_time(time) => "the time {time} isn't from 0 to {max_ticks}"
+      :unknown_cell(at) => "stimulus {at.wave} names cell {at.cell}, which isn't there"
+      :too_many_firings(limit) => "the run needs more than max_firings, which is {limit}"
+    }
+  }
+}
+
+// Starts with every cell rested, and follows the stimuli, which may be in any order. A wave that
+// reenters never stops by itself, so `max_firings` can keep a long run from filling the memory.
+pub fn run(
+  take tissue: Tissue,
+  take stimuli: List<Stimulus>,
+  until: Int,
+  max_firings: Size? = none,
+) -> History fails RunProblem {
+  end = Ticks.of(until) else fail :bad_time(until)
+  check_stimuli(stimuli, tissue.cell_count)
+  firings = find_firings(tissue, stimuli, end, max_firings)
+  History { tissue, stimuli, until: end, firings }
+}
+
+fn check_stimuli(stimuli: [Stimulus], cell_count: Size) fails RunProblem {
+  for wave, stimulus in stimuli {
+    if not 0 <= stimulus.time <= max_ticks { fail :bad_time(stimulus.time) }
+    if stimulus.cells.first_where(cell => not 0 <= cell < cell_count) is some(cell) {
+      fail :unknown_cell(UnknownCell { wave, cell })
+    }
+  }
+}

@@ -1,0 +1,114 @@
+import waves { Cause, Firing, History, Link, Pulse, RecoveryTable, Row, Stimulus, Tissue }
+import ./helpers { Setup, one_way, poke, steady, timeline }
+
+test "a pulse travels down a line, and doesn't come back" {
+  history = waves.run(steady(3, Link.sheet(3, 1, 2), 10), [poke(5, 0)], 100)
+  expect timeline(history) == [(5, 0), (7, 1), (9, 2)]
+  expect history.firings[0].cause == :stimulus(0)
+  expect history.firings[2].cause == :pulse(Pulse { sender: 1, link: 2 })
+}
+
+test "a cell can fire again at the tick that it recovers, and no sooner" {
+  history = waves.run(steady(1, [], 10), [poke(10, 0), poke(9, 0), poke(0, 0)], 100)
+  expect timeline(history) == [(0, 0), (10, 0)]
+  expect history.firings.map(firing => firing.wave) == [2, 0]
+}
+
+test "a steep table makes steady pacing alternate between long and short recoveries" {
+  recovery = RecoveryTable([Row { rest: 2, recovery: 4 }, Row { rest: 6, recovery: 8 }])
+  history = waves.run(Tissue(1, [], recovery), List.filled_by(4, i => poke(10 * i, 0)), 100)
+  expect history.firings.map(firing => firing.recovered_at - firing.time) == [8, 4, 8, 4]
+}
+
+test "in a tie, a stimulus beats a pulse, and an earlier sender beats a later one" {
+  tissue = steady(3, [one_way(1, 2, 2), one_way(0, 2, 3)], 10)
+  expect waves.run(tissue, [poke(1, 1), poke(0, 0)], 9).firings[2].wave == 1
+  expect waves.run(tissue, [poke(1, 1), poke(0, 0), poke(3, 2)], 9).firings[2].wave == 2
+}
+
+test "a loop with no delay fires each cell once" {
+  expect timeline(waves.run(steady(3, Link.ring(3, 0), 1), [poke(4, 0)], 9)).size == 3
+}
+
+test "a run includes its last tick, and nothing after it" {
+  history = waves.run(steady(1, [one_way(0, 0, 3)], 1), [poke(0, 0), poke(7, 0)], 6)
+  expect timeline(history) == [(0, 0), (3, 0), (6, 0)]
+}
+
+test "the latest times and the longest delays don't overflow" {
+  end = waves.max_ticks
+  history = waves.run(steady(2, Link.both_ways(0, 1, end), end), [poke(0, 0), poke(end, 0)], end)
+  expect timeline(history) == [(0, 0), (end, 0), (end, 1)]
+}
+
+test "a run fails if it needs more firings than its limit" {
+  tissue = steady(1, [one_way(0, 0, 3)], 1)
+  expect waves.run(tissue, [poke(0, 0)], 6, max_firings: 3).firings.size == 3
+  expect waves.run(tissue, [poke(0, 0)], waves.max_ticks, max_firings: 3) fails :too_many_firings(3)
+}
+
+test "times have to be in range, and stimuli have to name cells that exist" {
+  tissue = steady(2, [], 1)
+  time = each(-1, waves.max_ticks + 1)
+  expect waves.run(tissue, [], time) fails :bad_time(_)
+  expect waves.run(tissue, [poke(time, 0)], 5) fails :bad_time(_)
+  expect waves.run(tissue, [poke(0, 0), poke(9, each(-1, 2))], 5) fails :unknown_cell(_)
+}
+
+test "a run matches a model that steps through every tick" (setup: Setup) {
+  history = setup.run()
+  expect history.firings == model_firings(history.tissue, history.stimuli, setup.until)
+}
+
+fn model_firings(tissue: Tissue, stimuli: [Stimulus], until: Int) -> List<Firing> {
+  var firings = List<Firing>()
+  for time in 0..=until {
+    for wave, stimulus in stimuli {
+      if stimulus.time != time { continue }
+      for cell in stimulus.cells {
+        model_reach(edit firings, tissue, cell, time, :stimulus(wave), wave)
+      }
+    }
+
+    var sender = 0
+    while sender < firings.size {
+      from = firings[sender]
+      for id, link in tissue.links {
+        if link.from == from.cell and from.time + link.delay == time {
+          model_reach(
+            edit firings,
+            tissue,
+            link.to,
+            time,
+            :pulse(Pulse { sender, link: id }),
+            from.wave,
+          )
+        }
+      }
+
+      sender += 1
+    }
+  }
+
+  firings
+}
+
+fn model_reach(
+  edit firings: List<Firing>,
+  tissue: Tissue,
+  cell: Int,
+  time: Int,
+  cause: Cause,
+  wave: Int,
+) {
+  rest = firings.last_where(firing => firing.cell == cell).map(firing => time - firing.recovered_at)
+  if rest is some(ticks) and ticks < 0 { return }
+  recovered_at = time + model_recovery(tissue.recovery.rows, rest else 1000)
+  firings.push(Firing { cell, time, recovered_at, cause, wave })
+}
+
+fn model_recovery(rows: [Row], rest: Int) -> Int {
+  low = rows.last_where(row => row.rest <= rest) else return rows[0].recovery
+  high = rows.first_where(row => row.rest > rest) else return low.recovery
+  low.recovery + ((high.recovery - low.recovery) * (rest - low.rest)).ceil_div(high.rest - low.rest)
+}
