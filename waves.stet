@@ -3,7 +3,7 @@
 
 pub module
 
-part engine
+part engine, causes
 
 import ./recovery
 import ./tissue

@@ -1,0 +1,31 @@
+// Follows recorded causes back to their stimulus.
+
+part of waves
+
+// Returns the firing whose pulse caused this one, or none if a stimulus did.
+pub fn Firing.sender(self) -> FiringId? {
+  match @cause {
+    :stimulus(_) => none
+    :pulse(pulse) => pulse.sender
+  }
+}
+
+// Returns the firings that led to this one, from the one that its stimulus caused to itself.
+pub fn History.chain_to(self, id: FiringId) -> List<FiringId> {
+  require id < @firings.size
+
+  var chain: List<FiringId> = [id], at = id
+  while @firings[at].sender() is some(sender) {
+    chain.push(sender)
+    at = sender
+  }
+
+  chain.reverse()
+  chain
+}
+
+pub fn History.cells_of(self, ids: [FiringId]) -> List<Size> {
+  require ids.all(id => id < @firings.size)
+
+  ids.map(id => @firings[id].cell)
+}
