@@ -1,6 +1,6 @@
 // The cells, and the links that carry pulses between them.
 
-import ./recovery { RecoveryTable, max_ticks }
+import ./recovery { RecoveryTable, Ticks, max_ticks }
 
 // Carries a pulse one way, from one cell to another, in `delay` ticks. Cells are numbered from 0.
 pub data Link { from: Int, to: Int, delay: Int }
@@ -22,6 +22,7 @@ pub type Tissue {
   pub readonly cell_count: Size,
   pub readonly links: List<Link>,
   pub readonly recovery: RecoveryTable,
+  pub readonly longest_delay: Ticks,
 
   // For each cell, the positions in `links` of those that leave it.
   pub readonly links_from: List<List<Size>>,
@@ -49,16 +50,17 @@ pub fn Tissue.new(cell_count: Int, take links: List<Link>, take recovery: Recove
   }
 
   size = Size.of(cell_count) else fail :bad_cell_count(cell_count)
-  var links_from = List.filled(size, List<Size>())
+  var links_from = List.filled(size, List<Size>()), longest_delay: Ticks = 0
   for id, link in links {
     invariant links_from.size == size and is_index_of(links_from, links[..id])
 
     if not (0 <= link.from < size and 0 <= link.to < size) { fail :unknown_cell(link) }
     if not 0 <= link.delay <= max_ticks { fail :bad_delay(link) }
     links_from[link.from].push(id)
+    longest_delay = max(longest_delay, link.delay)
   }
 
-  Tissue { cell_count: size, links, recovery, links_from }
+  Tissue { cell_count: size, links, recovery, longest_delay, links_from }
 }
 
 // Returns the two links that let a pulse pass either way between two cells.

@@ -3,7 +3,7 @@
 
 pub module
 
-part engine, causes
+part engine, causes, fronts
 
 import ./recovery
 import ./tissue
@@ -42,6 +42,9 @@ pub type History {
   pub readonly stimuli: List<Stimulus>,
   pub readonly until: Ticks,
   pub readonly firings: List<Firing>,
+
+  // For each cell, its own firings in time order.
+  pub readonly firings_by_cell: List<List<FiringId>>,
 }
 
 pub data UnknownCell { wave: WaveId, cell: Int }
@@ -69,7 +72,8 @@ pub fn run(
   end = Ticks.of(until) else fail :bad_time(until)
   check_stimuli(stimuli, tissue.cell_count)
   firings = find_firings(tissue, stimuli, end, max_firings)
-  History { tissue, stimuli, until: end, firings }
+  firings_by_cell = index_by_cell(firings, tissue.cell_count)
+  History { tissue, stimuli, until: end, firings, firings_by_cell }
 }
 
 fn check_stimuli(stimuli: [Stimulus], cell_count: Size) fails RunProblem {

@@ -1,0 +1,55 @@
+// Says where the waves are at a given time.
+
+part of waves
+
+// The leading edge of one wave: its firings that happen at that tick, or still have a pulse on its
+// way. They're in the order that they fired, and `cells` has each of their cells once.
+pub data Front { wave: WaveId, firings: List<FiringId>, cells: List<Size> }
+
+// Returns a front for each wave that's moving at this time, in the order of their stimuli. The time
+// has to be in the run, since an empty answer for a later one would look as if the waves had died.
+pub fn History.fronts_at(self, time: Int) -> List<Front> {
+  require 0 <= time <= @until
+
+  start = @firings.partition_point(firing => firing.time < time - @tissue.longest_delay)
+  end = @firings.partition_point(firing => firing.time <= time)
+  var by_wave = Map<WaveId, List<FiringId>>()
+  for id in start..end {
+    firing = @firings[id]
+    if firing.time == time or @has_pulse_after(firing, time) {
+      by_wave.get_or_insert(firing.wave, []).push(id)
+    }
+  }
+
+  var fronts = by_wave.map((wave, firings) => {
+    Front { wave, firings, cells: Set.of(@cells_of(firings)).keys() }
+  })
+
+  fronts.sort_by(front => front.wave)
+  fronts
+}
+
+// Returns the firing that the cell is recovering from at this time, or none if it's rested.
+pub fn History.recovering_from(self, cell: Int, time: Int) -> FiringId? {
+  require 0 <= cell < @tissue.cell_count and 0 <= time <= @until
+
+  ids = @firings_by_cell[cell]
+  latest = try ids.get(ids.partition_point(id => @firings[id].time <= time) - 1)
+  if time < @firings[latest].recovered_at { latest } else { none }
+}
+
+// Whether every stimulus and pulse has arrived, so that a longer run would find nothing more.
+pub fn History.is_finished(self) -> Bool {
+  @stimuli.all(stimulus => stimulus.time <= @until)
+    and not @firings.any(firing => @has_pulse_after(firing, @until))
+}
+
+fn History.has_pulse_after(self, firing: Firing, time: Int) -> Bool {
+  @tissue.links_from[firing.cell].any(id => firing.time + @tissue.links[id].delay > time)
+}
+
+fn index_by_cell(firings: [Firing], cell_count: Size) -> List<List<FiringId>> {
+  var by_cell = List.filled(cell_count, List<FiringId>())
+  for id, firing in firings { by_cell[firing.cell].push(id) }
+  by_cell
+}
