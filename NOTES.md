@@ -25,3 +25,7 @@
 - If several things reach a rested cell at the same tick, the cause is the stimulus that's listed
   first, or else the pulse of the earliest firing, along the link that's listed first.
 - A cell may link to itself, and two cells may have several links.
+- A blocked pulse is a collision if the cell that it reached fired no earlier than the sender did,
+  or had sent a pulse that hadn't reached the sender's cell before it fired. Otherwise it's a wake.
+  If that front is the pulse's own wave, it isn't a block at all.
+- A blocked stimulus is a collision if its cell fired at the same tick, and otherwise a wake.

@@ -3,7 +3,7 @@
 
 pub module
 
-part engine, causes, fronts
+part engine, causes, fronts, blocks
 
 import ./recovery
 import ./tissue

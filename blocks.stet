@@ -1,0 +1,98 @@
+// Finds the pulses and stimuli that were blocked. A run doesn't record them, since they can be
+// worked out from the firings and would often take more memory than those do.
+
+part of waves
+
+// A collision is with another wave's front. A wake is the recovering cells that a front leaves
+// behind, and may be the blocked wave's own.
+pub type Obstacle = collision | wake
+
+// A stimulus or a pulse that reached a cell while it was recovering from the firing `blocker`.
+pub data Block {
+  cell: Size,
+  time: Ticks,
+  cause: Cause,
+  wave: WaveId,
+  blocker: FiringId,
+  obstacle: Obstacle,
+}
+
+// A pulse went on if it fired its cell, or its wave fired that cell by a faster path after the
+// pulse had left. It's absorbed if it fell back or sideways onto its own wave's front.
+type Fate = on_its_way | went_on | absorbed | blocked(Block)
+
+// The longest delay from one cell to another, for each pair that's linked.
+type Delays = Map<(Int, Int), Int>
+
+// Returns the blocked stimuli and pulses, in time order. A pulse that only meets its own wave's
+// front, as those that go backward do, isn't blocked.
+pub fn History.blocks(self) -> List<Block> {
+  var blocks = @blocked_stimuli()
+  delays = longest_delays(@tissue.links)
+  for sender, firing in @firings {
+    for link in @tissue.links_from[firing.cell] {
+      if @fate_of(Pulse { sender, link }, delays) is :blocked(block) { blocks.push(block) }
+    }
+  }
+
+  blocks.sort_by_int(block => block.time)
+  blocks
+}
+
+fn History.blocked_stimuli(self) -> List<Block> {
+  var blocks = List<Block>()
+  for wave, stimulus in @stimuli {
+    time = stimulus.time
+    if time > @until { continue }
+    for cell in Set.of(stimulus.cells) {
+      blocker = @firing_met(cell, time)
+      met = @firings[blocker]
+      if met.cause == :stimulus(wave) { continue }
+      obstacle: Obstacle = if met.time == time { :collision } else { :wake }
+      blocks.push(Block { cell, time, cause: :stimulus(wave), wave, blocker, obstacle })
+    }
+  }
+
+  blocks
+}
+
+fn History.fate_of(self, pulse: Pulse, delays: Delays) -> Fate {
+  sender = @firings[pulse.sender]
+  link = @tissue.links[pulse.link]
+  time = sender.time + link.delay
+  if time > @until { return :on_its_way }
+
+  blocker = @firing_met(link.to, time)
+  met = @firings[blocker]
+  is_same_wave = met.wave == sender.wave
+  if met.cause == :pulse(pulse) or (is_same_wave and met.time > sender.time) { return :went_on }
+
+  // The other firing is a front if it hadn't yet passed the sender's cell when the sender fired.
+  passed_at = met.time + (delays.get((link.to, link.from)) else 0)
+  is_front = blocker != pulse.sender and passed_at >= sender.time
+  if is_front and is_same_wave { return :absorbed }
+  obstacle: Obstacle = if is_front { :collision } else { :wake }
+  :blocked(Block {
+    cell: link.to,
+    time,
+    cause: :pulse(pulse),
+    wave: sender.wave,
+    blocker,
+    obstacle,
+  })
+}
+
+// Returns the firing that an arrival caused, or else the one that stopped it.
+fn History.firing_met(self, cell: Int, time: Int) -> FiringId {
+  @recovering_from(cell, time) else panic("whatever reaches a rested cell fires it")
+}
+
+fn longest_delays(links: [Link]) -> Delays {
+  var delays = Delays()
+  for link in links {
+    edit longest = delays.get_or_insert((link.from, link.to), link.delay)
+    longest = max(longest, link.delay)
+  }
+
+  delays
+}

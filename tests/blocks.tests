@@ -1,0 +1,70 @@
+import waves { Block, Cause, History, Link, Obstacle, Pulse, Stimulus }
+import ./helpers { Setup, one_way, poke, steady }
+
+// Returns each block's time, cell and obstacle.
+fn blocks(history: History) -> List<(Int, Int, Obstacle)> {
+  history.blocks().map(block => (Int(block.time), Int(block.cell), block.obstacle))
+}
+
+test "nothing blocks a wave that crosses a rested sheet" {
+  cells: List<Int> = if each(true, false) { [5] } else { [0, 4, 8, 8] }
+  history = waves.run(steady(12, Link.sheet(4, 3, 2), 9), [Stimulus { time: 0, cells }], 99)
+  expect history.firings.size == 12 and history.blocks().is_empty()
+}
+
+test "a pulse that goes backward isn't a block, even along a faster link" {
+  history = waves.run(steady(2, [one_way(0, 1, 5), one_way(1, 0, 1)], 9), [poke(0, 0)], 99)
+  expect history.blocks().is_empty()
+}
+
+test "two waves that cross on a link block each other" {
+  history = waves.run(steady(4, Link.sheet(4, 1, 2), 9), [poke(0, 0), poke(1, 3)], 99)
+  expect blocks(history) == [(4, 2, :collision), (5, 1, :collision)]
+}
+
+test "a pulse that comes too soon runs into the earlier wave's wake" {
+  history = waves.run(steady(2, [one_way(0, 1)], 9), [poke(0, 1), poke(3, 0)], 99)
+  cause: Cause = :pulse(Pulse { sender: 1, link: 0 })
+  expect history.blocks()
+    == [Block { cell: 1, time: 4, cause, wave: 1, blocker: 0, obstacle: :wake }]
+}
+
+test "on a loop that's too short, a wave runs into its own wake" {
+  ring = [one_way(0, 1), one_way(1, 2), one_way(2, 0)]
+  expect blocks(waves.run(steady(3, ring, 4), [poke(0, 0)], 99)) == [(3, 0, :wake)]
+  expect blocks(waves.run(steady(1, [one_way(0, 0)], 4), [poke(0, 0)], 99)) == [(1, 0, :wake)]
+}
+
+test "a stimulus is blocked at a cell that's firing or recovering" {
+  history = waves.run(steady(1, [], 9), [poke(5, 0), poke(0, 0), poke(0, 0), poke(7, 0)], 6)
+  expect blocks(history) == [(0, 0, :collision), (5, 0, :wake)]
+  expect history.blocks().map(block => block.cause) == [:stimulus(2), :stimulus(0)]
+}
+
+test "a block is at a recovering cell, and its cause didn't fire that cell" (setup: Setup) {
+  history = setup.run()
+  expect history.blocks().map(block => block.time).is_sorted()
+  for block in history.blocks() {
+    blocker = history.firings[block.blocker]
+    expect blocker.cell == block.cell and blocker.time <= block.time < blocker.recovered_at
+    expect not history.firings.any(
+      firing => firing.cell == block.cell and firing.cause == block.cause
+    )
+  }
+}
+
+test "every pulse that another wave stops is a block" (setup: Setup) {
+  history = setup.run()
+  causes = history.blocks().map(block => block.cause)
+  for sender, firing in history.firings {
+    for link, (from, to, delay) in setup.links {
+      time = firing.time + delay
+      if from != firing.cell or time > setup.until { continue }
+      is_stopped = history.firings.any(other => {
+        other.wave != firing.wave and other.cell == to and other.time <= time < other.recovered_at
+      })
+
+      if is_stopped { expect causes.has(:pulse(Pulse { sender, link })) }
+    }
+  }
+}
