@@ -29,3 +29,6 @@
   or had sent a pulse that hadn't reached the sender's cell before it fired. Otherwise it's a wake.
   If that front is the pulse's own wave, it isn't a block at all.
 - A blocked stimulus is a collision if its cell fired at the same tick, and otherwise a wake.
+- A wave hasn't died at a firing if one of its pulses reached a cell that the same wave fired later
+  than that firing, by a faster path. A stimulus that fires no cell has blocks, but no death.
+- A firing that's stopped by both a wake and a collision dies of the wake.

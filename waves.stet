@@ -3,7 +3,7 @@
 
 pub module
 
-part engine, causes, fronts, blocks
+part engine, causes, fronts, blocks, deaths
 
 import ./recovery
 import ./tissue

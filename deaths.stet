@@ -1,0 +1,54 @@
+// Finds the places where waves died.
+
+part of waves
+
+// At a dead end nothing blocked the wave, but there was no cell left that it hadn't just fired.
+// That happens at an edge, and where two arms of one wave meet.
+pub type Ending = dead_end | blocked(Obstacle)
+
+// A firing from which its wave got no further. `time` is when it fired.
+pub data Death { firing: FiringId, cell: Size, time: Ticks, wave: WaveId, ending: Ending }
+
+// Returns the deaths in time order. A firing isn't among them until all of its pulses have arrived.
+pub fn History.deaths(self) -> List<Death> {
+  is_sender = @mark_senders()
+  delays = longest_delays(@tissue.links)
+  var deaths = List<Death>()
+  for id, firing in @firings {
+    if is_sender[id] or @has_pulse_after(firing, @until) { continue }
+    ending = @ending_of(id, delays) else continue
+    deaths.push(Death {
+      firing: id,
+      cell: firing.cell,
+      time: firing.time,
+      wave: firing.wave,
+      ending,
+    })
+  }
+
+  deaths
+}
+
+// Says of each firing whether it caused another.
+fn History.mark_senders(self) -> List<Bool> {
+  var is_sender = List.filled(@firings.size, false)
+  for firing in @firings {
+    if firing.sender() is some(sender) { is_sender[sender] = true }
+  }
+
+  is_sender
+}
+
+// Returns none if the wave went on, or still may. A wake outranks a collision.
+fn History.ending_of(self, sender: FiringId, delays: Delays) -> Ending? {
+  var ending = Ending.dead_end
+  for link in @tissue.links_from[@firings[sender].cell] {
+    match @fate_of(Pulse { sender, link }, delays) {
+      :on_its_way | :went_on => return none
+      :absorbed => {}
+      :blocked(block) => if ending != :blocked(:wake) { ending = :blocked(block.obstacle) }
+    }
+  }
+
+  ending
+}

@@ -1,0 +1,61 @@
+import waves { Ending, History, Link, Stimulus }
+import ./helpers { Setup, one_way, poke, steady }
+
+// Returns each death's cell and ending.
+fn deaths(history: History) -> List<(Int, Ending)> {
+  history.deaths().map(death => (Int(death.cell), death.ending))
+}
+
+test "a wave from the middle of a sheet dies only in the corners" {
+  history = waves.run(steady(25, Link.sheet(5, 5, 1), 9), [poke(0, 12)], 99)
+  expect history.deaths().map(death => death.cell).sorted() == [0, 4, 20, 24]
+}
+
+test "a flat wave dies all along the far edge" {
+  history = waves.run(steady(6, Link.sheet(3, 2, 1), 9), [Stimulus { time: 0, cells: [0, 3] }], 99)
+  expect deaths(history) == [(2, :dead_end), (5, :dead_end)]
+}
+
+test "a wave on a ring dies where its two arms meet" {
+  expect deaths(waves.run(steady(6, Link.ring(6, 1), 9), [poke(0, 0)], 99)) == [(3, :dead_end)]
+}
+
+test "two waves that collide both die" {
+  history = waves.run(steady(5, Link.sheet(5, 1, 1), 9), [poke(0, 0), poke(0, 4)], 99)
+  expect deaths(history) == [(3, :blocked(:collision)), (2, :blocked(:collision))]
+  expect history.deaths().map(death => death.wave) == [1, 0]
+}
+
+test "a wave that meets both a wake and a front dies of the wake" {
+  first = each(1, 2)
+  tissue = steady(3, [one_way(0, first), one_way(0, 3 - first)], 9)
+  history = waves.run(tissue, [poke(0, 1), poke(3, 0), poke(3, 2)], 99)
+  expect deaths(history).has((0, :blocked(:wake)))
+}
+
+test "a branch that its own wave overtakes hasn't died" {
+  links = [one_way(0, 1), one_way(1, 2, 4), one_way(0, 2, 3)]
+  expect deaths(waves.run(steady(3, links, 9), [poke(0, 0)], 99)) == [(2, :dead_end)]
+}
+
+test "a wave isn't dead while a pulse is on its way" {
+  tissue = steady(2, [one_way(0, 1, 5)], 9)
+  stimuli = [poke(0, 1), poke(1, 0)]
+  expect deaths(waves.run(tissue, stimuli, 5)) == [(1, :dead_end)]
+  expect deaths(waves.run(tissue, stimuli, 6)) == [(1, :dead_end), (0, :blocked(:wake))]
+}
+
+test "a longer run takes back no death and no block" (setup: Setup) {
+  short = setup.run()
+  long = Setup { ..setup, until: 40 }.run()
+  expect Set.of(long.deaths()).has_all(Set.of(short.deaths()))
+  expect long.blocks().filter(block => block.time <= setup.until) == short.blocks()
+}
+
+test "in a finished run, every wave that started has died somewhere" (setup: Setup) {
+  history = setup.run()
+  if history.is_finished() {
+    expect Set.of(history.deaths().map(death => death.wave))
+      == Set.of(history.firings.map(firing => firing.wave))
+  }
+}
