@@ -14,8 +14,15 @@ pub fn Firing.sender(self) -> FiringId? {
 pub fn History.chain_to(self, id: FiringId) -> List<FiringId> {
   require id < @firings.size
 
+  @chain_since(0, id)
+}
+
+// Returns the part of the chain to `id` that comes no sooner than the firing `start`.
+fn History.chain_since(self, start: FiringId, id: FiringId) -> List<FiringId> {
+  require id < @firings.size
+
   var chain: List<FiringId> = [id], at = id
-  while @firings[at].sender() is some(sender) {
+  while @firings[at].sender() is some(sender) and sender >= start {
     chain.push(sender)
     at = sender
   }

@@ -3,7 +3,7 @@
 
 pub module
 
-part engine, causes, fronts, blocks, deaths
+part engine, causes, fronts, blocks, deaths, reentry
 
 import ./recovery
 import ./tissue

@@ -11,6 +11,11 @@ pub fn one_way(from: Int, to: Int, delay: Int = 1) -> Link { Link { from, to, de
 
 pub fn poke(time: Int, cell: Int) -> Stimulus { Stimulus { time, cells: [cell] } }
 
+// Returns links that lead through these cells, and from the last back to the first.
+pub fn one_way_loop(cells: [Int]) -> List<Link> {
+  List.filled_by(cells.size, i => one_way(cells[i], cells[(i + 1) % cells.size]))
+}
+
 // Returns each firing's time and cell.
 pub fn timeline(history: History) -> List<(Int, Int)> {
   history.firings.map(firing => (Int(firing.time), Int(firing.cell)))

@@ -1,0 +1,92 @@
+// Finds where a chain of causes comes back to a cell that it has already passed through.
+
+part of waves
+
+// The firing `earlier` led to the firing `later` of the same cell, at `time`, which is `period`
+// ticks afterward.
+pub data Reentry {
+  earlier: FiringId,
+  later: FiringId,
+  cell: Size,
+  time: Ticks,
+  period: Int,
+  wave: WaveId,
+}
+
+// Returns the reentries in time order. A loop that has a smaller loop inside it is left out, so
+// each one's loop passes through its other cells just once.
+pub fn History.reentries(self) -> List<Reentry> {
+  earlier_visits = @earlier_visits()
+
+  // For each firing, the latest start of any loop in the chain that leads to it, or -1.
+  var loop_starts = List<Int>(), reentries = List<Reentry>()
+  for later, firing in @firings {
+    var loop_start = if firing.sender() is some(sender) { loop_starts[sender] } else { -1 }
+    if earlier_visits[later] is some(earlier) and earlier > loop_start {
+      Firing { cell, time, wave, .. } = firing
+      period = time - @firings[earlier].time
+      reentries.push(Reentry { earlier, later, cell, time, period, wave })
+      loop_start = earlier
+    }
+
+    loop_starts.push(loop_start)
+  }
+
+  reentries
+}
+
+// Returns the firings around a reentry's loop, from its earlier firing to its later one. Each was
+// caused by the one before it.
+pub fn History.loop_of(self, reentry: Reentry) -> List<FiringId> {
+  require reentry.later < @firings.size
+
+  chain = @chain_since(reentry.earlier, reentry.later)
+  if chain[0] != reentry.earlier { panic("the reentry comes from this history") }
+  chain
+}
+
+// Returns, for each firing, the last one of the same cell in the chain that led to it.
+//
+// Walking back along every chain would take quadratic time. This goes once through the tree of
+// causes, and keeps each cell's last visit on the path from the stimulus to `at`.
+fn History.earlier_visits(self) -> List<FiringId?> {
+  var earlier_visits = List<FiringId?>.filled(@firings.size, none)
+  var last_visits = List<FiringId?>.filled(@tissue.cell_count, none)
+  var at: FiringId? = none
+  for id in @depth_first_order() {
+    firing = @firings[id]
+    while at != firing.sender() {
+      left = at else panic("in depth-first order, a firing's sender is on the path")
+      last_visits[@firings[left].cell] = earlier_visits[left]
+      at = @firings[left].sender()
+    }
+
+    earlier_visits[id] = last_visits[firing.cell]
+    last_visits[firing.cell] = id
+    at = id
+  }
+
+  earlier_visits
+}
+
+// Orders the firings so that each is followed at once by all those that it led to.
+fn History.depth_first_order(self) -> List<FiringId> {
+  // First each firing counts itself and all that it led to.
+  var counts = List.filled(@firings.size, 1)
+  for id, firing in reverse @firings {
+    if firing.sender() is some(sender) { counts[sender] += counts[id] }
+  }
+
+  // Then it takes that many places from its sender's, and keeps the first for itself.
+  var order = List<FiringId>.filled(@firings.size, 0)
+  var next_places = List<Int>(), next_root_place = 0
+  for id, firing in @firings {
+    edit next = if firing.sender() is some(sender) { next_places[sender] } else { next_root_place }
+    place = next
+    next += counts[id]
+    order[place] = id
+    next_places.push(place + 1)
+  }
+
+  order
+}
