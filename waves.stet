@@ -3,7 +3,7 @@
 
 pub module
 
-part engine, causes, fronts, blocks, deaths, reentry
+part engine, causes, fronts, blocks, deaths, reentry, circuits
 
 import ./recovery
 import ./tissue

@@ -1,0 +1,52 @@
+import waves { History, Link, RecoveryTable, Row, Tissue }
+import ./helpers { Setup, one_way_loop, poke, steady }
+
+fn circuit_cells(history: History) -> List<List<Size>> {
+  history.circuits().map(circuit => circuit.cells)
+}
+
+test "every turn around one loop is the same circuit, wherever it began" {
+  history = waves.run(steady(4, one_way_loop([3, 2, 0, 1]), 4), [poke(0, each(0..4))], 40)
+  expect circuit_cells(history) == [[0, 1, 3, 2]]
+  expect history.circuits()[0].reentries.size == 37
+}
+
+test "separate loops are separate circuits, in the order that they closed" {
+  links = one_way_loop([0, 1, 2, 3]) + one_way_loop([4, 5, 6])
+  history = waves.run(steady(7, links, 3), [poke(0, 0), poke(0, 4)], 40)
+  expect circuit_cells(history) == [[4, 5, 6], [0, 1, 2, 3]]
+}
+
+test "two cells echo if they recover within their link's round trip" {
+  links = Link.both_ways(0, 1, 1)
+  expect circuit_cells(waves.run(steady(2, links, 2), [poke(0, 0)], 9)) == [[0, 1]]
+  expect circuit_cells(waves.run(steady(2, links, 3), [poke(0, 0)], 9)).is_empty()
+}
+
+test "a stimulus that's blocked on one side starts a wave around a ring" {
+  // Cells 1 to 6 get a rest between the first two waves, so they recover later than the others.
+  recovery = RecoveryTable([Row { rest: 0, recovery: 3 }, Row { rest: 1, recovery: 9 }])
+  ring = Tissue(12, Link.ring(12, 1), recovery)
+  stimuli = [poke(0, 1), poke(10, 0), poke(18, 7)]
+  history = waves.run(ring, stimuli, 200)
+  expect history.blocks().any(block => block.cell == 6 and block.obstacle == :wake)
+  expect circuit_cells(history) == [[0, 1, 2, 3, 4, 5, 6, 7, 8, 9, 10, 11]]
+  expect waves.run(ring, stimuli[..2], 200).circuits().is_empty()
+}
+
+test "each reentry is in one circuit, whose cells are those of its loop" (setup: Setup) {
+  history = setup.run()
+  circuits = history.circuits()
+  expect circuits.flat_map(circuit => circuit.reentries).sorted_by(reentry => reentry.later)
+    == history.reentries()
+
+  expect Set.of(circuit_cells(history)).size == circuits.size
+  for circuit in circuits {
+    expect circuit.cells.first() == circuit.cells.min()
+    for reentry in circuit.reentries {
+      start = circuit.cells.find(reentry.cell) else panic("the circuit lacks the reentry's cell")
+      expect history.cells_of(history.loop_of(reentry))
+        == circuit.cells[start..] + circuit.cells[..start + 1]
+    }
+  }
+}
