@@ -21,17 +21,14 @@ pub data Block {
 // pulse had left. It's absorbed if it fell back or sideways onto its own wave's front.
 type Fate = on_its_way | went_on | absorbed | blocked(Block)
 
-// The longest delay from one cell to another, for each pair that's linked.
-type Delays = Map<(Int, Int), Int>
-
 // Returns the blocked stimuli and pulses, in time order. A pulse that only meets its own wave's
 // front, as those that go backward do, isn't blocked.
 pub fn History.blocks(self) -> List<Block> {
   var blocks = @blocked_stimuli()
-  delays = longest_delays(@tissue.links)
+  delays_back = return_delays(@tissue.links)
   for sender, firing in @firings {
     for link in @tissue.links_from[firing.cell] {
-      if @fate_of(Pulse { sender, link }, delays) is :blocked(block) { blocks.push(block) }
+      if @fate_of(Pulse { sender, link }, delays_back) is :blocked(block) { blocks.push(block) }
     }
   }
 
@@ -56,7 +53,7 @@ fn History.blocked_stimuli(self) -> List<Block> {
   blocks
 }
 
-fn History.fate_of(self, pulse: Pulse, delays: Delays) -> Fate {
+fn History.fate_of(self, pulse: Pulse, delays_back: [Int]) -> Fate {
   sender = @firings[pulse.sender]
   link = @tissue.links[pulse.link]
   time = sender.time + link.delay
@@ -68,7 +65,7 @@ fn History.fate_of(self, pulse: Pulse, delays: Delays) -> Fate {
   if met.cause == :pulse(pulse) or (is_same_wave and met.time > sender.time) { return :went_on }
 
   // The other firing is a front if it hadn't yet passed the sender's cell when the sender fired.
-  passed_at = met.time + (delays.get((link.to, link.from)) else 0)
+  passed_at = met.time + delays_back[pulse.link]
   is_front = blocker != pulse.sender and passed_at >= sender.time
   if is_front and is_same_wave { return :absorbed }
   obstacle: Obstacle = if is_front { :collision } else { :wake }
@@ -87,12 +84,14 @@ fn History.firing_met(self, cell: Int, time: Int) -> FiringId {
   @recovering_from(cell, time) else panic("whatever reaches a rested cell fires it")
 }
 
-fn longest_delays(links: [Link]) -> Delays {
-  var delays = Delays()
+// Returns, for each link, the longest delay of any link that goes the opposite way, or 0 if none
+// does.
+fn return_delays(links: [Link]) -> List<Int> {
+  var longest = Map<(Int, Int), Int>()
   for link in links {
-    edit longest = delays.get_or_insert((link.from, link.to), link.delay)
-    longest = max(longest, link.delay)
+    edit delay = longest.get_or_insert((link.from, link.to), link.delay)
+    delay = max(delay, link.delay)
   }
 
-  delays
+  links.map(link => longest.get((link.to, link.from)) else 0)
 }

@@ -12,11 +12,11 @@ pub data Death { firing: FiringId, cell: Size, time: Ticks, wave: WaveId, ending
 // Returns the deaths in time order. A firing isn't among them until all of its pulses have arrived.
 pub fn History.deaths(self) -> List<Death> {
   is_sender = @mark_senders()
-  delays = longest_delays(@tissue.links)
+  delays_back = return_delays(@tissue.links)
   var deaths = List<Death>()
   for id, firing in @firings {
     if is_sender[id] or @has_pulse_after(firing, @until) { continue }
-    ending = @ending_of(id, delays) else continue
+    ending = @ending_of(id, delays_back) else continue
     deaths.push(Death {
       firing: id,
       cell: firing.cell,
@@ -40,10 +40,10 @@ fn History.mark_senders(self) -> List<Bool> {
 }
 
 // Returns none if the wave went on, or still may. A wake outranks a collision.
-fn History.ending_of(self, sender: FiringId, delays: Delays) -> Ending? {
+fn History.ending_of(self, sender: FiringId, delays_back: [Int]) -> Ending? {
   var ending = Ending.dead_end
   for link in @tissue.links_from[@firings[sender].cell] {
-    match @fate_of(Pulse { sender, link }, delays) {
+    match @fate_of(Pulse { sender, link }, delays_back) {
       :on_its_way | :went_on => return none
       :absorbed => {}
       :blocked(block) => if ending != :blocked(:wake) { ending = :blocked(block.obstacle) }
