@@ -19,19 +19,64 @@ type Engine {
   recovered_at: List<Int?>,
 }
 
+// The firings so far keep the rules, and `recovered_at` is up to date with them.
+spec fn Engine.has_sound_firings(self, tissue: Tissue, stimuli: [Stimulus], until: Int) -> Bool {
+  is_in_time_order(@firings)
+    and respects_recovery(@firings)
+    and has_true_causes(tissue.links, stimuli, @firings)
+    and senders_come_first(@firings)
+    and @recovered_at.size == tissue.cell_count
+    and every firing in @firings {
+      firing.cell < tissue.cell_count
+        and firing.time <= until
+        and @recovered_at[firing.cell] is some(end)
+        and firing.recovered_at <= end
+    }
+}
+
+// Whether this arrival has a true cause, and could be the next to fire.
+spec fn is_due(
+  arrival: Arrival,
+  firings: [Firing],
+  tissue: Tissue,
+  stimuli: [Stimulus],
+  until: Int,
+) -> Bool {
+  reaches(tissue.links, stimuli, firings, arrival.cause, arrival.wave, arrival.cell, arrival.time)
+    and arrival.time <= until
+    and (firings.size == 0 or firings[firings.size - 1].time <= arrival.time)
+}
+
+spec fn Engine.has_sound_queue(self, tissue: Tissue, stimuli: [Stimulus], until: Int) -> Bool {
+  is_heap(@queue.items(), comes_first)
+    and every arrival in @queue.items() { is_due(arrival, @firings, tissue, stimuli, until) }
+}
+
 fn find_firings(
   tissue: Tissue,
   stimuli: [Stimulus],
   until: Ticks,
   max_firings: Size?,
 ) -> List<Firing> fails RunProblem {
+  claim if succeeds { is_in_time_order(result) and respects_recovery(result) }
+  claim if succeeds {
+    has_true_causes(tissue.links, stimuli, result) and senders_come_first(result)
+  }
+
+  claim if succeeds {
+    every firing in result { firing.cell < tissue.cell_count and firing.time <= until }
+  }
+
   var engine = Engine { recovered_at: List<Int?>.filled(tissue.cell_count, none) }
-  engine.queue_stimuli(stimuli, until)
+  engine.queue_stimuli(tissue, stimuli, until)
   while engine.queue.pop(comes_first) is some(arrival) {
+    invariant engine.has_sound_firings(tissue, stimuli, until)
+    invariant engine.has_sound_queue(tissue, stimuli, until)
+
     if engine.is_recovering(arrival.cell, arrival.time) { continue }
     if max_firings is some(limit) and engine.firings.size >= limit { fail :too_many_firings(limit) }
-    engine.fire(arrival, tissue.recovery)
-    engine.send_pulses(engine.firings.size - 1, tissue, until)
+    engine.fire(arrival, tissue, stimuli, until)
+    engine.send_pulses(tissue, stimuli, until)
   }
 
   take engine.firings
@@ -42,28 +87,62 @@ fn Engine.is_recovering(self, cell: Size, time: Ticks) -> Bool {
 }
 
 fn Engine.enqueue(edit self, time: Ticks, cell: Size, cause: Cause, wave: WaveId) {
+  claim if is_heap(old @queue.items(), comes_first) { is_heap(@queue.items(), comes_first) }
+  claim every arrival in @queue.items() {
+    (old @queue.items()).has(arrival)
+      or (arrival.time == time
+        and arrival.cell == cell
+        and arrival.cause == cause
+        and arrival.wave == wave)
+  }
+
   @queue.push(Arrival { time, order: @queued_count, cell, cause, wave }, comes_first)
   @queued_count += 1
 }
 
-fn Engine.queue_stimuli(edit self, stimuli: [Stimulus], until: Ticks) {
+fn Engine.queue_stimuli(edit self, tissue: Tissue, stimuli: [Stimulus], until: Ticks) {
+  proved require @firings.size == 0 and @has_sound_queue(tissue, stimuli, until)
+  claim @has_sound_queue(tissue, stimuli, until)
+
   for wave, stimulus in stimuli {
+    invariant @has_sound_queue(tissue, stimuli, until)
+
     if stimulus.time > until { continue }
-    for cell in stimulus.cells { @enqueue(stimulus.time, cell, :stimulus(wave), wave) }
+    for cell in stimulus.cells {
+      invariant @has_sound_queue(tissue, stimuli, until)
+
+      @enqueue(stimulus.time, cell, :stimulus(wave), wave)
+    }
   }
 }
 
-fn Engine.fire(edit self, arrival: Arrival, recovery: RecoveryTable) {
+fn Engine.fire(edit self, arrival: Arrival, tissue: Tissue, stimuli: [Stimulus], until: Ticks) {
+  proved require @has_sound_firings(tissue, stimuli, until)
+    and @has_sound_queue(tissue, stimuli, until)
+  proved require is_due(arrival, @firings, tissue, stimuli, until)
+  proved require arrival.cell < @recovered_at.size
+    and not @is_recovering(arrival.cell, arrival.time)
+  proved require every other in @queue.items() { arrival.time <= other.time }
+  claim @has_sound_firings(tissue, stimuli, until)
+  claim @has_sound_queue(tissue, stimuli, until)
+  claim @firings.size == old @firings.size + 1
+
   Arrival { time, cell, cause, wave, .. } = arrival
   rest = @recovered_at[cell].map(end => time - end)
-  recovered_at = time + recovery.recovery_after(rest)
+  recovered_at = time + tissue.recovery.recovery_after(rest)
   @recovered_at[cell] = recovered_at
   @firings.push(Firing { cell, time, recovered_at, cause, wave })
 }
 
-fn Engine.send_pulses(edit self, sender: FiringId, tissue: Tissue, until: Ticks) {
+fn Engine.send_pulses(edit self, tissue: Tissue, stimuli: [Stimulus], until: Ticks) {
+  proved require @has_sound_queue(tissue, stimuli, until)
+  claim @has_sound_queue(tissue, stimuli, until)
+
+  sender = @firings.size - 1
   firing = @firings[sender]
   for id in tissue.links_from[firing.cell] {
+    invariant @has_sound_queue(tissue, stimuli, until)
+
     link = tissue.links[id]
     time = firing.time + link.delay
 

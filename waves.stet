@@ -3,7 +3,7 @@
 
 pub module
 
-part engine, causes, fronts, blocks, deaths, reentry, circuits
+part rules, engine, causes, fronts, blocks, deaths, reentry, circuits
 
 import ./recovery
 import ./tissue
@@ -46,6 +46,10 @@ pub type History {
   // For each cell, its own firings in time order.
   pub readonly firings_by_cell: List<List<FiringId>>,
 }
+  claim is_in_time_order(@firings)
+  claim respects_recovery(@firings)
+  claim has_true_causes(@tissue.links, @stimuli, @firings) and senders_come_first(@firings)
+  claim every firing in @firings { firing.cell < @tissue.cell_count and firing.time <= @until }
 
 pub data UnknownCell { wave: WaveId, cell: Int }
 
@@ -69,6 +73,10 @@ pub fn run(
   until: Int,
   max_firings: Size? = none,
 ) -> History fails RunProblem {
+  claim if succeeds {
+    identical(result.tissue, old tissue) and result.stimuli == old stimuli and result.until == until
+  }
+
   end = Ticks.of(until) else fail :bad_time(until)
   check_stimuli(stimuli, tissue.cell_count)
   firings = find_firings(tissue, stimuli, end, max_firings)

@@ -1,0 +1,55 @@
+// The terms that the package's claims are written in.
+
+part of waves
+
+spec fn is_in_time_order(firings: [Firing]) -> Bool {
+  every later in 0..firings.size {
+    every earlier in 0..later { firings[earlier].time <= firings[later].time }
+  }
+}
+
+// Each recovery takes some time, and ends before its cell fires again.
+spec fn respects_recovery(firings: [Firing]) -> Bool {
+  (every firing in firings { firing.time < firing.recovered_at })
+    and every later in 0..firings.size {
+      every earlier in 0..later {
+        firings[earlier].cell != firings[later].cell
+          or firings[earlier].recovered_at <= firings[later].time
+      }
+    }
+}
+
+// Whether this cause really reaches this cell at this time, as part of this wave.
+spec fn reaches(
+  links: [Link],
+  stimuli: [Stimulus],
+  firings: [Firing],
+  cause: Cause,
+  wave: Int,
+  cell: Int,
+  time: Int,
+) -> Bool {
+  match cause {
+    :stimulus(id) =>
+      id == wave and id < stimuli.size and stimuli[id].time == time and stimuli[id].cells.has(cell)
+    :pulse(pulse) => pulse.sender < firings.size
+      and pulse.link < links.size
+      and firings[pulse.sender].wave == wave
+      and firings[pulse.sender].cell == links[pulse.link].from
+      and cell == links[pulse.link].to
+      and time == firings[pulse.sender].time + links[pulse.link].delay
+  }
+}
+
+spec fn has_true_causes(links: [Link], stimuli: [Stimulus], firings: [Firing]) -> Bool {
+  every firing in firings {
+    reaches(links, stimuli, firings, firing.cause, firing.wave, firing.cell, firing.time)
+  }
+}
+
+// This is why every chain of causes ends, and it can only end at a stimulus.
+spec fn senders_come_first(firings: [Firing]) -> Bool {
+  every id, firing in firings {
+    if firing.cause is :pulse(pulse) { pulse.sender < id }
+  }
+}
