@@ -34,6 +34,12 @@ spec fn Engine.has_sound_firings(self, tissue: Tissue, stimuli: [Stimulus], unti
     }
 }
 
+spec fn Engine.has_sound_recoveries(self, recovery: RecoveryTable) -> Bool {
+  follows_table(recovery, @firings) and every cell, end in @recovered_at {
+    end == last_recovery_end(@firings, @firings.size, cell) and (end else 0) >= 0
+  }
+}
+
 // Whether this arrival has a true cause, and could be the next to fire.
 spec fn is_due(
   arrival: Arrival,
@@ -59,6 +65,7 @@ fn find_firings(
   max_firings: Size?,
 ) -> List<Firing> fails RunProblem {
   claim if succeeds { is_in_time_order(result) and respects_recovery(result) }
+  claim if succeeds { follows_table(tissue.recovery, result) }
   claim if succeeds {
     has_true_causes(tissue.links, stimuli, result) and senders_come_first(result)
   }
@@ -71,6 +78,7 @@ fn find_firings(
   engine.queue_stimuli(tissue, stimuli, until)
   while engine.queue.pop(comes_first) is some(arrival) {
     invariant engine.has_sound_firings(tissue, stimuli, until)
+    invariant engine.has_sound_recoveries(tissue.recovery)
     invariant engine.has_sound_queue(tissue, stimuli, until)
 
     if engine.is_recovering(arrival.cell, arrival.time) { continue }
@@ -123,7 +131,9 @@ fn Engine.fire(edit self, arrival: Arrival, tissue: Tissue, stimuli: [Stimulus],
   proved require arrival.cell < @recovered_at.size
     and not @is_recovering(arrival.cell, arrival.time)
   proved require every other in @queue.items() { arrival.time <= other.time }
+  proved require @has_sound_recoveries(tissue.recovery)
   claim @has_sound_firings(tissue, stimuli, until)
+  claim @has_sound_recoveries(tissue.recovery)
   claim @has_sound_queue(tissue, stimuli, until)
   claim @firings.size == old @firings.size + 1
 
@@ -131,7 +141,16 @@ fn Engine.fire(edit self, arrival: Arrival, tissue: Tissue, stimuli: [Stimulus],
   rest = @recovered_at[cell].map(end => time - end)
   recovered_at = time + tissue.recovery.recovery_after(rest)
   @recovered_at[cell] = recovered_at
-  @firings.push(Firing { cell, time, recovered_at, cause, wave })
+  firing = Firing { cell, time, recovered_at, cause, wave }
+  spec before = @firings
+  @firings.push(firing)
+  prove every count in 0..=before.size {
+    every other: Int {
+      last_recovery_end(@firings, count, other) == last_recovery_end(before, count, other)
+    }
+  } by {
+    recovery_end_is_kept(before, firing, count, other)
+  }
 }
 
 fn Engine.send_pulses(edit self, tissue: Tissue, stimuli: [Stimulus], until: Ticks) {

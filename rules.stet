@@ -53,3 +53,31 @@ spec fn senders_come_first(firings: [Firing]) -> Bool {
     if firing.cause is :pulse(pulse) { pulse.sender < id }
   }
 }
+
+// When the last recovery of this cell ends, going by the first `count` firings.
+spec fn last_recovery_end(firings: [Firing], count: Int, cell: Int) -> Int? {
+  decreases count
+
+  if count <= 0 or count > firings.size { return none }
+  last = firings[count - 1]
+  if last.cell == cell { last.recovered_at } else { last_recovery_end(firings, count - 1, cell) }
+}
+
+spec fn follows_table(recovery: RecoveryTable, firings: [Firing]) -> Bool {
+  every id, firing in firings {
+    match last_recovery_end(firings, id, firing.cell) {
+      none => firing.recovered_at == firing.time + recovery.recovery_after(none)
+      some(end) => 0 <= end <= firing.time
+        and firing.recovered_at == firing.time + recovery.recovery_after(firing.time - end)
+    }
+  }
+}
+
+// Later firings don't change what came before them.
+proof fn recovery_end_is_kept(firings: [Firing], next: Firing, count: Int, cell: Int) {
+  require 0 <= count <= firings.size
+  decreases count
+  claim last_recovery_end(firings + [next], count, cell) == last_recovery_end(firings, count, cell)
+
+  if count > 0 { recovery_end_is_kept(firings, next, count - 1, cell) }
+}

@@ -48,6 +48,7 @@ pub type History {
 }
   claim is_in_time_order(@firings)
   claim respects_recovery(@firings)
+  claim follows_table(@tissue.recovery, @firings)
   claim has_true_causes(@tissue.links, @stimuli, @firings) and senders_come_first(@firings)
   claim every firing in @firings { firing.cell < @tissue.cell_count and firing.time <= @until }
 
