@@ -19,45 +19,6 @@ type Engine {
   recovered_at: List<Int?>,
 }
 
-// The firings so far keep the rules, and `recovered_at` is up to date with them.
-spec fn Engine.has_sound_firings(self, tissue: Tissue, stimuli: [Stimulus], until: Int) -> Bool {
-  is_in_time_order(@firings)
-    and respects_recovery(@firings)
-    and has_true_causes(tissue.links, stimuli, @firings)
-    and senders_come_first(@firings)
-    and @recovered_at.size == tissue.cell_count
-    and every firing in @firings {
-      firing.cell < tissue.cell_count
-        and firing.time <= until
-        and @recovered_at[firing.cell] is some(end)
-        and firing.recovered_at <= end
-    }
-}
-
-spec fn Engine.has_sound_recoveries(self, recovery: RecoveryTable) -> Bool {
-  follows_table(recovery, @firings) and every cell, end in @recovered_at {
-    end == last_recovery_end(@firings, @firings.size, cell) and (end else 0) >= 0
-  }
-}
-
-// Whether this arrival has a true cause, and could be the next to fire.
-spec fn is_due(
-  arrival: Arrival,
-  firings: [Firing],
-  tissue: Tissue,
-  stimuli: [Stimulus],
-  until: Int,
-) -> Bool {
-  reaches(tissue.links, stimuli, firings, arrival.cause, arrival.wave, arrival.cell, arrival.time)
-    and arrival.time <= until
-    and (firings.size == 0 or firings[firings.size - 1].time <= arrival.time)
-}
-
-spec fn Engine.has_sound_queue(self, tissue: Tissue, stimuli: [Stimulus], until: Int) -> Bool {
-  is_heap(@queue.items(), comes_first)
-    and every arrival in @queue.items() { is_due(arrival, @firings, tissue, stimuli, until) }
-}
-
 fn find_firings(
   tissue: Tissue,
   stimuli: [Stimulus],
@@ -66,6 +27,7 @@ fn find_firings(
 ) -> List<Firing> fails RunProblem {
   claim if succeeds { is_in_time_order(result) and respects_recovery(result) }
   claim if succeeds { follows_table(tissue.recovery, result) }
+  claim if succeeds { loses_nothing(tissue.links, stimuli, result, until) }
   claim if succeeds {
     has_true_causes(tissue.links, stimuli, result) and senders_come_first(result)
   }
@@ -80,6 +42,10 @@ fn find_firings(
     invariant engine.has_sound_firings(tissue, stimuli, until)
     invariant engine.has_sound_recoveries(tissue.recovery)
     invariant engine.has_sound_queue(tissue, stimuli, until)
+    invariant engine.accounts_for_stimuli(stimuli, until)
+    invariant every firing in engine.firings {
+      engine.accounts_for_pulses(firing, tissue.links, until)
+    }
 
     if engine.is_recovering(arrival.cell, arrival.time) { continue }
     if max_firings is some(limit) and engine.firings.size >= limit { fail :too_many_firings(limit) }
@@ -96,6 +62,7 @@ fn Engine.is_recovering(self, cell: Size, time: Ticks) -> Bool {
 
 fn Engine.enqueue(edit self, time: Ticks, cell: Size, cause: Cause, wave: WaveId) {
   claim if is_heap(old @queue.items(), comes_first) { is_heap(@queue.items(), comes_first) }
+  claim @accounts_for(cell, time) and @accounts_for_all_of(old self)
   claim every arrival in @queue.items() {
     (old @queue.items()).has(arrival)
       or (arrival.time == time
@@ -111,12 +78,16 @@ fn Engine.enqueue(edit self, time: Ticks, cell: Size, cause: Cause, wave: WaveId
 fn Engine.queue_stimuli(edit self, tissue: Tissue, stimuli: [Stimulus], until: Ticks) {
   proved require @firings.size == 0 and @has_sound_queue(tissue, stimuli, until)
   claim @has_sound_queue(tissue, stimuli, until)
+  claim @accounts_for_stimuli(stimuli, until)
 
   for wave, stimulus in stimuli {
+    invariant @accounts_for_stimuli(stimuli[..wave], until)
     invariant @has_sound_queue(tissue, stimuli, until)
 
     if stimulus.time > until { continue }
-    for cell in stimulus.cells {
+    for at, cell in stimulus.cells {
+      invariant @accounts_for_stimuli(stimuli[..wave], until)
+      invariant every done in stimulus.cells[..at] { @accounts_for(done, stimulus.time) }
       invariant @has_sound_queue(tissue, stimuli, until)
 
       @enqueue(stimulus.time, cell, :stimulus(wave), wave)
@@ -135,7 +106,8 @@ fn Engine.fire(edit self, arrival: Arrival, tissue: Tissue, stimuli: [Stimulus],
   claim @has_sound_firings(tissue, stimuli, until)
   claim @has_sound_recoveries(tissue.recovery)
   claim @has_sound_queue(tissue, stimuli, until)
-  claim @firings.size == old @firings.size + 1
+  claim @firings.size == old @firings.size + 1 and (old @firings).is_prefix_of(@firings)
+  claim @accounts_for(arrival.cell, arrival.time) and @accounts_for_all_of(old self)
 
   Arrival { time, cell, cause, wave, .. } = arrival
   rest = @recovered_at[cell].map(end => time - end)
@@ -155,11 +127,21 @@ fn Engine.fire(edit self, arrival: Arrival, tissue: Tissue, stimuli: [Stimulus],
 
 fn Engine.send_pulses(edit self, tissue: Tissue, stimuli: [Stimulus], until: Ticks) {
   proved require @has_sound_queue(tissue, stimuli, until)
+  proved require @has_sound_firings(tissue, stimuli, until)
+    and @has_sound_recoveries(tissue.recovery)
   claim @has_sound_queue(tissue, stimuli, until)
+  claim @accounts_for_all_of(old self)
+  claim @accounts_for_pulses(@firings[@firings.size - 1], tissue.links, until)
 
   sender = @firings.size - 1
   firing = @firings[sender]
-  for id in tissue.links_from[firing.cell] {
+  for at, id in tissue.links_from[firing.cell] {
+    invariant @accounts_for_all_of(old self)
+    invariant every done in tissue.links_from[firing.cell][..at] {
+      firing.time + tissue.links[done].delay > until
+        or @accounts_for(tissue.links[done].to, firing.time + tissue.links[done].delay)
+    }
+
     invariant @has_sound_queue(tissue, stimuli, until)
 
     link = tissue.links[id]

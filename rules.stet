@@ -57,6 +57,9 @@ spec fn senders_come_first(firings: [Firing]) -> Bool {
 // When the last recovery of this cell ends, going by the first `count` firings.
 spec fn last_recovery_end(firings: [Firing], count: Int, cell: Int) -> Int? {
   decreases count
+  claim if result is some(end) {
+    any firing in firings { firing.cell == cell and firing.recovered_at == end }
+  }
 
   if count <= 0 or count > firings.size { return none }
   last = firings[count - 1]
@@ -73,11 +76,25 @@ spec fn follows_table(recovery: RecoveryTable, firings: [Firing]) -> Bool {
   }
 }
 
-// Later firings don't change what came before them.
-proof fn recovery_end_is_kept(firings: [Firing], next: Firing, count: Int, cell: Int) {
-  require 0 <= count <= firings.size
-  decreases count
-  claim last_recovery_end(firings + [next], count, cell) == last_recovery_end(firings, count, cell)
+// Whether the cell fires at this time, or is still recovering.
+spec fn is_busy(firings: [Firing], cell: Int, time: Int) -> Bool {
+  any firing in firings {
+    firing.cell == cell and firing.time <= time < firing.recovered_at
+  }
+}
 
-  if count > 0 { recovery_end_is_kept(firings, next, count - 1, cell) }
+// No stimulus or pulse reaches a rested cell and leaves it rested.
+spec fn loses_nothing(links: [Link], stimuli: [Stimulus], firings: [Firing], until: Int) -> Bool {
+  (every stimulus in stimuli {
+    every cell in stimulus.cells {
+      stimulus.time > until or is_busy(firings, cell, stimulus.time)
+    }
+  })
+    and every firing in firings {
+      every link in links {
+        link.from != firing.cell
+          or firing.time + link.delay > until
+          or is_busy(firings, link.to, firing.time + link.delay)
+      }
+    }
 }

@@ -4,6 +4,7 @@
 pub module
 
 part rules, engine, causes, fronts, blocks, deaths, reentry, circuits
+part proofs/engine_state
 
 import ./recovery
 import ./tissue
@@ -50,6 +51,7 @@ pub type History {
   claim respects_recovery(@firings)
   claim follows_table(@tissue.recovery, @firings)
   claim has_true_causes(@tissue.links, @stimuli, @firings) and senders_come_first(@firings)
+  claim loses_nothing(@tissue.links, @stimuli, @firings, @until)
   claim every firing in @firings { firing.cell < @tissue.cell_count and firing.time <= @until }
 
 pub data UnknownCell { wave: WaveId, cell: Int }
