@@ -13,6 +13,9 @@ pub fn Firing.sender(self) -> FiringId? {
 // Returns the firings that led to this one, from the one that its stimulus caused to itself.
 pub fn History.chain_to(self, id: FiringId) -> List<FiringId> {
   require id < @firings.size
+  claim terminates
+  claim is_chain(@firings, result) and result[result.size - 1] == id
+  claim @firings[result[0]].cause == :stimulus(@firings[id].wave)
 
   @chain_since(0, id)
 }
@@ -20,9 +23,21 @@ pub fn History.chain_to(self, id: FiringId) -> List<FiringId> {
 // Returns the part of the chain to `id` that comes no sooner than the firing `start`.
 fn History.chain_since(self, start: FiringId, id: FiringId) -> List<FiringId> {
   require id < @firings.size
+  claim terminates
+  claim is_chain(@firings, result) and result[result.size - 1] == id
+  claim @firings[result[0]].wave == @firings[id].wave
+  claim if @firings[result[0]].sender() is some(sender) { sender < start }
+  claim if leads_to(@firings, start, id) { result[0] == start }
 
   var chain: List<FiringId> = [id], at = id
   while @firings[at].sender() is some(sender) and sender >= start {
+    decreases at
+    invariant chain.size > 0 and chain[0] == id and chain[chain.size - 1] == at
+    invariant every step in chain { step < @firings.size }
+    invariant every i in 1..chain.size { @firings[chain[i - 1]].sender() == chain[i] }
+    invariant @firings[at].wave == @firings[id].wave
+    invariant if leads_to(@firings, start, id) { at == start or leads_to(@firings, start, at) }
+
     chain.push(sender)
     at = sender
   }

@@ -8,6 +8,10 @@ pub data Circuit { cells: List<Size>, reentries: List<Reentry> }
 
 // Returns the circuits in the order that they first closed. Every reentry is in exactly one.
 pub fn History.circuits(self) -> List<Circuit> {
+  claim every circuit in result {
+    every reentry in circuit.reentries { is_reentry(@firings, reentry) }
+  }
+
   var circuits = List<Circuit>(), positions = Map<List<Size>, Size>()
 
   // For each reentry's earlier and later firings, the position of its circuit.

@@ -16,6 +16,8 @@ pub data Reentry {
 // Returns the reentries in time order. A loop that has a smaller loop inside it is left out, so
 // each one's loop passes through its other cells just once.
 pub fn History.reentries(self) -> List<Reentry> {
+  claim every reentry in result { is_reentry(@firings, reentry) }
+
   earlier_visits = @earlier_visits()
 
   // For each firing, the latest start of any loop in the chain that leads to it, or -1.
@@ -39,8 +41,13 @@ pub fn History.reentries(self) -> List<Reentry> {
 // caused by the one before it.
 pub fn History.loop_of(self, reentry: Reentry) -> List<FiringId> {
   require reentry.later < @firings.size
+  claim is_chain(@firings, result)
+  claim result[0] == reentry.earlier and result[result.size - 1] == reentry.later
 
   chain = @chain_since(reentry.earlier, reentry.later)
+
+  // So the panic below never happens for a reentry that this history reported.
+  prove if is_reentry(@firings, reentry) { chain[0] == reentry.earlier }
   if chain[0] != reentry.earlier { panic("the reentry comes from this history") }
   chain
 }
@@ -50,12 +57,19 @@ pub fn History.loop_of(self, reentry: Reentry) -> List<FiringId> {
 // Walking back along every chain would take quadratic time. This goes once through the tree of
 // causes, and keeps each cell's last visit on the path from the stimulus to `at`.
 fn History.earlier_visits(self) -> List<FiringId?> {
+  claim result.size == @firings.size and are_revisits(@firings, result)
+
   var earlier_visits = List<FiringId?>.filled(@firings.size, none)
   var last_visits = List<FiringId?>.filled(@tissue.cell_count, none)
   var at: FiringId? = none
   for id in @depth_first_order() {
+    invariant earlier_visits.size == @firings.size and are_revisits(@firings, earlier_visits)
+    invariant are_on_path(@firings, last_visits, at)
+
     firing = @firings[id]
     while at != firing.sender() {
+      invariant are_on_path(@firings, last_visits, at)
+
       left = at else panic("in depth-first order, a firing's sender is on the path")
       last_visits[@firings[left].cell] = earlier_visits[left]
       at = @firings[left].sender()
@@ -67,6 +81,23 @@ fn History.earlier_visits(self) -> List<FiringId?> {
   }
 
   earlier_visits
+}
+
+spec fn are_revisits(firings: [Firing], earlier_visits: [FiringId?]) -> Bool {
+  every later, visit in earlier_visits {
+    if visit is some(earlier) { is_revisit(firings, earlier, later) }
+  }
+}
+
+spec fn are_on_path(firings: [Firing], last_visits: [FiringId?], at: FiringId?) -> Bool {
+  every cell, visit in last_visits {
+    if visit is some(id) {
+      id < firings.size
+        and firings[id].cell == cell
+        and at is some(end)
+        and (id == end or leads_to(firings, id, end))
+    }
+  }
 }
 
 // Orders the firings so that each is followed at once by all those that it led to.

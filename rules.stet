@@ -98,3 +98,31 @@ spec fn loses_nothing(links: [Link], stimuli: [Stimulus], firings: [Firing], unt
       }
     }
 }
+
+// Whether each of these firings was caused by the one before it.
+spec fn is_chain(firings: [Firing], ids: [FiringId]) -> Bool {
+  ids.size > 0 and (every id in ids { id < firings.size }) and every i in 1..ids.size {
+    firings[ids[i]].cause is :pulse(pulse) and pulse.sender == ids[i - 1]
+  }
+}
+
+// Whether `earlier` is in the chain of causes behind `later`.
+spec fn leads_to(firings: [Firing], earlier: Int, later: Int) -> Bool {
+  decreases later
+  claim if result { 0 <= earlier < later < firings.size }
+
+  0 <= later < firings.size
+    and firings[later].cause is :pulse(pulse)
+    and pulse.sender < later
+    and (pulse.sender == earlier or leads_to(firings, earlier, pulse.sender))
+}
+
+spec fn is_revisit(firings: [Firing], earlier: Int, later: Int) -> Bool {
+  leads_to(firings, earlier, later) and firings[earlier].cell == firings[later].cell
+}
+
+spec fn is_reentry(firings: [Firing], reentry: Reentry) -> Bool {
+  is_revisit(firings, reentry.earlier, reentry.later)
+    and reentry.cell == firings[reentry.later].cell
+    and reentry.period == firings[reentry.later].time - firings[reentry.earlier].time
+}
