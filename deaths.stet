@@ -11,6 +11,11 @@ pub data Death { firing: FiringId, cell: Size, time: Ticks, wave: WaveId, ending
 
 // Returns the deaths in time order. A firing isn't among them until all of its pulses have arrived.
 pub fn History.deaths(self) -> List<Death> {
+  claim every death in result {
+    is_spent(@tissue.links, @firings, death.firing, @until)
+      and death.cell == @firings[death.firing].cell
+  }
+
   is_sender = @mark_senders()
   delays_back = return_delays(@tissue.links)
   var deaths = List<Death>()
@@ -31,6 +36,11 @@ pub fn History.deaths(self) -> List<Death> {
 
 // Says of each firing whether it caused another.
 fn History.mark_senders(self) -> List<Bool> {
+  claim result.size == @firings.size
+  claim every firing in @firings {
+    if firing.sender() is some(sender) { result[sender] }
+  }
+
   var is_sender = List.filled(@firings.size, false)
   for firing in @firings {
     if firing.sender() is some(sender) { is_sender[sender] = true }

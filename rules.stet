@@ -126,3 +126,12 @@ spec fn is_reentry(firings: [Firing], reentry: Reentry) -> Bool {
     and reentry.cell == firings[reentry.later].cell
     and reentry.period == firings[reentry.later].time - firings[reentry.earlier].time
 }
+
+// Whether a firing caused no other, and has no pulse left that could.
+spec fn is_spent(links: [Link], firings: [Firing], id: Int, until: Int) -> Bool {
+  0 <= id < firings.size
+    and (every other in firings { not (other.cause is :pulse(pulse) and pulse.sender == id) })
+    and every link in links {
+      link.from != firings[id].cell or firings[id].time + link.delay <= until
+    }
+}
