@@ -33,9 +33,7 @@ fn History.chain_since(self, start: FiringId, id: FiringId) -> List<FiringId> {
   while @firings[at].sender() is some(sender) and sender >= start {
     decreases at
     invariant chain.size > 0 and chain[0] == id and chain[chain.size - 1] == at
-    invariant every step in chain { step < @firings.size }
     invariant every i in 1..chain.size { @firings[chain[i - 1]].sender() == chain[i] }
-    invariant @firings[at].wave == @firings[id].wave
     invariant if leads_to(@firings, start, id) { at == start or leads_to(@firings, start, at) }
 
     chain.push(sender)

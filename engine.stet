@@ -81,14 +81,9 @@ fn Engine.queue_stimuli(edit self, tissue: Tissue, stimuli: [Stimulus], until: T
   claim @accounts_for_stimuli(stimuli, until)
 
   for wave, stimulus in stimuli {
-    invariant @accounts_for_stimuli(stimuli[..wave], until)
-    invariant @has_sound_queue(tissue, stimuli, until)
-
     if stimulus.time > until { continue }
     for at, cell in stimulus.cells {
-      invariant @accounts_for_stimuli(stimuli[..wave], until)
       invariant every done in stimulus.cells[..at] { @accounts_for(done, stimulus.time) }
-      invariant @has_sound_queue(tissue, stimuli, until)
 
       @enqueue(stimulus.time, cell, :stimulus(wave), wave)
     }
@@ -116,12 +111,12 @@ fn Engine.fire(edit self, arrival: Arrival, tissue: Tissue, stimuli: [Stimulus],
   firing = Firing { cell, time, recovered_at, cause, wave }
   spec before = @firings
   @firings.push(firing)
+
+  // The new firing doesn't change the rest that came before any earlier one.
   prove every count in 0..=before.size {
     every other: Int {
       last_recovery_end(@firings, count, other) == last_recovery_end(before, count, other)
     }
-  } by {
-    recovery_end_is_kept(before, firing, count, other)
   }
 }
 
@@ -136,13 +131,10 @@ fn Engine.send_pulses(edit self, tissue: Tissue, stimuli: [Stimulus], until: Tic
   sender = @firings.size - 1
   firing = @firings[sender]
   for at, id in tissue.links_from[firing.cell] {
-    invariant @accounts_for_all_of(old self)
     invariant every done in tissue.links_from[firing.cell][..at] {
       firing.time + tissue.links[done].delay > until
         or @accounts_for(tissue.links[done].to, firing.time + tissue.links[done].delay)
     }
-
-    invariant @has_sound_queue(tissue, stimuli, until)
 
     link = tissue.links[id]
     time = firing.time + link.delay

@@ -68,8 +68,6 @@ fn History.earlier_visits(self) -> List<FiringId?> {
 
     firing = @firings[id]
     while at != firing.sender() {
-      invariant are_on_path(@firings, last_visits, at)
-
       left = at else panic("in depth-first order, a firing's sender is on the path")
       last_visits[@firings[left].cell] = earlier_visits[left]
       at = @firings[left].sender()

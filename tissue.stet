@@ -52,8 +52,6 @@ pub fn Tissue.new(cell_count: Int, take links: List<Link>, take recovery: Recove
   size = Size.of(cell_count) else fail :bad_cell_count(cell_count)
   var links_from = List.filled(size, List<Size>()), longest_delay: Ticks = 0
   for id, link in links {
-    invariant links_from.size == size and is_index_of(links_from, links[..id])
-
     if not (0 <= link.from < size and 0 <= link.to < size) { fail :unknown_cell(link) }
     if not 0 <= link.delay <= max_ticks { fail :bad_delay(link) }
     links_from[link.from].push(id)

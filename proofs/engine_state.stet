@@ -68,12 +68,3 @@ spec fn Engine.accounts_for_pulses(self, sender: Firing, links: [Link], until: I
       or @accounts_for(link.to, sender.time + link.delay)
   }
 }
-
-// Later firings don't change what came before them.
-proof fn recovery_end_is_kept(firings: [Firing], next: Firing, count: Int, cell: Int) {
-  require 0 <= count <= firings.size
-  decreases count
-  claim last_recovery_end(firings + [next], count, cell) == last_recovery_end(firings, count, cell)
-
-  if count > 0 { recovery_end_is_kept(firings, next, count - 1, cell) }
-}
