@@ -1,4 +1,4 @@
-import waves { Block, Cause, History, Link, Obstacle, Pulse, Stimulus }
+import waves { Block, Cause, History, Link, Obstacle, Pulse, RecoveryTable, Row, Stimulus, Tissue }
 import ./helpers { Setup, one_way, poke, steady }
 
 // Returns each block's time, cell and obstacle.
@@ -67,4 +67,12 @@ test "every pulse that another wave stops is a block" (setup: Setup) {
       if is_stopped { expect causes.has(:pulse(Pulse { sender, link })) }
     }
   }
+}
+
+test "a wave is still a front while the slowest of its parallel pulses is on its way" {
+  // Cell 0 fires at tick 10, and its pulses arrive at 11 and 18. Cell 1 fires between those.
+  recovery = RecoveryTable([Row { rest: 0, recovery: 3 }, Row { rest: 1, recovery: 9 }])
+  tissue = Tissue(2, [one_way(0, 1, 1), one_way(0, 1, 8), one_way(1, 0)], recovery)
+  stimuli: List<Stimulus> = [Stimulus { time: 0, cells: [0, 1] }, poke(9, 1), poke(12, 1)]
+  expect blocks(waves.run(tissue, stimuli, 13)) == [(13, 0, :collision)]
 }
