@@ -32,4 +32,5 @@
 - A wave hasn't died at a firing if one of its pulses reached a cell that the same wave fired later
   than that firing, by a faster path. A stimulus that fires no cell has blocks, but no death.
 - A firing that's stopped by both a wake and a collision dies of the wake.
-- Circuits are told apart by their cells and direction, and not by which of two parallel links they use.
+- Circuits are told apart by their cells and direction, and not by which of two parallel links
+  they use.
