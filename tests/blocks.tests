@@ -1,5 +1,6 @@
 import waves { Block, Cause, History, Link, Obstacle, Pulse, RecoveryTable, Row, Stimulus, Tissue }
-import ./helpers { Setup, one_way, poke, steady }
+import ./helpers { Setup, busy_setup, one_way, poke, steady }
+import ./model { model_blocks }
 
 // Returns each block's time, cell and obstacle.
 fn blocks(history: History) -> List<(Int, Int, Obstacle)> {
@@ -75,4 +76,33 @@ test "a wave is still a front while the slowest of its parallel pulses is on its
   tissue = Tissue(2, [one_way(0, 1, 1), one_way(0, 1, 8), one_way(1, 0)], recovery)
   stimuli: List<Stimulus> = [Stimulus { time: 0, cells: [0, 1] }, poke(9, 1), poke(12, 1)]
   expect blocks(waves.run(tissue, stimuli, 13)) == [(13, 0, :collision)]
+}
+
+test "a pulse that's blocked in a collision keeps its own wave's number" {
+  history = waves.run(steady(2, Link.both_ways(0, 1, 2), 9), [poke(0, 0), poke(1, 1)], 99)
+  expect blocks(history) == [(2, 1, :collision), (3, 0, :collision)]
+  expect history.blocks().map(block => (block.wave, block.blocker)) == [(0, 1), (1, 0)]
+}
+
+test "a wave runs into its own wake along a link of any delay" {
+  delay = each(0, 2, 7)
+  ring = [one_way(0, 1), one_way(1, 2), one_way(2, 0, delay)]
+  expect blocks(waves.run(steady(3, ring, 20), [poke(0, 0)], 99)) == [(2 + delay, 0, :wake)]
+  expect blocks(waves.run(steady(1, [one_way(0, 0, delay)], 20), [poke(0, 0)], 99))
+    == [(delay, 0, :wake)]
+}
+
+test "a stimulus that names a cell twice is blocked there once" {
+  stimuli: List<Stimulus> = [
+    Stimulus { time: 0, cells: [0, 1] },
+    Stimulus { time: 3, cells: [1, 0, 1] },
+  ]
+
+  expect blocks(waves.run(steady(2, [], 9), stimuli, 99)) == [(3, 1, :wake), (3, 0, :wake)]
+}
+
+test "blocks match a model of the notes" (setup: Setup, seed: u64) {
+  for history in [setup.run(), busy_setup(seed).run()] {
+    expect history.blocks() == model_blocks(history)
+  }
 }

@@ -1,5 +1,6 @@
-import waves { Ending, History, Link, Stimulus }
-import ./helpers { Setup, one_way, poke, steady }
+import waves { Death, Ending, History, Link, Stimulus }
+import ./helpers { Setup, busy_setup, one_way, poke, steady }
+import ./model { model_deaths }
 
 // Returns each death's cell and ending.
 fn deaths(history: History) -> List<(Int, Ending)> {
@@ -57,5 +58,32 @@ test "in a finished run, every wave that started has died somewhere" (setup: Set
   if history.is_finished() {
     expect Set.of(history.deaths().map(death => death.wave))
       == Set.of(history.firings.map(firing => firing.wave))
+  }
+}
+
+test "a death has the time of its firing, and not of the block that followed" {
+  history = waves.run(steady(2, [one_way(0, 1, 4)], 9), [poke(2, 1), poke(5, 0)], 99)
+  expect history.deaths() == [
+    Death { firing: 0, cell: 1, time: 2, wave: 0, ending: :dead_end },
+    Death { firing: 1, cell: 0, time: 5, wave: 1, ending: :blocked(:wake) },
+  ]
+}
+
+test "a stimulus that fires no cell has a block, but no death" {
+  history = waves.run(steady(1, [], 9), [poke(0, 0), poke(3, 0)], 99)
+  expect history.blocks().map(block => block.wave) == [1]
+  expect history.deaths().map(death => death.wave) == [0]
+}
+
+test "a branch that was overtaken still dies if another wave has since fired the cell" {
+  // Wave 0 fires cell 2 at tick 2, and wave 1 fires it at 8. The pulse from cell 1 arrives at 9.
+  links = [one_way(0, 1), one_way(1, 2, 8), one_way(0, 2, 2)]
+  history = waves.run(steady(3, links, 3), [poke(0, 0), poke(8, 2)], 99)
+  expect deaths(history) == [(1, :blocked(:collision)), (2, :dead_end), (2, :dead_end)]
+}
+
+test "deaths and their endings match a model of the notes" (setup: Setup, seed: u64) {
+  for history in [setup.run(), busy_setup(seed).run()] {
+    expect history.deaths() == model_deaths(history)
   }
 }

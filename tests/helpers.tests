@@ -1,5 +1,6 @@
 // Short ways to set up a run, and small random ones.
 
+import random
 import waves { History, Link, RecoveryTable, Row, Stimulus, Tissue }
 
 // Makes a tissue whose recovery doesn't depend on the rest.
@@ -41,4 +42,24 @@ pub fn Setup.run(self) -> History {
   links = @links.map(((from, to, delay)) => one_way(from, to, delay))
   stimuli = @stimuli.map(((time, cells)) => Stimulus { time, cells: cells.map(cell => Int(cell)) })
   waves.run(Tissue(6, links, RecoveryTable(rows)), stimuli, @until)
+}
+
+// A generated Setup often has few links, or stimuli that come after its end. This one is always a
+// ring or a sheet, with gaps and uneven delays, on which several waves meet.
+pub fn busy_setup(seed: u64) -> Setup {
+  var rng = random.new(seed)
+  var links = List<(Cell, Cell, Delay)>(), stimuli = List<(Time, List<Cell>)>()
+  for link in if rng.chance(0.5) { Link.ring(6, 1) } else { Link.sheet(3, 2, 1) } {
+    if rng.chance(0.8) { links.push((link.from, link.to, rng.below(5))) }
+  }
+
+  for _ in 0..rng.below(3) { links.push((rng.below(6), rng.below(6), rng.below(5))) }
+  for _ in 0..rng.between(2, 5) {
+    var cells = List<Cell>()
+    for _ in 0..rng.between(1, 3) { cells.push(rng.below(6)) }
+    stimuli.push((rng.below(16), cells))
+  }
+
+  recoveries: [Recovery; 3] = [rng.between(1, 9), rng.between(1, 9), rng.between(1, 9)]
+  Setup { links, stimuli, recoveries, until: rng.between(10, 30) }
 }

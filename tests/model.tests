@@ -1,0 +1,92 @@
+// What NOTES.md says of blocks and deaths, worked out slowly. It reads only a run's links, stimuli
+// and firings, so that it shares no index or helper with the code that it checks.
+
+import waves { Block, Cause, Death, Ending, Firing, History, Obstacle, Pulse }
+
+// Returns the blocks by stepping through every tick.
+pub fn model_blocks(history: History) -> List<Block> {
+  var blocks = List<Block>()
+  for time in 0..=history.until {
+    for wave, stimulus in history.stimuli {
+      if stimulus.time != time { continue }
+      for cell in stimulus.cells {
+        if stimulus_block(history, wave, cell) is some(block) { blocks.push_unique(block) }
+      }
+    }
+
+    for sender, firing in history.firings {
+      if firing.time > time { break }
+      for id, link in history.tissue.links {
+        if link.from != firing.cell or firing.time + link.delay != time { continue }
+        if pulse_block(history, Pulse { sender, link: id }) is some(block) { blocks.push(block) }
+      }
+    }
+  }
+
+  blocks
+}
+
+pub fn model_deaths(history: History) -> List<Death> {
+  var deaths = List<Death>()
+  for id, firing in history.firings {
+    var obstacles = List<Obstacle>(), is_alive = false
+    for position, link in history.tissue.links {
+      if link.from != firing.cell { continue }
+      pulse = Pulse { sender: id, link: position }
+      if firing.time + link.delay > history.until or goes_on(history, pulse) {
+        is_alive = true
+      } else if pulse_block(history, pulse) is some(block) {
+        obstacles.push(block.obstacle)
+      }
+    }
+
+    if is_alive { continue }
+    var ending = Ending.dead_end
+    if obstacles.has(:collision) { ending = :blocked(:collision) }
+    if obstacles.has(:wake) { ending = :blocked(:wake) }
+    Firing { cell, time, wave, .. } = firing
+    deaths.push(Death { firing: id, cell, time, wave, ending })
+  }
+
+  deaths
+}
+
+fn stimulus_block(history: History, wave: Int, cell: Int) -> Block? {
+  cause: Cause = :stimulus(wave)
+  if history.firings.any(firing => firing.cell == cell and firing.cause == cause) { return none }
+  time = history.stimuli[wave].time
+  blocker = latest_firing(history, cell, time)
+  obstacle: Obstacle = if history.firings[blocker].time < time { :wake } else { :collision }
+  Block { cell, time, cause, wave, blocker, obstacle }
+}
+
+fn pulse_block(history: History, pulse: Pulse) -> Block? {
+  if goes_on(history, pulse) { return none }
+  sender = history.firings[pulse.sender]
+  link = history.tissue.links[pulse.link]
+  time = sender.time + link.delay
+  blocker = latest_firing(history, link.to, time)
+  met = history.firings[blocker]
+  is_crossing = history.tissue.links.any(back => {
+    back.from == met.cell and back.to == sender.cell and met.time + back.delay >= sender.time
+  })
+
+  is_front = blocker != pulse.sender and (met.time >= sender.time or is_crossing)
+  if is_front and met.wave == sender.wave { return none }
+  obstacle: Obstacle = if is_front { :collision } else { :wake }
+  Block { cell: link.to, time, cause: :pulse(pulse), wave: sender.wave, blocker, obstacle }
+}
+
+// Whether the pulse fired its cell, or its own wave got there first by a faster path.
+fn goes_on(history: History, pulse: Pulse) -> Bool {
+  if history.firings.any(firing => firing.cause == :pulse(pulse)) { return true }
+  sender = history.firings[pulse.sender]
+  link = history.tissue.links[pulse.link]
+  met = history.firings[latest_firing(history, link.to, sender.time + link.delay)]
+  met.wave == sender.wave and met.time > sender.time
+}
+
+fn latest_firing(history: History, cell: Int, time: Int) -> Int {
+  history.firings.find_last_where(firing => firing.cell == cell and firing.time <= time)
+    else panic("a cell that something has reached has fired")
+}
