@@ -1,5 +1,5 @@
-import waves { History, Link, RecoveryTable, Row, Tissue }
-import ./helpers { Setup, one_way_loop, poke, steady }
+import waves { Circuit, History, Link, RecoveryTable, Row, Tissue }
+import ./helpers { Setup, busy_setup, one_way, one_way_loop, poke, steady }
 
 fn circuit_cells(history: History) -> List<List<Size>> {
   history.circuits().map(circuit => circuit.cells)
@@ -15,6 +15,20 @@ test "separate loops are separate circuits, in the order that they closed" {
   links = one_way_loop([0, 1, 2, 3]) + one_way_loop([4, 5, 6])
   history = waves.run(steady(7, links, 3), [poke(0, 0), poke(0, 4)], 40)
   expect circuit_cells(history) == [[4, 5, 6], [0, 1, 2, 3]]
+}
+
+test "a circuit that closed first comes first, even if it has fewer reentries" {
+  links = one_way_loop([0, 1]) + [one_way(2, 2, 5)]
+  history = waves.run(steady(3, links, 2), [poke(0, 2), poke(4, 0)], 20)
+  expect circuit_cells(history) == [[2], [0, 1]]
+  expect history.circuits().map(circuit => circuit.reentries.size) == [4, 15]
+}
+
+test "a loop is one circuit, whichever of two parallel links it uses" {
+  links = one_way_loop([0, 1, 2]) + [one_way(2, 0, 2)]
+  history = waves.run(steady(3, links, 1), [poke(0, 0)], 4)
+  expect history.reentries().map(reentry => reentry.period).sorted() == [3, 3, 4]
+  expect circuit_cells(history) == [[0, 1, 2]]
 }
 
 test "two cells echo if they recover within their link's round trip" {
@@ -48,5 +62,21 @@ test "each reentry is in one circuit, whose cells are those of its loop" (setup:
       expect history.cells_of(history.loop_of(reentry))
         == circuit.cells[start..] + circuit.cells[..start + 1]
     }
+  }
+}
+
+test "circuits match a walk around every reentry's loop" (setup: Setup, seed: u64) {
+  for history in [setup.run(), busy_setup(seed).run()] {
+    var expected = List<Circuit>()
+    for reentry in history.reentries() {
+      var cells = history.cells_of(history.loop_of(reentry)[1..])
+      while cells.first() != cells.min() { cells = cells[1..] + cells[..1] }
+      match expected.find_where(circuit => circuit.cells == cells) {
+        some(at) => expected[at].reentries.push(reentry)
+        none => expected.push(Circuit { cells, reentries: [reentry] })
+      }
+    }
+
+    expect history.circuits() == expected
   }
 }

@@ -1,5 +1,5 @@
-import waves { History, Link, Reentry }
-import ./helpers { Setup, one_way, one_way_loop, poke, steady }
+import waves { Firing, History, Link, Reentry }
+import ./helpers { Setup, busy_setup, one_way, one_way_loop, poke, steady }
 
 fn loops(history: History) -> List<List<Size>> {
   history.reentries().map(reentry => history.cells_of(history.loop_of(reentry)))
@@ -12,6 +12,12 @@ test "a wave reenters a loop that's as long as the recovery, and not a shorter o
     == Reentry { earlier: 0, later: 3, cell: 0, time: 3, period: 3, wave: 0 }
   expect loops(history) == [[0, 1, 2, 0], [1, 2, 0, 1]]
   expect loops(waves.run(steady(3, links, 4), [poke(0, 0)], 99)).is_empty()
+}
+
+test "a reentry belongs to the wave that went around" {
+  history = waves.run(steady(3, one_way_loop([1, 2]), 2), [poke(0, 0), poke(5, 2)], 7)
+  expect history.reentries()
+    == [Reentry { earlier: 1, later: 3, cell: 2, time: 7, period: 2, wave: 1 }]
 }
 
 test "firing again isn't a reentry if another stimulus caused it" {
@@ -38,8 +44,23 @@ test "a loop with a smaller one inside it is left out" {
   expect loops(history) == [[1, 2, 1], [2, 1, 2]]
 }
 
-test "reentries match a search of every chain" (setup: Setup) {
-  history = setup.run()
+test "reentries match a search of every chain" (setup: Setup, seed: u64) {
+  for history in [setup.run(), busy_setup(seed).run()] {
+    expected = search_for_loops(history)
+    expect history.reentries().map(reentry => history.loop_of(reentry)) == expected
+    expect history.reentries() == expected.map(ids => reentry_around(history, ids))
+  }
+}
+
+fn reentry_around(history: History, ids: [Size]) -> Reentry {
+  earlier = ids[0]
+  later = ids[ids.size - 1]
+  Firing { cell, time, wave, .. } = history.firings[earlier]
+  period = history.firings[later].time - time
+  Reentry { earlier, later, cell, time: time + period, period, wave }
+}
+
+fn search_for_loops(history: History) -> List<List<Size>> {
   var expected = List<List<Size>>()
   for id, firing in history.firings {
     chain = history.chain_to(id)
@@ -48,7 +69,7 @@ test "reentries match a search of every chain" (setup: Setup) {
     if Set.of(cells[start..]).size == cells.size - start { expected.push(copy chain[start..]) }
   }
 
-  expect history.reentries().map(reentry => history.loop_of(reentry)) == expected
+  expected
 }
 
 test "a chain passes through some cell twice exactly when it has a reentry" (setup: Setup) {
