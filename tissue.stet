@@ -31,18 +31,33 @@ pub type Tissue {
     0 <= link.from < @cell_count and 0 <= link.to < @cell_count and 0 <= link.delay <= max_ticks
   }
   claim @links_from.size == @cell_count and is_index_of(@links_from, @links)
+  claim is_longest_delay(@longest_delay, @links)
 
+// Each link is listed once, under the cell that it leaves, and in the order that it was given.
 spec fn is_index_of(links_from: [List<Size>], links: [Link]) -> Bool {
   (every cell, ids in links_from {
-    every id in ids { id < links.size and links[id].from == cell }
+    (every id in ids { id < links.size and links[id].from == cell }) and every j in 0..ids.size {
+      every i in 0..j { ids[i] < ids[j] }
+    }
   })
     and every id, link in links {
       0 <= link.from < links_from.size and links_from[link.from].has(id)
     }
 }
 
+spec fn is_longest_delay(longest: Int, links: [Link]) -> Bool {
+  (every link in links { link.delay <= longest })
+    and (longest == 0 or any link in links { link.delay == longest })
+}
+
+spec fn fits(link: Link, cell_count: Int) -> Bool {
+  0 <= link.from < cell_count and 0 <= link.to < cell_count and 0 <= link.delay <= max_ticks
+}
+
 pub fn Tissue.new(cell_count: Int, take links: List<Link>, take recovery: RecoveryTable) -> Tissue
     fails TissueProblem {
+  claim succeeds
+    == (Size.of(cell_count) is not none and every link in old links { fits(link, cell_count) })
   claim if succeeds {
     result.cell_count == cell_count
       and result.links == old links
@@ -68,6 +83,10 @@ pub fn Link.both_ways(a: Int, b: Int, delay: Int) -> List<Link> {
 
 // Returns links that join each cell both ways to the next, and the last to the first.
 pub fn Link.ring(cell_count: Size, delay: Int) -> List<Link> {
+  claim every link in result {
+    link.delay == delay and 0 <= link.from < cell_count and 0 <= link.to < cell_count
+  }
+
   var links = List<Link>()
   for cell in 0..cell_count {
     links += Link.both_ways(cell, (cell + 1) % cell_count, delay)
@@ -79,6 +98,10 @@ pub fn Link.ring(cell_count: Size, delay: Int) -> List<Link> {
 // Returns links that join each cell of a rectangle both ways to the four beside it. The cell in
 // column x and row y is number y * width + x.
 pub fn Link.sheet(width: Size, height: Size, delay: Int) -> List<Link> {
+  claim every link in result {
+    link.delay == delay and 0 <= link.from < width * height and 0 <= link.to < width * height
+  }
+
   var links = List<Link>()
   for y in 0..height {
     for x in 0..width {

@@ -21,6 +21,36 @@ test "a sheet doesn't wrap around at its edges" {
     == [[1, 3], [0, 2, 4], [1, 5], [0, 4], [1, 3, 5], [2, 4]]
 }
 
+test "a sheet has one link each way between cells that touch, with the delay that was asked for" {
+  width = each(0..5)
+  height = each(0..5)
+  delay = each(0, 7)
+  var expected = List<Link>()
+  for from in 0..width * height {
+    for to in 0..width * height {
+      distance = (from % width - to % width).abs() + (from / width - to / width).abs()
+      if distance == 1 { expected.push(Link { from, to, delay }) }
+    }
+  }
+
+  expect Link.sheet(width, height, delay).sorted_by(link => (link.from, link.to)) == expected
+}
+
+test "a ring has one link each way between cells that touch, with the delay that was asked for" {
+  size = each(3..7)
+  delay = each(0, 7)
+  var expected = List<Link>()
+  for from in 0..size {
+    for to in 0..size {
+      if (from - to).abs() == 1 or (from - to).abs() == size - 1 {
+        expected.push(Link { from, to, delay })
+      }
+    }
+  }
+
+  expect Link.ring(size, delay).sorted_by(link => (link.from, link.to)) == expected
+}
+
 test "a tissue may be empty, but no smaller" {
   expect tissue_of(0, Link.ring(0, 1) + Link.sheet(0, 3, 1)).links.is_empty()
   expect tissue_of(-1, []) fails :bad_cell_count(-1)
