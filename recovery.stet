@@ -32,8 +32,17 @@ pub type RecoveryTable { pub readonly rows: List<Row> }
     every i in 0..j { @rows[i].rest < @rows[j].rest or @rows[i] == @rows[j] }
   }
 
+spec fn is_usable(rows: [Row]) -> Bool {
+  rows.size > 0 and every row in rows {
+    0 <= row.rest <= max_ticks
+      and 1 <= row.recovery <= max_ticks
+      and every other in rows { other.rest != row.rest or other == row }
+  }
+}
+
 // The rows may be in any order.
 pub fn RecoveryTable.new(rows: [Row]) -> RecoveryTable fails TableProblem {
+  claim succeeds == is_usable(rows)
   claim if succeeds { is_permutation(result.rows, rows) }
 
   if rows.is_empty() { fail :no_rows }
@@ -59,6 +68,17 @@ pub fn RecoveryTable.recovery_after(self, rest: Int?) -> Ticks {
     if rest == row.rest { result == row.recovery }
   }
 
+  claim if rest is some(ticks) and ticks <= @rows[0].rest { result == @rows[0].recovery }
+  claim if (rest else max_ticks) >= @rows[@rows.size - 1].rest {
+    result == @rows[@rows.size - 1].recovery
+  }
+
+  claim every i in 1..@rows.size {
+    if rest is some(ticks) and @rows[i - 1].rest <= ticks < @rows[i].rest {
+      is_line_rounded_up(@rows[i - 1], @rows[i], ticks, result)
+    }
+  }
+
   last = @rows[@rows.size - 1]
   ticks = rest else return last.recovery
   next = @rows.partition_point(row => row.rest <= ticks)
@@ -67,12 +87,21 @@ pub fn RecoveryTable.recovery_after(self, rest: Int?) -> Ticks {
   interpolate(@rows[next - 1], @rows[next], ticks)
 }
 
+// Whether `recovery` is on the line between two rows, or less than a tick above it. Both sides are
+// multiplied by the distance between the rows, to keep them whole.
+spec fn is_line_rounded_up(low: Row, high: Row, rest: Int, recovery: Int) -> Bool {
+  span = high.rest - low.rest
+  line = low.recovery * span + (high.recovery - low.recovery) * (rest - low.rest)
+  (recovery - 1) * span < line <= recovery * span
+}
+
 // Rounds up, so that a cell never fires sooner than the line between the two rows allows.
 fn interpolate(low: Row, high: Row, rest: Int) -> Int {
   require 0 <= low.rest <= rest < high.rest <= max_ticks
   require 1 <= low.recovery <= max_ticks and 1 <= high.recovery <= max_ticks
   claim min(low.recovery, high.recovery) <= result <= max(low.recovery, high.recovery)
   claim if rest == low.rest { result == low.recovery }
+  claim is_line_rounded_up(low, high, rest, result)
 
   span = i128(high.rest - low.rest)
   weighted = i128(low.recovery) * (high.rest - rest) + i128(high.recovery) * (rest - low.rest)
