@@ -25,6 +25,7 @@ fn find_firings(
   until: Ticks,
   max_firings: Size?,
 ) -> List<Firing> fails RunProblem {
+  claim if max_firings is some(limit) { fails or result.size <= limit } else { succeeds }
   claim if succeeds { is_in_time_order(result) and respects_recovery(result) }
   claim if succeeds { follows_table(tissue.recovery, result) }
   claim if succeeds { loses_nothing(tissue.links, stimuli, result, until) }

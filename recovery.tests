@@ -42,3 +42,15 @@ test "a table needs a row, and numbers that are in range" {
   expect table_of([(each(-1, max_ticks + 1), 5)]) fails :bad_rest(_)
   expect table_of([(0, each(0, -1, max_ticks + 1))]) fails :bad_recovery(_)
 }
+
+fn refusal(rows: [(Int, Int)]) -> Text {
+  _ = table_of(rows) catch e { return "{e}" }
+  "accepted"
+}
+
+test "a refusal says which row was wrong" {
+  expect refusal([]) == "the recovery table has no rows"
+  expect refusal([(1, 2), (-3, 4)]) == "a rest of -3 isn't from 0 to {max_ticks}"
+  expect refusal([(1, 2), (3, 0)]) == "a recovery of 0 isn't from 1 to {max_ticks}"
+  expect refusal([(1, 2), (1, 4)]) == "a rest of 1 has two recoveries, 2 and 4"
+}

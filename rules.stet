@@ -2,6 +2,12 @@
 
 part of waves
 
+spec fn are_in_range(stimuli: [Stimulus], cell_count: Int) -> Bool {
+  every stimulus in stimuli {
+    0 <= stimulus.time <= max_ticks and every cell in stimulus.cells { 0 <= cell < cell_count }
+  }
+}
+
 spec fn is_in_time_order(firings: [Firing]) -> Bool {
   every later in 0..firings.size {
     every earlier in 0..later { firings[earlier].time <= firings[later].time }

@@ -65,3 +65,16 @@ test "a link has to join cells that exist" {
 test "a delay has to be in range" {
   expect tissue_of(2, Link.both_ways(0, 1, each(-1, max_ticks + 1))) fails :bad_delay(_)
 }
+
+fn refusal(cell_count: Int, links: [Link]) -> Text {
+  _ = tissue_of(cell_count, links) catch e { return "{e}" }
+  "accepted"
+}
+
+test "a refusal says which link was wrong" {
+  expect refusal(-2, []) == "a tissue can't have -2 cells"
+  expect refusal(2, Link.both_ways(0, 1, 1) + Link.both_ways(1, 2, 1))
+    == "the link from 1 to 2 names a cell that isn't there"
+  expect refusal(2, Link.both_ways(0, 1, -5))
+    == "the delay of -5 from cell 0 to 1 isn't from 0 to {max_ticks}"
+}

@@ -53,6 +53,7 @@ pub type History {
   claim has_true_causes(@tissue.links, @stimuli, @firings) and senders_come_first(@firings)
   claim loses_nothing(@tissue.links, @stimuli, @firings, @until)
   claim every firing in @firings { firing.cell < @tissue.cell_count and firing.time <= @until }
+  claim are_in_range(@stimuli, @tissue.cell_count)
 
 pub data UnknownCell { wave: WaveId, cell: Int }
 
@@ -80,6 +81,13 @@ pub fn run(
     identical(result.tissue, old tissue) and result.stimuli == old stimuli and result.until == until
   }
 
+  spec is_in_range = 0 <= until <= max_ticks and are_in_range(old stimuli, old tissue.cell_count)
+  claim if succeeds {
+    is_in_range and result.firings.size <= (max_firings else result.firings.size)
+  }
+
+  claim if is_in_range and max_firings is none { succeeds }
+
   end = Ticks.of(until) else fail :bad_time(until)
   check_stimuli(stimuli, tissue.cell_count)
   firings = find_firings(tissue, stimuli, end, max_firings)
@@ -88,6 +96,8 @@ pub fn run(
 }
 
 fn check_stimuli(stimuli: [Stimulus], cell_count: Size) fails RunProblem {
+  claim succeeds == are_in_range(stimuli, cell_count)
+
   for wave, stimulus in stimuli {
     if not 0 <= stimulus.time <= max_ticks { fail :bad_time(stimulus.time) }
     if stimulus.cells.first_where(cell => not 0 <= cell < cell_count) is some(cell) {

@@ -1,5 +1,5 @@
 import waves { Cause, Firing, History, Link, Pulse, RecoveryTable, Row, Stimulus, Tissue }
-import ./helpers { Setup, one_way, poke, steady, timeline }
+import ./helpers { Setup, busy_setup, one_way, poke, steady, timeline }
 
 test "a pulse travels down a line, and doesn't come back" {
   history = waves.run(steady(3, Link.sheet(3, 1, 2), 10), [poke(5, 0)], 100)
@@ -47,6 +47,15 @@ test "a run fails if it needs more firings than its limit" {
   expect waves.run(tissue, [poke(0, 0)], waves.max_ticks, max_firings: 3) fails :too_many_firings(3)
 }
 
+test "a limit that's just enough changes nothing, and blocked pulses don't use it up" (seed: u64) {
+  history = busy_setup(seed).run()
+  History { tissue, stimuli, until, firings, .. } = history
+  expect waves.run(tissue, stimuli, until, max_firings: firings.size).firings == firings
+  if Size.of(firings.size - 1) is some(limit) {
+    expect waves.run(tissue, stimuli, until, max_firings: limit) fails :too_many_firings(_)
+  }
+}
+
 test "times have to be in range, and stimuli have to name cells that exist" {
   tissue = steady(2, [], 1)
   time = each(-1, waves.max_ticks + 1)
@@ -55,9 +64,23 @@ test "times have to be in range, and stimuli have to name cells that exist" {
   expect waves.run(tissue, [poke(0, 0), poke(9, each(-1, 2))], 5) fails :unknown_cell(_)
 }
 
-test "a run matches a model that steps through every tick" (setup: Setup) {
-  history = setup.run()
-  expect history.firings == model_firings(history.tissue, history.stimuli, setup.until)
+fn refusal(stimuli: [Stimulus], until: Int) -> Text {
+  _ = waves.run(steady(2, [], 1), stimuli, until, max_firings: 1) catch e { return "{e}" }
+  "accepted"
+}
+
+test "a refusal says what was wrong" {
+  expect refusal([], -3) == "the time -3 isn't from 0 to 1000000000000000000"
+  expect refusal([poke(-4, 0)], 5) == "the time -4 isn't from 0 to 1000000000000000000"
+  expect refusal([poke(0, 0), Stimulus { time: 9, cells: [0, 7] }], 5)
+    == "stimulus 1 names cell 7, which isn't there"
+  expect refusal([poke(0, 0), poke(0, 1)], 5) == "the run needs more than max_firings, which is 1"
+}
+
+test "a run matches a model that steps through every tick" (setup: Setup, seed: u64) {
+  for history in [setup.run(), busy_setup(seed).run()] {
+    expect history.firings == model_firings(history.tissue, history.stimuli, history.until)
+  }
 }
 
 fn model_firings(tissue: Tissue, stimuli: [Stimulus], until: Int) -> List<Firing> {
