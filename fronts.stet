@@ -32,6 +32,8 @@ pub fn History.fronts_at(self, time: Int) -> List<Front> {
 // Returns the firing that the cell is recovering from at this time, or none if it's rested.
 pub fn History.recovering_from(self, cell: Int, time: Int) -> FiringId? {
   require 0 <= cell < @tissue.cell_count and 0 <= time <= @until
+  claim if result is some(id) { id < @firings.size }
+  claim every id, firing in @firings { (result == id) == occupies(firing, cell, time) }
 
   ids = @firings_by_cell[cell]
   latest = try ids.get(ids.partition_point(id => @firings[id].time <= time) - 1)
@@ -40,15 +42,23 @@ pub fn History.recovering_from(self, cell: Int, time: Int) -> FiringId? {
 
 // Whether every stimulus and pulse has arrived, so that a longer run would find nothing more.
 pub fn History.is_finished(self) -> Bool {
+  claim result
+    == ((every stimulus in @stimuli { stimulus.time <= @until })
+      and every firing in @firings { not is_sending(@tissue.links, firing, @until) })
+
   @stimuli.all(stimulus => stimulus.time <= @until)
     and not @firings.any(firing => @has_pulse_after(firing, @until))
 }
 
 fn History.has_pulse_after(self, firing: Firing, time: Int) -> Bool {
+  claim result == is_sending(@tissue.links, firing, time)
+
   @tissue.links_from[firing.cell].any(id => firing.time + @tissue.links[id].delay > time)
 }
 
 fn index_by_cell(firings: [Firing], cell_count: Size) -> List<List<FiringId>> {
+  claim result.size == cell_count and is_index_by_cell(result, firings)
+
   var by_cell = List.filled(cell_count, List<FiringId>())
   for id, firing in firings { by_cell[firing.cell].push(id) }
   by_cell

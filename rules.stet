@@ -82,6 +82,29 @@ spec fn follows_table(recovery: RecoveryTable, firings: [Firing]) -> Bool {
   }
 }
 
+spec fn is_rising(ids: [FiringId]) -> Bool {
+  every j in 0..ids.size {
+    every i in 0..j { ids[i] < ids[j] }
+  }
+}
+
+// Each firing is listed once, under its own cell, and in the order that it fired.
+spec fn is_index_by_cell(by_cell: [List<FiringId>], firings: [Firing]) -> Bool {
+  (every cell, ids in by_cell {
+    is_rising(ids) and every id in ids { id < firings.size and firings[id].cell == cell }
+  }) and every id, firing in firings { firing.cell < by_cell.size and by_cell[firing.cell].has(id) }
+}
+
+// Whether the cell fires at this time in this firing, or is still recovering from it.
+spec fn occupies(firing: Firing, cell: Int, time: Int) -> Bool {
+  firing.cell == cell and firing.time <= time < firing.recovered_at
+}
+
+// Whether one of a firing's pulses arrives after this time.
+spec fn is_sending(links: [Link], firing: Firing, time: Int) -> Bool {
+  any link in links { link.from == firing.cell and firing.time + link.delay > time }
+}
+
 // Whether the cell fires at this time, or is still recovering.
 spec fn is_busy(firings: [Firing], cell: Int, time: Int) -> Bool {
   any firing in firings {

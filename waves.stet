@@ -53,6 +53,7 @@ pub type History {
   claim has_true_causes(@tissue.links, @stimuli, @firings) and senders_come_first(@firings)
   claim loses_nothing(@tissue.links, @stimuli, @firings, @until)
   claim every firing in @firings { firing.cell < @tissue.cell_count and firing.time <= @until }
+  claim @firings_by_cell.size == @tissue.cell_count and is_index_by_cell(@firings_by_cell, @firings)
   claim are_in_range(@stimuli, @tissue.cell_count)
 
 pub data UnknownCell { wave: WaveId, cell: Int }
