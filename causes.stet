@@ -46,6 +46,7 @@ fn History.chain_since(self, start: FiringId, id: FiringId) -> List<FiringId> {
 
 pub fn History.cells_of(self, ids: [FiringId]) -> List<Size> {
   require ids.all(id => id < @firings.size)
+  claim result.size == ids.size and every i, id in ids { result[i] == @firings[id].cell }
 
   ids.map(id => @firings[id].cell)
 }

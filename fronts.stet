@@ -10,23 +10,59 @@ pub data Front { wave: WaveId, firings: List<FiringId>, cells: List<Size> }
 // has to be in the run, since an empty answer for a later one would look as if the waves had died.
 pub fn History.fronts_at(self, time: Int) -> List<Front> {
   require 0 <= time <= @until
+  claim result.strictly_sorted((a, b) => a.wave < b.wave)
+  claim every front in result {
+    are_on_front(@tissue.links, @firings, front.firings, front.wave, time)
+  }
+
+  claim every front in result { has_its_cells(@firings, front) }
+  claim every id, firing in @firings {
+    if is_on_front(@tissue.links, firing, time) {
+      any front in result { front.firings.has(id) }
+    }
+  }
+
+  var fronts = @front_firings(time).map((wave, firings) => @front_of(wave, firings))
+  fronts.sort_by(front => front.wave)
+  fronts
+}
+
+// Returns the firings that are on each moving wave's front.
+fn History.front_firings(self, time: Ticks) -> Map<WaveId, List<FiringId>> {
+  claim every wave, ids in result { are_on_front(@tissue.links, @firings, ids, wave, time) }
+  claim every id, firing in @firings {
+    if is_on_front(@tissue.links, firing, time) {
+      result.get(firing.wave) is some(ids) and ids.has(id)
+    }
+  }
 
   start = @firings.partition_point(firing => firing.time < time - @tissue.longest_delay)
   end = @firings.partition_point(firing => firing.time <= time)
   var by_wave = Map<WaveId, List<FiringId>>()
   for id in start..end {
+    invariant every wave, ids in by_wave {
+      are_on_front(@tissue.links, @firings, ids, wave, time) and every done in ids { done < id }
+    }
+
+    invariant every done in start..id {
+      if is_on_front(@tissue.links, @firings[done], time) {
+        by_wave.get(@firings[done].wave) is some(ids) and ids.has(done)
+      }
+    }
+
     firing = @firings[id]
     if firing.time == time or @has_pulse_after(firing, time) {
       by_wave.get_or_insert(firing.wave, []).push(id)
     }
   }
 
-  var fronts = by_wave.map((wave, firings) => {
-    Front { wave, firings, cells: Set.of(@cells_of(firings)).keys() }
-  })
+  by_wave
+}
 
-  fronts.sort_by(front => front.wave)
-  fronts
+fn History.front_of(self, wave: WaveId, firings: [FiringId]) -> Front {
+  claim result.wave == wave and result.firings == firings and has_its_cells(@firings, result)
+
+  Front { wave, firings, cells: Set.of(@cells_of(firings)).keys() }
 }
 
 // Returns the firing that the cell is recovering from at this time, or none if it's rested.

@@ -164,3 +164,29 @@ spec fn is_spent(links: [Link], firings: [Firing], id: Int, until: Int) -> Bool 
       link.from != firings[id].cell or firings[id].time + link.delay <= until
     }
 }
+
+spec fn is_on_front(links: [Link], firing: Firing, time: Int) -> Bool {
+  firing.time == time or (firing.time < time and is_sending(links, firing, time))
+}
+
+// Whether these are some of a wave's firings, in order, that are on its front at this time.
+spec fn are_on_front(
+  links: [Link],
+  firings: [Firing],
+  ids: [FiringId],
+  wave: Int,
+  time: Int,
+) -> Bool {
+  ids.size > 0 and is_rising(ids) and every id in ids {
+    id < firings.size and firings[id].wave == wave and is_on_front(links, firings[id], time)
+  }
+}
+
+// Whether a front's `cells` are those of its firings, once each.
+spec fn has_its_cells(firings: [Firing], front: Front) -> Bool {
+  front.cells.all_distinct(cell => cell)
+    and (every id in front.firings { id < firings.size and front.cells.has(firings[id].cell) })
+    and every cell in front.cells {
+      any id in front.firings { id < firings.size and firings[id].cell == cell }
+    }
+}
