@@ -24,10 +24,28 @@ type Fate = on_its_way | went_on | absorbed | blocked(Block)
 // Returns the blocked stimuli and pulses, in time order. A pulse that only meets its own wave's
 // front, as those that go backward do, isn't blocked.
 pub fn History.blocks(self) -> List<Block> {
+  claim every block in result { @is_block(block) }
+  claim every block: Block {
+    if @is_block(block) { result.has(block) }
+  }
+
+  claim result.all_distinct(block => (block.cause, block.cell))
+  claim result.sorted((a, b) => a.time < b.time)
+
+  // Nothing is reported as blocked at a cell that it fired.
+  claim every block in result {
+    every firing in @firings { firing.cell != block.cell or firing.cause != block.cause }
+  }
+
   var blocks = @blocked_stimuli()
   delays_back = return_delays(@tissue.links)
   for sender, firing in @firings {
-    for link in @tissue.links_from[firing.cell] {
+    invariant @has_blocks_up_to(blocks, sender, [])
+
+    links = @tissue.links_from[firing.cell]
+    for at, link in links {
+      invariant @has_blocks_up_to(blocks, sender, links[..at])
+
       if @fate_of(Pulse { sender, link }, delays_back) is :blocked(block) { blocks.push(block) }
     }
   }
@@ -37,11 +55,18 @@ pub fn History.blocks(self) -> List<Block> {
 }
 
 fn History.blocked_stimuli(self) -> List<Block> {
+  claim @has_blocks_up_to(result, 0, [])
+
   var blocks = List<Block>()
   for wave, stimulus in @stimuli {
+    invariant @has_stimulus_blocks_up_to(blocks, wave, [])
+
     time = stimulus.time
     if time > @until { continue }
-    for cell in Set.of(stimulus.cells) {
+    cells = Set.of(stimulus.cells).keys()
+    for at, cell in cells {
+      invariant @has_stimulus_blocks_up_to(blocks, wave, cells[..at])
+
       blocker = @firing_met(cell, time)
       met = @firings[blocker]
       if met.cause == :stimulus(wave) { continue }
@@ -54,6 +79,12 @@ fn History.blocked_stimuli(self) -> List<Block> {
 }
 
 fn History.fate_of(self, pulse: Pulse, delays_back: [Int]) -> Fate {
+  proved require are_return_delays(@tissue.links, delays_back) and @was_sent(pulse)
+  claim if result is :blocked(block) { @is_block(block) and block.cause == :pulse(pulse) }
+  claim every block: Block {
+    if @is_block(block) and block.cause == :pulse(pulse) { result == :blocked(block) }
+  }
+
   sender = @firings[pulse.sender]
   link = @tissue.links[pulse.link]
   time = sender.time + link.delay
@@ -81,14 +112,28 @@ fn History.fate_of(self, pulse: Pulse, delays_back: [Int]) -> Fate {
 
 // Returns the firing that an arrival caused, or else the one that stopped it.
 fn History.firing_met(self, cell: Int, time: Int) -> FiringId {
+  claim result < @firings.size
+  claim every id, firing in @firings { (result == id) == occupies(firing, cell, time) }
+
   @recovering_from(cell, time) else panic("whatever reaches a rested cell fires it")
 }
 
 // Returns, for each link, the longest delay of any link that goes the opposite way, or 0 if none
 // does.
 fn return_delays(links: [Link]) -> List<Int> {
+  proved require every link in links { link.delay >= 0 }
+  claim are_return_delays(links, result)
+
   var longest = Map<(Int, Int), Int>()
-  for link in links {
+  for at, link in links {
+    invariant every done in links[..at] {
+      longest.get((done.from, done.to)) is some(delay) and done.delay <= delay
+    }
+
+    invariant every (from, to), delay in longest {
+      any done in links[..at] { done.from == from and done.to == to and done.delay == delay }
+    }
+
     edit delay = longest.get_or_insert((link.from, link.to), link.delay)
     delay = max(delay, link.delay)
   }

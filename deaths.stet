@@ -51,6 +51,8 @@ fn History.mark_senders(self) -> List<Bool> {
 
 // Returns none if the wave went on, or still may. A wake outranks a collision.
 fn History.ending_of(self, sender: FiringId, delays_back: [Int]) -> Ending? {
+  proved require are_return_delays(@tissue.links, delays_back)
+
   var ending = Ending.dead_end
   for link in @tissue.links_from[@firings[sender].cell] {
     match @fate_of(Pulse { sender, link }, delays_back) {

@@ -190,3 +190,38 @@ spec fn has_its_cells(firings: [Firing], front: Front) -> Bool {
       any id in front.firings { id < firings.size and firings[id].cell == cell }
     }
 }
+
+// Whether a pulse fired the cell that it reached, or its wave came there by a faster path after the
+// pulse had left. `met` is the firing that occupied that cell when it arrived.
+spec fn goes_on(pulse: Pulse, sender: Firing, met: Firing) -> Bool {
+  met.cause == :pulse(pulse) or (met.wave == sender.wave and met.time > sender.time)
+}
+
+// Whether `met` fired no earlier than the sender, or its own pulse was then still on the way there.
+spec fn is_oncoming(links: [Link], sender: Firing, met: Firing) -> Bool {
+  met.time >= sender.time or any back in links {
+    back.from == met.cell and back.to == sender.cell and met.time + back.delay >= sender.time
+  }
+}
+
+// What stops a pulse that reaches a cell which `blocker` occupies, or none if it isn't blocked.
+spec fn History.obstacle_to(self, pulse: Pulse, blocker: FiringId) -> Obstacle? {
+  sender = @firings.get(pulse.sender) else return none
+  met = @firings.get(blocker) else return none
+  if goes_on(pulse, sender, met) { return none }
+  if blocker == pulse.sender or not is_oncoming(@tissue.links, sender, met) { return :wake }
+  if met.wave == sender.wave { none } else { :collision }
+}
+
+// Whether this really happened, with every field as it's given.
+spec fn History.is_block(self, block: Block) -> Bool {
+  block.time <= @until
+    and reaches(@tissue.links, @stimuli, @firings, block.cause, block.wave, block.cell, block.time)
+    and block.blocker < @firings.size
+    and occupies(@firings[block.blocker], block.cell, block.time)
+    and match block.cause {
+      :stimulus(_) => @firings[block.blocker].cause != block.cause
+        and (block.obstacle == :collision) == (@firings[block.blocker].time == block.time)
+      :pulse(pulse) => @obstacle_to(pulse, block.blocker) == block.obstacle
+    }
+}

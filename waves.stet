@@ -4,7 +4,7 @@
 pub module
 
 part rules, engine, causes, fronts, blocks, deaths, reentry, circuits
-part proofs/engine_state
+part proofs/engine_state, proofs/block_search
 
 import ./recovery
 import ./tissue

@@ -1,0 +1,52 @@
+// What's true partway through the search for blocks.
+
+part of waves
+
+spec fn are_return_delays(links: [Link], delays: [Int]) -> Bool {
+  delays.size == links.size and every id, link in links {
+    delays[id] >= 0
+      and (every back in links {
+        if back.from == link.to and back.to == link.from { back.delay <= delays[id] }
+      })
+      and (delays[id] == 0 or any back in links {
+        back.from == link.to and back.to == link.from and back.delay == delays[id]
+      })
+  }
+}
+
+spec fn History.was_sent(self, pulse: Pulse) -> Bool {
+  pulse.sender < @firings.size
+    and pulse.link < @tissue.links.size
+    and @tissue.links[pulse.link].from == @firings[pulse.sender].cell
+}
+
+// Stimuli come first, then the pulses of the firings before `sender`, and then its own along
+// `links`.
+spec fn is_pulse_done(block: Block, sender: Int, links: [Size]) -> Bool {
+  match block.cause {
+    :stimulus(_) => true
+    :pulse(pulse) => pulse.sender < sender or (pulse.sender == sender and links.has(pulse.link))
+  }
+}
+
+// Whether these are the blocks of every stimulus and of the pulses so far, once each.
+spec fn History.has_blocks_up_to(self, blocks: [Block], sender: Int, links: [Size]) -> Bool {
+  blocks.all_distinct(block => (block.cause, block.cell))
+    and (every block in blocks { @is_block(block) and is_pulse_done(block, sender, links) })
+    and every block: Block {
+      if @is_block(block) and is_pulse_done(block, sender, links) { blocks.has(block) }
+    }
+}
+
+spec fn is_stimulus_done(block: Block, wave: Int, cells: [Int]) -> Bool {
+  block.cause is :stimulus(id) and (id < wave or (id == wave and cells.has(block.cell)))
+}
+
+// Whether these are the blocks of the stimuli before `wave`, and of that one at `cells`, once each.
+spec fn History.has_stimulus_blocks_up_to(self, blocks: [Block], wave: Int, cells: [Int]) -> Bool {
+  blocks.all_distinct(block => (block.cause, block.cell))
+    and (every block in blocks { @is_block(block) and is_stimulus_done(block, wave, cells) })
+    and every block: Block {
+      if @is_block(block) and is_stimulus_done(block, wave, cells) { blocks.has(block) }
+    }
+}
