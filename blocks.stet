@@ -80,6 +80,7 @@ fn History.blocked_stimuli(self) -> List<Block> {
 
 fn History.fate_of(self, pulse: Pulse, delays_back: [Int]) -> Fate {
   proved require are_return_delays(@tissue.links, delays_back) and @was_sent(pulse)
+  claim (result is :on_its_way | :went_on) == @keeps_wave_alive(pulse)
   claim if result is :blocked(block) { @is_block(block) and block.cause == :pulse(pulse) }
   claim every block: Block {
     if @is_block(block) and block.cause == :pulse(pulse) { result == :blocked(block) }

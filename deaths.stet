@@ -11,6 +11,16 @@ pub data Death { firing: FiringId, cell: Size, time: Ticks, wave: WaveId, ending
 
 // Returns the deaths in time order. A firing isn't among them until all of its pulses have arrived.
 pub fn History.deaths(self) -> List<Death> {
+  claim every death in result { @is_death(death) }
+  claim every id in 0..@firings.size {
+    if @has_died_at(id) {
+      any death in result { death.firing == id }
+    }
+  }
+
+  claim result.strictly_sorted((a, b) => a.firing < b.firing)
+
+  // No wave went on from a place where it's reported dead, and none still can.
   claim every death in result {
     is_spent(@tissue.links, @firings, death.firing, @until)
       and death.cell == @firings[death.firing].cell
@@ -41,6 +51,12 @@ fn History.mark_senders(self) -> List<Bool> {
     if firing.sender() is some(sender) { result[sender] }
   }
 
+  claim every id, is_sender in result {
+    if is_sender {
+      any firing in @firings { firing.cause is :pulse(pulse) and pulse.sender == id }
+    }
+  }
+
   var is_sender = List.filled(@firings.size, false)
   for firing in @firings {
     if firing.sender() is some(sender) { is_sender[sender] = true }
@@ -52,9 +68,23 @@ fn History.mark_senders(self) -> List<Bool> {
 // Returns none if the wave went on, or still may. A wake outranks a collision.
 fn History.ending_of(self, sender: FiringId, delays_back: [Int]) -> Ending? {
   proved require are_return_delays(@tissue.links, delays_back)
+  claim (result is not none) == @has_died_at(sender)
+  claim if result is some(ending) { @is_ending(sender, ending) }
 
   var ending = Ending.dead_end
-  for link in @tissue.links_from[@firings[sender].cell] {
+  links = @tissue.links_from[@firings[sender].cell]
+  for at, link in links {
+    invariant every done in links[..at] { not @keeps_wave_alive(Pulse { sender, link: done }) }
+    invariant if ending is :blocked(obstacle) { @is_stopped_by(sender, obstacle) }
+    invariant every block: Block {
+      if @is_block(block)
+          and block.cause is :pulse(pulse)
+          and pulse.sender == sender
+          and links[..at].has(pulse.link) {
+        ending == :blocked(:wake) or ending == :blocked(block.obstacle)
+      }
+    }
+
     match @fate_of(Pulse { sender, link }, delays_back) {
       :on_its_way | :went_on => return none
       :absorbed => {}

@@ -225,3 +225,45 @@ spec fn History.is_block(self, block: Block) -> Bool {
       :pulse(pulse) => @obstacle_to(pulse, block.blocker) == block.obstacle
     }
 }
+
+// Whether this pulse was sent, and either went on or hasn't yet arrived.
+spec fn History.keeps_wave_alive(self, pulse: Pulse) -> Bool {
+  sender = @firings.get(pulse.sender) else return false
+  link = @tissue.links.get(pulse.link) else return false
+  time = sender.time + link.delay
+  link.from == sender.cell
+    and (time > @until
+      or any met in @firings { occupies(met, link.to, time) and goes_on(pulse, sender, met) })
+}
+
+spec fn History.has_died_at(self, sender: FiringId) -> Bool {
+  every link in 0..@tissue.links.size { not @keeps_wave_alive(Pulse { sender, link }) }
+}
+
+// Whether this obstacle blocked one of the firing's pulses.
+spec fn History.is_stopped_by(self, sender: FiringId, obstacle: Obstacle) -> Bool {
+  any block: Block {
+    @is_block(block)
+      and block.obstacle == obstacle
+      and block.cause is :pulse(pulse)
+      and pulse.sender == sender
+  }
+}
+
+spec fn History.is_ending(self, sender: FiringId, ending: Ending) -> Bool {
+  match ending {
+    :blocked(:wake) => @is_stopped_by(sender, :wake)
+    :blocked(:collision) => @is_stopped_by(sender, :collision) and not @is_stopped_by(sender, :wake)
+    :dead_end => not @is_stopped_by(sender, :collision) and not @is_stopped_by(sender, :wake)
+  }
+}
+
+// Whether this really happened, with every field as it's given.
+spec fn History.is_death(self, death: Death) -> Bool {
+  @firings.get(death.firing) is some(firing)
+    and death.cell == firing.cell
+    and death.time == firing.time
+    and death.wave == firing.wave
+    and @has_died_at(death.firing)
+    and @is_ending(death.firing, death.ending)
+}
