@@ -17,12 +17,33 @@ pub data Reentry {
 // each one's loop passes through its other cells just once.
 pub fn History.reentries(self) -> List<Reentry> {
   claim every reentry in result { is_reentry(@firings, reentry) }
+  claim every later in 0..@firings.size {
+    every earlier in 0..later {
+      if is_simple_loop(@firings, earlier, later) {
+        any reentry in result { reentry.earlier == earlier and reentry.later == later }
+      }
+    }
+  }
+
+  claim result.strictly_sorted((a, b) => a.later < b.later)
 
   earlier_visits = @earlier_visits()
 
   // For each firing, the latest start of any loop in the chain that leads to it, or -1.
   var loop_starts = List<Int>(), reentries = List<Reentry>()
   for later, firing in @firings {
+    invariant loop_starts.size == later
+      and every id, start in loop_starts { is_latest_loop_start(@firings, id, start) }
+    invariant every reentry in reentries { is_reentry(@firings, reentry) and reentry.later < later }
+    invariant reentries.strictly_sorted((a, b) => a.later < b.later)
+    invariant every end in 0..later {
+      every start in 0..end {
+        if is_simple_loop(@firings, start, end) {
+          any reentry in reentries { reentry.earlier == start and reentry.later == end }
+        }
+      }
+    }
+
     var loop_start = if firing.sender() is some(sender) { loop_starts[sender] } else { -1 }
     if earlier_visits[later] is some(earlier) and earlier > loop_start {
       Firing { cell, time, wave, .. } = firing
@@ -58,16 +79,28 @@ pub fn History.loop_of(self, reentry: Reentry) -> List<FiringId> {
 // causes, and keeps each cell's last visit on the path from the stimulus to `at`.
 fn History.earlier_visits(self) -> List<FiringId?> {
   claim result.size == @firings.size and are_revisits(@firings, result)
+  claim every later, visit in result { misses_no_visit(@firings, later, visit) }
 
   var earlier_visits = List<FiringId?>.filled(@firings.size, none)
   var last_visits = List<FiringId?>.filled(@tissue.cell_count, none)
   var at: FiringId? = none
-  for id in @depth_first_order() {
+  order = @depth_first_order()
+  for place, id in order {
+    invariant every done in order[..place] {
+      done < @firings.size and misses_no_visit(@firings, done, earlier_visits[done])
+    }
+
+    invariant last_visits.size == @tissue.cell_count
+      and has_whole_path(@firings, last_visits, earlier_visits, at)
     invariant earlier_visits.size == @firings.size and are_revisits(@firings, earlier_visits)
     invariant are_on_path(@firings, last_visits, at)
 
     firing = @firings[id]
     while at != firing.sender() {
+      invariant last_visits.size == @tissue.cell_count
+        and has_whole_path(@firings, last_visits, earlier_visits, at)
+      invariant are_on_path(@firings, last_visits, at)
+
       left = at else panic("in depth-first order, a firing's sender is on the path")
       last_visits[@firings[left].cell] = earlier_visits[left]
       at = @firings[left].sender()
@@ -100,21 +133,36 @@ spec fn are_on_path(firings: [Firing], last_visits: [FiringId?], at: FiringId?) 
 
 // Orders the firings so that each is followed at once by all those that it led to.
 fn History.depth_first_order(self) -> List<FiringId> {
+  claim every id in 0..@firings.size { result.has(id) }
+
   // First each firing counts itself and all that it led to.
   var counts = List.filled(@firings.size, 1)
   for id, firing in reverse @firings {
+    invariant counts.size == @firings.size and every parent, count in counts {
+      count == 1 + descendants(@firings, parent, max(id, parent + 1))
+    }
+
     if firing.sender() is some(sender) { counts[sender] += counts[id] }
   }
 
   // Then it takes that many places from its sender's, and keeps the first for itself.
   var order = List<FiringId>.filled(@firings.size, 0)
   var next_places = List<Int>(), next_root_place = 0
+  spec var places = List<Int>()
+  spec var ends = List<Int>()
   for id, firing in @firings {
+    invariant places.size == id and next_places.size == id and order.size == @firings.size
+    invariant every done, place in places { 0 <= place < order.size and order[place] == done }
+    invariant are_held_apart(next_places, ends, places, next_root_place)
+    invariant every done, end in ends { end == next_places[done] + descendants(@firings, done, id) }
+
     edit next = if firing.sender() is some(sender) { next_places[sender] } else { next_root_place }
     place = next
     next += counts[id]
     order[place] = id
     next_places.push(place + 1)
+    spec places = places + [place]
+    spec ends = ends + [place + counts[id]]
   }
 
   order

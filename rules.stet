@@ -150,9 +150,27 @@ spec fn is_revisit(firings: [Firing], earlier: Int, later: Int) -> Bool {
   leads_to(firings, earlier, later) and firings[earlier].cell == firings[later].cell
 }
 
+// Whether `id` is `end`, or is in the chain of causes behind it.
+spec fn is_on_chain(firings: [Firing], id: Int, end: Int) -> Bool {
+  id == end or leads_to(firings, id, end)
+}
+
+// Whether the chain from `earlier` to `later` is a loop, with no other loop inside it.
+spec fn is_simple_loop(firings: [Firing], earlier: Int, later: Int) -> Bool {
+  is_revisit(firings, earlier, later) and every end in earlier..=later {
+    every start in earlier..end {
+      if is_revisit(firings, start, end) and is_on_chain(firings, end, later) {
+        start == earlier and end == later
+      }
+    }
+  }
+}
+
 spec fn is_reentry(firings: [Firing], reentry: Reentry) -> Bool {
-  is_revisit(firings, reentry.earlier, reentry.later)
+  is_simple_loop(firings, reentry.earlier, reentry.later)
     and reentry.cell == firings[reentry.later].cell
+    and reentry.time == firings[reentry.later].time
+    and reentry.wave == firings[reentry.later].wave
     and reentry.period == firings[reentry.later].time - firings[reentry.earlier].time
 }
 

@@ -4,7 +4,7 @@
 pub module
 
 part rules, engine, causes, fronts, blocks, deaths, reentry, circuits
-part proofs/engine_state, proofs/block_search
+part proofs/engine_state, proofs/block_search, proofs/cause_tree
 
 import ./recovery
 import ./tissue
