@@ -174,6 +174,51 @@ spec fn is_reentry(firings: [Firing], reentry: Reentry) -> Bool {
     and reentry.period == firings[reentry.later].time - firings[reentry.earlier].time
 }
 
+// Whether `to` comes just after `from` in this ring of cells.
+spec fn is_next_in(cells: [Size], from: Int, to: Int) -> Bool {
+  any i in 0..cells.size {
+    cells[i] == to and cells[if i == 0 { cells.size - 1 } else { i - 1 }] == from
+  }
+}
+
+// Whether each step of the chain from `earlier` to `later` goes to the next of these cells.
+spec fn goes_around(firings: [Firing], earlier: Int, later: Int, cells: [Size]) -> Bool {
+  every id, firing in firings {
+    if earlier < id and is_on_chain(firings, id, later) and firing.cause is :pulse(pulse) {
+      pulse.sender < id and is_next_in(cells, firings[pulse.sender].cell, firing.cell)
+    }
+  }
+}
+
+// Whether a ring of cells has each of them once, and starts from the lowest.
+spec fn is_tidy_ring(cells: [Size]) -> Bool {
+  cells.size > 0 and cells.all_distinct(cell => cell) and every cell in cells { cells[0] <= cell }
+}
+
+spec fn is_circuit(firings: [Firing], circuit: Circuit) -> Bool {
+  is_tidy_ring(circuit.cells)
+    and circuit.reentries.size > 0
+    and circuit.reentries.strictly_sorted((a, b) => a.later < b.later)
+    and every reentry in circuit.reentries {
+      is_reentry(firings, reentry)
+        and goes_around(firings, reentry.earlier, reentry.later, circuit.cells)
+    }
+}
+
+// Whether no two circuits have the same cells or share a reentry, and they're in the order that
+// they first closed.
+spec fn are_apart_and_in_order(circuits: [Circuit]) -> Bool {
+  every j, second in circuits {
+    every first in circuits[..j] {
+      first.cells != second.cells
+        and first.reentries.get(0) is some(a)
+        and second.reentries.get(0) is some(b)
+        and a.later < b.later
+        and every reentry in first.reentries { not second.reentries.has(reentry) }
+    }
+  }
+}
+
 // Whether a firing caused no other, and has no pulse left that could.
 spec fn is_spent(links: [Link], firings: [Firing], id: Int, until: Int) -> Bool {
   0 <= id < firings.size
