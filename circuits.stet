@@ -9,49 +9,53 @@ pub data Circuit { cells: List<Size>, reentries: List<Reentry> }
 // Returns the circuits in the order that they first closed. Every reentry is in exactly one.
 pub fn History.circuits(self) -> List<Circuit> {
   claim every circuit in result { is_circuit(@firings, circuit) }
-  claim every reentry in @reentries() {
-    any circuit in result { circuit.reentries.has(reentry) }
+  claim are_apart_and_in_order(result)
+  claim every later in 0..@firings.size {
+    every earlier in 0..later {
+      if is_simple_loop(@firings, earlier, later) {
+        any circuit in result { has_loop(circuit.reentries, earlier, later) }
+      }
+    }
   }
 
-  claim are_apart_and_in_order(result)
+  @gather(@reentries())
+}
+
+fn History.gather(self, reentries: [Reentry]) -> List<Circuit> {
+  proved require reentries.strictly_sorted((a, b) => a.later < b.later)
+  proved require every reentry in reentries { is_reentry(@firings, reentry) }
+  claim every circuit in result { is_circuit(@firings, circuit) }
+  claim are_apart_and_in_order(result) and are_gathered(reentries, result)
 
   var circuits = List<Circuit>(), positions = Map<List<Size>, Size>()
 
   // For each reentry's earlier and later firings, the position of its circuit.
   var placed = Map<(FiringId?, FiringId?), Size>()
-  reentries = @reentries()
   for at, reentry in reentries {
     invariant every circuit in circuits { is_circuit(@firings, circuit) }
-    invariant every circuit in circuits {
-      every done in circuit.reentries { reentries[..at].has(done) }
-    }
+    invariant are_apart_and_in_order(circuits) and are_gathered(reentries[..at], circuits)
+    invariant are_positions_of(positions, circuits) and are_placed_in(@firings, placed, circuits)
 
-    invariant every done in reentries[..at] {
-      any circuit in circuits { circuit.reentries.has(done) }
-    }
-
-    invariant are_apart_and_in_order(circuits)
-    invariant every circuit in circuits { positions.has(circuit.cells) }
-    invariant every cells, i in positions { i < circuits.size and circuits[i].cells == cells }
-    invariant every ends, i in placed {
-      i < circuits.size
-        and ends.0 is some(earlier)
-        and ends.1 is some(later)
-        and is_revisit(@firings, earlier, later)
-        and goes_around(@firings, earlier, later, circuits[i].cells)
+    spec before = circuits
+    prove every circuit in circuits {
+      every done in circuit.reentries { done.later < reentry.later }
     }
 
     // If both ends have moved one step from another reentry's, this is the same circuit. So a wave
     // that keeps to one loop needs that loop walked only once.
     step_before = (@firings[reentry.earlier].sender(), @firings[reentry.later].sender())
+    proof step_keeps_circuit(@firings, reentry.earlier, reentry.later)
     position = placed.get(step_before) else {
       cells = @circuit_cells(reentry)
       if not positions.has(cells) { circuits.push(Circuit { cells, reentries: [] }) }
       positions.get_or_insert(cells, circuits.size - 1)
     }
 
+    prove position < circuits.size
+      and goes_around(@firings, reentry.earlier, reentry.later, circuits[position].cells)
     placed[(reentry.earlier, reentry.later)] = position
     circuits[position].reentries.push(reentry)
+    proof adding_keeps_circuits(@firings, before, circuits, position, reentry)
   }
 
   circuits

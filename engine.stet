@@ -28,6 +28,7 @@ fn find_firings(
   claim if max_firings is some(limit) { fails or result.size <= limit } else { succeeds }
   claim if succeeds { is_in_time_order(result) and respects_recovery(result) }
   claim if succeeds { follows_table(tissue.recovery, result) }
+  claim if succeeds { settles_ties(tissue.links, stimuli, result) }
   claim if succeeds { loses_nothing(tissue.links, stimuli, result, until) }
   claim if succeeds {
     has_true_causes(tissue.links, stimuli, result) and senders_come_first(result)
@@ -44,9 +45,11 @@ fn find_firings(
     invariant engine.has_sound_recoveries(tissue.recovery)
     invariant engine.has_sound_queue(tissue, stimuli, until)
     invariant engine.accounts_for_stimuli(stimuli, until)
-    invariant every firing in engine.firings {
-      engine.accounts_for_pulses(firing, tissue.links, until)
+    invariant every sender in 0..engine.firings.size {
+      engine.accounts_for_pulses(sender, tissue.links, until)
     }
+
+    invariant engine.has_ranked_queue() and settles_ties(tissue.links, stimuli, engine.firings)
 
     if engine.is_recovering(arrival.cell, arrival.time) { continue }
     if max_firings is some(limit) and engine.firings.size >= limit { fail :too_many_firings(limit) }
@@ -63,7 +66,8 @@ fn Engine.is_recovering(self, cell: Size, time: Ticks) -> Bool {
 
 fn Engine.enqueue(edit self, time: Ticks, cell: Size, cause: Cause, wave: WaveId) {
   claim if is_heap(old @queue.items(), comes_first) { is_heap(@queue.items(), comes_first) }
-  claim @accounts_for(cell, time) and @accounts_for_all_of(old self)
+  claim @accounts_for(cause, cell, time) and @accounts_for_all_of(old self)
+  claim if (old self).has_ranked_queue() and (old self).may_queue(cause) { @has_ranked_queue() }
   claim every arrival in @queue.items() {
     (old @queue.items()).has(arrival)
       or (arrival.time == time
@@ -77,14 +81,20 @@ fn Engine.enqueue(edit self, time: Ticks, cell: Size, cause: Cause, wave: WaveId
 }
 
 fn Engine.queue_stimuli(edit self, tissue: Tissue, stimuli: [Stimulus], until: Ticks) {
-  proved require @firings.size == 0 and @has_sound_queue(tissue, stimuli, until)
-  claim @has_sound_queue(tissue, stimuli, until)
+  proved require @firings.size == 0 and @queue.size == 0
+  claim @has_sound_queue(tissue, stimuli, until) and @has_ranked_queue()
   claim @accounts_for_stimuli(stimuli, until)
 
   for wave, stimulus in stimuli {
+    invariant @has_ranked_queue() and @may_queue(:stimulus(wave))
+
     if stimulus.time > until { continue }
     for at, cell in stimulus.cells {
-      invariant every done in stimulus.cells[..at] { @accounts_for(done, stimulus.time) }
+      invariant every done in stimulus.cells[..at] {
+        @accounts_for(:stimulus(wave), done, stimulus.time)
+      }
+
+      invariant @has_ranked_queue() and @may_queue(:stimulus(wave))
 
       @enqueue(stimulus.time, cell, :stimulus(wave), wave)
     }
@@ -103,7 +113,10 @@ fn Engine.fire(edit self, arrival: Arrival, tissue: Tissue, stimuli: [Stimulus],
   claim @has_sound_recoveries(tissue.recovery)
   claim @has_sound_queue(tissue, stimuli, until)
   claim @firings.size == old @firings.size + 1 and (old @firings).is_prefix_of(@firings)
-  claim @accounts_for(arrival.cell, arrival.time) and @accounts_for_all_of(old self)
+  claim @firings[@firings.size - 1].cause == arrival.cause
+    and @firings[@firings.size - 1].cell == arrival.cell
+    and @firings[@firings.size - 1].time == arrival.time
+  claim is_busy(@firings, arrival.cell, arrival.time) and @accounts_for_all_of(old self)
 
   Arrival { time, cell, cause, wave, .. } = arrival
   rest = @recovered_at[cell].map(end => time - end)
@@ -125,16 +138,27 @@ fn Engine.send_pulses(edit self, tissue: Tissue, stimuli: [Stimulus], until: Tic
   proved require @has_sound_queue(tissue, stimuli, until)
   proved require @has_sound_firings(tissue, stimuli, until)
     and @has_sound_recoveries(tissue.recovery)
-  claim @has_sound_queue(tissue, stimuli, until)
+  proved require @firings.size > 0
+    and @has_ranked_queue()
+    and @may_queue(:pulse(Pulse { sender: @firings.size - 1, link: 0 }))
+  claim @has_sound_queue(tissue, stimuli, until) and @has_ranked_queue()
   claim @accounts_for_all_of(old self)
-  claim @accounts_for_pulses(@firings[@firings.size - 1], tissue.links, until)
+  claim @accounts_for_pulses(@firings.size - 1, tissue.links, until)
 
   sender = @firings.size - 1
   firing = @firings[sender]
   for at, id in tissue.links_from[firing.cell] {
     invariant every done in tissue.links_from[firing.cell][..at] {
       firing.time + tissue.links[done].delay > until
-        or @accounts_for(tissue.links[done].to, firing.time + tissue.links[done].delay)
+        or @accounts_for(
+          :pulse(Pulse { sender, link: done }),
+          tissue.links[done].to,
+          firing.time + tissue.links[done].delay,
+        )
+    }
+
+    invariant @has_ranked_queue() and every next in tissue.links_from[firing.cell][at..] {
+      @may_queue(:pulse(Pulse { sender, link: next }))
     }
 
     link = tissue.links[id]

@@ -19,9 +19,7 @@ pub fn History.reentries(self) -> List<Reentry> {
   claim every reentry in result { is_reentry(@firings, reentry) }
   claim every later in 0..@firings.size {
     every earlier in 0..later {
-      if is_simple_loop(@firings, earlier, later) {
-        any reentry in result { reentry.earlier == earlier and reentry.later == later }
-      }
+      if is_simple_loop(@firings, earlier, later) { has_loop(result, earlier, later) }
     }
   }
 
@@ -38,9 +36,7 @@ pub fn History.reentries(self) -> List<Reentry> {
     invariant reentries.strictly_sorted((a, b) => a.later < b.later)
     invariant every end in 0..later {
       every start in 0..end {
-        if is_simple_loop(@firings, start, end) {
-          any reentry in reentries { reentry.earlier == start and reentry.later == end }
-        }
+        if is_simple_loop(@firings, start, end) { has_loop(reentries, start, end) }
       }
     }
 

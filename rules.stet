@@ -53,6 +53,29 @@ spec fn has_true_causes(links: [Link], stimuli: [Stimulus], firings: [Firing]) -
   }
 }
 
+// Whether `a` wins a tie with `b`.
+spec fn outranks(a: Cause, b: Cause) -> Bool {
+  match (a, b) {
+    (:stimulus(x), :stimulus(y)) => x < y
+    (:stimulus(_), :pulse(_)) => true
+    (:pulse(_), :stimulus(_)) => false
+    (:pulse(x), :pulse(y)) => x.sender < y.sender or (x.sender == y.sender and x.link < y.link)
+  }
+}
+
+// Nothing that outranks a firing's cause reached its cell at the same tick.
+spec fn settles_ties(links: [Link], stimuli: [Stimulus], firings: [Firing]) -> Bool {
+  every firing in firings {
+    every rival: Cause {
+      every wave: WaveId {
+        if reaches(links, stimuli, firings, rival, wave, firing.cell, firing.time) {
+          not outranks(rival, firing.cause)
+        }
+      }
+    }
+  }
+}
+
 // This is why every chain of causes ends, and it can only end at a stimulus.
 spec fn senders_come_first(firings: [Firing]) -> Bool {
   every id, firing in firings {
@@ -172,6 +195,10 @@ spec fn is_reentry(firings: [Firing], reentry: Reentry) -> Bool {
     and reentry.time == firings[reentry.later].time
     and reentry.wave == firings[reentry.later].wave
     and reentry.period == firings[reentry.later].time - firings[reentry.earlier].time
+}
+
+spec fn has_loop(reentries: [Reentry], earlier: Int, later: Int) -> Bool {
+  any reentry in reentries { reentry.earlier == earlier and reentry.later == later }
 }
 
 // Whether `to` comes just after `from` in this ring of cells.

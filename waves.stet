@@ -4,7 +4,7 @@
 pub module
 
 part rules, engine, causes, fronts, blocks, deaths, reentry, circuits
-part proofs/engine_state, proofs/block_search, proofs/cause_tree
+part proofs/engine_state, proofs/block_search, proofs/cause_tree, proofs/gathering
 
 import ./recovery
 import ./tissue
@@ -51,6 +51,7 @@ pub type History {
   claim respects_recovery(@firings)
   claim follows_table(@tissue.recovery, @firings)
   claim has_true_causes(@tissue.links, @stimuli, @firings) and senders_come_first(@firings)
+  claim settles_ties(@tissue.links, @stimuli, @firings)
   claim loses_nothing(@tissue.links, @stimuli, @firings, @until)
   claim every firing in @firings { firing.cell < @tissue.cell_count and firing.time <= @until }
   claim @firings_by_cell.size == @tissue.cell_count and is_index_by_cell(@firings_by_cell, @firings)

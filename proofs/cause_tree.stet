@@ -64,32 +64,3 @@ spec fn is_latest_loop_start(firings: [Firing], id: Int, latest: Int) -> Bool {
       }
     }
 }
-
-// Each firing in a chain leads to all those after it, and nothing between its ends is left out.
-proof fn chain_is_whole(firings: [Firing], ids: [FiringId]) {
-  require senders_come_first(firings), is_chain(firings, ids)
-  decreases ids.size
-  claim every j in 0..ids.size {
-    every i in 0..j { leads_to(firings, ids[i], ids[j]) }
-  }
-
-  claim every id in ids[0]..firings.size {
-    if is_on_chain(firings, id, ids[ids.size - 1]) { ids.has(id) }
-  }
-
-  if ids.size > 1 { chain_is_whole(firings, ids[..ids.size - 1]) }
-}
-
-proof fn turning_keeps_ring(cells: [Size], start: Int) {
-  require 0 <= start < cells.size
-  claim every from in cells {
-    every to in cells {
-      if is_next_in(cells, from, to) { is_next_in(cells[start..] + cells[..start], from, to) }
-    }
-  }
-
-  spec turned = cells[start..] + cells[..start]
-  prove every i in 0..cells.size {
-    cells[i] == turned[if i >= start { i - start } else { i + cells.size - start }]
-  }
-}

@@ -42,29 +42,51 @@ spec fn Engine.has_sound_queue(self, tissue: Tissue, stimuli: [Stimulus], until:
 }
 
 // Whether something that reaches this cell at this time has been dealt with, or is yet to be.
-spec fn Engine.accounts_for(self, cell: Int, time: Int) -> Bool {
-  is_busy(@firings, cell, time)
-    or any arrival in @queue.items() { arrival.cell == cell and arrival.time == time }
+spec fn Engine.accounts_for(self, cause: Cause, cell: Int, time: Int) -> Bool {
+  is_busy(@firings, cell, time) or any arrival in @queue.items() {
+    arrival.cause == cause and arrival.cell == cell and arrival.time == time
+  }
 }
 
 spec fn Engine.accounts_for_all_of(self, before: Engine) -> Bool {
-  every cell: Int {
-    every time: Int {
-      if before.accounts_for(cell, time) { @accounts_for(cell, time) }
+  every cause: Cause {
+    every cell: Int {
+      every time: Int {
+        if before.accounts_for(cause, cell, time) { @accounts_for(cause, cell, time) }
+      }
     }
   }
 }
 
 spec fn Engine.accounts_for_stimuli(self, stimuli: [Stimulus], until: Int) -> Bool {
-  every stimulus in stimuli {
-    every cell in stimulus.cells { stimulus.time > until or @accounts_for(cell, stimulus.time) }
+  every wave, stimulus in stimuli {
+    every cell in stimulus.cells {
+      stimulus.time > until or @accounts_for(:stimulus(wave), cell, stimulus.time)
+    }
   }
 }
 
-spec fn Engine.accounts_for_pulses(self, sender: Firing, links: [Link], until: Int) -> Bool {
-  every link in links {
-    link.from != sender.cell
-      or sender.time + link.delay > until
-      or @accounts_for(link.to, sender.time + link.delay)
+spec fn Engine.accounts_for_pulses(self, sender: FiringId, links: [Link], until: Int) -> Bool {
+  firing = @firings.get(sender) else return false
+  every id: Size {
+    if links.get(id) is some(link)
+        and link.from == firing.cell
+        and firing.time + link.delay <= until {
+      @accounts_for(:pulse(Pulse { sender, link: id }), link.to, firing.time + link.delay)
+    }
   }
+}
+
+// Arrivals were queued in the order that wins ties.
+spec fn Engine.has_ranked_queue(self) -> Bool {
+  every a in @queue.items() {
+    a.order < @queued_count and every b in @queue.items() {
+      if outranks(a.cause, b.cause) { a.order < b.order }
+    }
+  }
+}
+
+// Whether this cause outranks nothing in the queue, so that it may be queued next.
+spec fn Engine.may_queue(self, cause: Cause) -> Bool {
+  every arrival in @queue.items() { not outranks(cause, arrival.cause) }
 }
