@@ -24,6 +24,7 @@ type Fate = on_its_way | went_on | absorbed | blocked(Block)
 // Returns the blocked stimuli and pulses, in time order. A pulse that only meets its own wave's
 // front, as those that go backward do, isn't blocked.
 pub fn History.blocks(self) -> List<Block> {
+  claim never panics
   claim every block in result { @is_block(block) }
   claim every block: Block {
     if @is_block(block) { result.has(block) }

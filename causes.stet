@@ -13,6 +13,7 @@ pub fn Firing.sender(self) -> FiringId? {
 // Returns the firings that led to this one, from the one that its stimulus caused to itself.
 pub fn History.chain_to(self, id: FiringId) -> List<FiringId> {
   require id < @firings.size
+  claim never panics
   claim terminates
   claim is_chain(@firings, result) and result[result.size - 1] == id
   claim @firings[result[0]].cause == :stimulus(@firings[id].wave)

@@ -25,6 +25,8 @@ fn find_firings(
   until: Ticks,
   max_firings: Size?,
 ) -> List<Firing> fails RunProblem {
+  proved require are_in_range(stimuli, tissue.cell_count)
+  claim never panics except [Engine.enqueue]
   claim if max_firings is some(limit) { fails or result.size <= limit } else { succeeds }
   claim if succeeds { is_in_time_order(result) and respects_recovery(result) }
   claim if succeeds { follows_table(tissue.recovery, result) }
@@ -51,8 +53,16 @@ fn find_firings(
 
     invariant engine.has_ranked_queue() and settles_ties(tissue.links, stimuli, engine.firings)
 
+    prove arrival.cell < tissue.cell_count and engine.has_ranked_queue()
     if engine.is_recovering(arrival.cell, arrival.time) { continue }
     if max_firings is some(limit) and engine.firings.size >= limit { fail :too_many_firings(limit) }
+
+    // Anything else that reaches this rested cell now is still in the queue, behind this arrival.
+    prove not is_busy(engine.firings, arrival.cell, arrival.time)
+    prove every other in engine.queue.items() {
+      other.time != arrival.time or not outranks(other.cause, arrival.cause)
+    }
+
     engine.fire(arrival, tissue, stimuli, until)
     engine.send_pulses(tissue, stimuli, until)
   }
@@ -82,6 +92,8 @@ fn Engine.enqueue(edit self, time: Ticks, cell: Size, cause: Cause, wave: WaveId
 
 fn Engine.queue_stimuli(edit self, tissue: Tissue, stimuli: [Stimulus], until: Ticks) {
   proved require @firings.size == 0 and @queue.size == 0
+  proved require are_in_range(stimuli, tissue.cell_count)
+  claim never panics except [Engine.enqueue]
   claim @has_sound_queue(tissue, stimuli, until) and @has_ranked_queue()
   claim @accounts_for_stimuli(stimuli, until)
 
@@ -109,7 +121,10 @@ fn Engine.fire(edit self, arrival: Arrival, tissue: Tissue, stimuli: [Stimulus],
     and not @is_recovering(arrival.cell, arrival.time)
   proved require every other in @queue.items() { arrival.time <= other.time }
   proved require @has_sound_recoveries(tissue.recovery)
-  claim @has_sound_firings(tissue, stimuli, until)
+  proved require settles_ties(tissue.links, stimuli, @firings)
+    and wins_tie(tissue.links, stimuli, @firings, arrival.cause, arrival.cell, arrival.time)
+  claim never panics
+  claim @has_sound_firings(tissue, stimuli, until) and settles_ties(tissue.links, stimuli, @firings)
   claim @has_sound_recoveries(tissue.recovery)
   claim @has_sound_queue(tissue, stimuli, until)
   claim @firings.size == old @firings.size + 1 and (old @firings).is_prefix_of(@firings)
@@ -141,6 +156,7 @@ fn Engine.send_pulses(edit self, tissue: Tissue, stimuli: [Stimulus], until: Tic
   proved require @firings.size > 0
     and @has_ranked_queue()
     and @may_queue(:pulse(Pulse { sender: @firings.size - 1, link: 0 }))
+  claim never panics except [Engine.enqueue]
   claim @has_sound_queue(tissue, stimuli, until) and @has_ranked_queue()
   claim @accounts_for_all_of(old self)
   claim @accounts_for_pulses(@firings.size - 1, tissue.links, until)

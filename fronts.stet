@@ -10,6 +10,7 @@ pub data Front { wave: WaveId, firings: List<FiringId>, cells: List<Size> }
 // has to be in the run, since an empty answer for a later one would look as if the waves had died.
 pub fn History.fronts_at(self, time: Int) -> List<Front> {
   require 0 <= time <= @until
+  claim never panics
   claim result.strictly_sorted((a, b) => a.wave < b.wave)
   claim every front in result {
     are_on_front(@tissue.links, @firings, front.firings, front.wave, time)
@@ -68,6 +69,7 @@ fn History.front_of(self, wave: WaveId, firings: [FiringId]) -> Front {
 // Returns the firing that the cell is recovering from at this time, or none if it's rested.
 pub fn History.recovering_from(self, cell: Int, time: Int) -> FiringId? {
   require 0 <= cell < @tissue.cell_count and 0 <= time <= @until
+  claim never panics
   claim if result is some(id) { id < @firings.size }
   claim every id, firing in @firings { (result == id) == occupies(firing, cell, time) }
 
@@ -78,6 +80,7 @@ pub fn History.recovering_from(self, cell: Int, time: Int) -> FiringId? {
 
 // Whether every stimulus and pulse has arrived, so that a longer run would find nothing more.
 pub fn History.is_finished(self) -> Bool {
+  claim never panics
   claim result
     == ((every stimulus in @stimuli { stimulus.time <= @until })
       and every firing in @firings { not is_sending(@tissue.links, firing, @until) })
@@ -93,6 +96,8 @@ fn History.has_pulse_after(self, firing: Firing, time: Int) -> Bool {
 }
 
 fn index_by_cell(firings: [Firing], cell_count: Size) -> List<List<FiringId>> {
+  proved require every firing in firings { firing.cell < cell_count }
+  claim never panics
   claim result.size == cell_count and is_index_by_cell(result, firings)
 
   var by_cell = List.filled(cell_count, List<FiringId>())

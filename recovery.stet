@@ -42,6 +42,7 @@ spec fn is_usable(rows: [Row]) -> Bool {
 
 // The rows may be in any order.
 pub fn RecoveryTable.new(rows: [Row]) -> RecoveryTable fails TableProblem {
+  claim never panics
   claim succeeds == is_usable(rows)
   claim if succeeds { is_permutation(result.rows, rows) }
 
@@ -63,6 +64,7 @@ pub fn RecoveryTable.new(rows: [Row]) -> RecoveryTable fails TableProblem {
 // Returns how long a cell needs to recover if it fires after this much rest. A cell that has never
 // fired has a rest of none, which counts as the longest in the table.
 pub fn RecoveryTable.recovery_after(self, rest: Int?) -> Ticks {
+  claim never panics
   claim result >= 1
   claim every row in @rows {
     if rest == row.rest { result == row.recovery }

@@ -63,16 +63,25 @@ spec fn outranks(a: Cause, b: Cause) -> Bool {
   }
 }
 
-// Nothing that outranks a firing's cause reached its cell at the same tick.
+// Whether nothing that outranks this cause reaches the same cell at the same tick.
+spec fn wins_tie(
+  links: [Link],
+  stimuli: [Stimulus],
+  firings: [Firing],
+  cause: Cause,
+  cell: Int,
+  time: Int,
+) -> Bool {
+  every rival: Cause {
+    every wave: WaveId {
+      if reaches(links, stimuli, firings, rival, wave, cell, time) { not outranks(rival, cause) }
+    }
+  }
+}
+
 spec fn settles_ties(links: [Link], stimuli: [Stimulus], firings: [Firing]) -> Bool {
   every firing in firings {
-    every rival: Cause {
-      every wave: WaveId {
-        if reaches(links, stimuli, firings, rival, wave, firing.cell, firing.time) {
-          not outranks(rival, firing.cause)
-        }
-      }
-    }
+    wins_tie(links, stimuli, firings, firing.cause, firing.cell, firing.time)
   }
 }
 

@@ -56,6 +56,7 @@ spec fn fits(link: Link, cell_count: Int) -> Bool {
 
 pub fn Tissue.new(cell_count: Int, take links: List<Link>, take recovery: RecoveryTable) -> Tissue
     fails TissueProblem {
+  claim never panics
   claim succeeds
     == (Size.of(cell_count) is not none and every link in old links { fits(link, cell_count) })
   claim if succeeds {
