@@ -32,6 +32,7 @@ fn History.gather(self, reentries: [Reentry]) -> List<Circuit> {
   // For each reentry's earlier and later firings, the position of its circuit.
   var placed = Map<(FiringId?, FiringId?), Size>()
   for at, reentry in reentries {
+    // The circuits are right for the reentries so far, and both maps agree with them.
     invariant every circuit in circuits { is_circuit(@firings, circuit) }
     invariant are_apart_and_in_order(circuits) and are_gathered(reentries[..at], circuits)
     invariant are_positions_of(positions, circuits) and are_placed_in(@firings, placed, circuits)

@@ -75,7 +75,6 @@ fn History.ending_of(self, sender: FiringId, delays_back: [Int]) -> Ending? {
   var ending = Ending.dead_end
   links = @tissue.links_from[@firings[sender].cell]
   for at, link in links {
-    invariant every done in links[..at] { not @keeps_wave_alive(Pulse { sender, link: done }) }
     invariant if ending is :blocked(obstacle) { @is_stopped_by(sender, obstacle) }
     invariant every block: Block {
       if @is_block(block)

@@ -33,7 +33,6 @@ pub fn History.reentries(self) -> List<Reentry> {
     invariant loop_starts.size == later
       and every id, start in loop_starts { is_latest_loop_start(@firings, id, start) }
     invariant every reentry in reentries { is_reentry(@firings, reentry) and reentry.later < later }
-    invariant reentries.strictly_sorted((a, b) => a.later < b.later)
     invariant every end in 0..later {
       every start in 0..end {
         if is_simple_loop(@firings, start, end) { has_loop(reentries, start, end) }

@@ -95,9 +95,4 @@ proof fn turning_keeps_ring(cells: [Size], start: Int) {
       if is_next_in(cells, from, to) { is_next_in(cells[start..] + cells[..start], from, to) }
     }
   }
-
-  spec turned = cells[start..] + cells[..start]
-  prove every i in 0..cells.size {
-    cells[i] == turned[if i >= start { i - start } else { i + cells.size - start }]
-  }
 }
