@@ -40,9 +40,25 @@ fn check_star(spokes: Size) {
   check("deaths", history.deaths().size, spokes)
 }
 
+// Every cell of a line starts a wave of its own, and is then stimulated again too soon.
+fn check_crowd(cell_count: Size) {
+  recovery = RecoveryTable([Row { rest: 0, recovery: 9 }])
+  line = Tissue(cell_count, Link.sheet(cell_count, 1, delay: 2), recovery)
+  var stimuli = List.filled_by(cell_count, cell => Stimulus { time: 0, cells: [cell] })
+  stimuli.push(Stimulus { time: 1, cells: List.filled_by(2 * cell_count, i => i / 2) })
+  history = waves.run(line, stimuli, until: 5)
+  blocks = history.blocks()
+  check("fronts", history.fronts_at(1).size, cell_count)
+  check("collisions", blocks.count(block => block.obstacle == :collision), 2 * (cell_count - 1))
+  check("wakes", blocks.count(block => block.obstacle == :wake), cell_count)
+  deaths = history.deaths()
+  check("deaths", deaths.count(death => death.ending == :blocked(:collision)), cell_count)
+}
+
 fn main() {
   check_loop(cell_count: 200_000, turns: 3)
   check_loop(cell_count: 3, turns: 200_000)
   check_sheet(side: 500)
   check_star(spokes: 200_000)
+  check_crowd(cell_count: 200_000)
 }
