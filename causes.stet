@@ -4,6 +4,8 @@ part of waves
 
 // Returns the firing whose pulse caused this one, or none if a stimulus did.
 pub fn Firing.sender(self) -> FiringId? {
+  claim if @cause is :pulse(pulse) { result == pulse.sender } else { result is none }
+
   match @cause {
     :stimulus(_) => none
     :pulse(pulse) => pulse.sender

@@ -82,11 +82,21 @@ pub fn Link.both_ways(a: Int, b: Int, delay: Int) -> List<Link> {
   [Link { from: a, to: b, delay }, Link { from: b, to: a, delay }]
 }
 
+spec fn are_joined(links: [Link], a: Int, b: Int) -> Bool {
+  (any link in links { link.from == a and link.to == b })
+    and any link in links { link.from == b and link.to == a }
+}
+
 // Returns links that join each cell both ways to the next, and the last to the first.
 pub fn Link.ring(cell_count: Size, delay: Int) -> List<Link> {
   claim every link in result {
-    link.delay == delay and 0 <= link.from < cell_count and 0 <= link.to < cell_count
+    link.delay == delay
+      and 0 <= link.from < cell_count
+      and 0 <= link.to < cell_count
+      and ((link.from + 1) % cell_count == link.to or (link.to + 1) % cell_count == link.from)
   }
+
+  claim every cell in 0..cell_count { are_joined(result, cell, (cell + 1) % cell_count) }
 
   var links = List<Link>()
   for cell in 0..cell_count {
@@ -103,6 +113,10 @@ pub fn Link.sheet(width: Size, height: Size, delay: Int) -> List<Link> {
     link.delay == delay and 0 <= link.from < width * height and 0 <= link.to < width * height
   }
 
+  claim every y in 0..height {
+    every x in 0..width { joins_right_and_down(result, width, height, x, y) }
+  }
+
   var links = List<Link>()
   for y in 0..height {
     for x in 0..width {
@@ -113,4 +127,10 @@ pub fn Link.sheet(width: Size, height: Size, delay: Int) -> List<Link> {
   }
 
   links
+}
+
+spec fn joins_right_and_down(links: [Link], width: Int, height: Int, x: Int, y: Int) -> Bool {
+  cell = y * width + x
+  (x + 1 == width or are_joined(links, cell, cell + 1))
+    and (y + 1 == height or are_joined(links, cell, cell + width))
 }
