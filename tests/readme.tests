@@ -1,0 +1,40 @@
+// What README.md shows and promises that no other test covers.
+
+import sim
+import tasks
+import waves { History, Link, RecoveryTable, Reentry, Row, Tissue }
+import ./helpers { one_way_loop, poke, steady }
+
+test "the example gives what it's shown to print" {
+  recovery = RecoveryTable([Row { rest: 0, recovery: 3 }, Row { rest: 1, recovery: 9 }])
+  ring = Tissue(12, Link.ring(12, delay: 1), recovery)
+  history = waves.run(ring, [poke(0, 1), poke(10, 0), poke(18, 7)], until: 100)
+  expect history.deaths().map(death => "{death.wave} at {death.cell}") == ["0 at 7", "1 at 6"]
+  expect history.fronts_at(100).map(front => "{front.wave} at {front.cells}") == ["2 at [5]"]
+  expect history.circuits().map(circuit => circuit.cells)
+    == [[0, 1, 2, 3, 4, 5, 6, 7, 8, 9, 10, 11]]
+}
+
+type Mistake = early_front | late_front | late_recovery | no_cell | no_chain | no_firing | no_loop
+
+fn make_mistake(history: History, mistake: Mistake) {
+  match mistake {
+    :early_front => _ = history.fronts_at(-1)
+    :late_front => _ = history.fronts_at(history.until + 1)
+    :late_recovery => _ = history.recovering_from(0, history.until + 1)
+    :no_cell => _ = history.recovering_from(history.tissue.cell_count, 0)
+    :no_chain => _ = history.chain_to(history.firings.size)
+    :no_firing => _ = history.cells_of([history.firings.size])
+
+    // Firing 1 is of another wave, so it led to nothing on the loop.
+    :no_loop => _ = history.loop_of(Reentry { ..history.reentries()[0], earlier: 1 })
+  }
+}
+
+test "asking about something that isn't in the run panics, and gives no answer" {
+  sim.allow_panics(1)
+  mistake = each(Mistake.all)
+  history = waves.run(steady(3, one_way_loop([0, 1]), 2), [poke(0, 0), poke(0, 2)], 5)
+  expect history.reentries().size == 4
+  expect tasks.isolated(() => make_mistake(history, mistake)) fails tasks.StopReport { .. }
+}
