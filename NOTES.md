@@ -27,11 +27,11 @@
 - A cell may link to itself, and two cells may have several links.
 - A blocked pulse is a collision if the cell that it reached fired no earlier than the sender did,
   or had sent a pulse that hadn't reached the sender's cell before it fired. Otherwise it's a wake.
-  If that front is the pulse's own wave, it isn't a block at all. But a pulse that a self-link brings
-  back to the very firing that sent it has run into its own wake.
+  If that front is the pulse's own wave, it isn't a block at all. But a pulse that a self-link
+  brings back to the very firing that sent it has run into its own wake.
 - A blocked stimulus is a collision if its cell fired at the same tick, and otherwise a wake.
-- A stimulus that names a cell twice is blocked there once. Blocks at the same tick come in the order
-  that settles a tie between causes.
+- A stimulus that names a cell twice is blocked there once. Blocks at the same tick come in the
+  order that settles a tie between causes.
 - A pulse isn't blocked, and its wave hasn't died at the firing that sent it, if it reached a cell
   that's still recovering from a later firing of the same wave, which came by a faster path.
 - A stimulus that fires no cell has blocks, but no death.

@@ -71,19 +71,59 @@ firings, and finding its blocks took about as long again.
 Asking about a time, a cell or a firing that isn't in the run is a mistake, and panics.
 
 ## What's proved
-For every run that returns:
+The proofs are about calls that return. They assume that memory doesn't run out, and don't show that
+a call ends, apart from `chain_to`. Their terms are defined in rules.stet and report_rules.stet, and
+follow the readings of the spec in NOTES.md.
+
+**What you supply**
+- `RecoveryTable`, `Tissue` and `run` refuse numbers that are out of range, and a table refuses rows
+  that conflict, or having none. All else is accepted, unless you pass `max_firings`. Then no run
+  returns more firings than that.
+- `recovery_after` gives a row's own recovery at its rest, the straight line rounded up between
+  rows, and the nearest row outside them. A cell that has never fired gets the row with the longest
+  rest.
+- A tissue's `links_from` lists each link once, and its `longest_delay` is the longest.
+- `Link.ring` and `Link.sheet` join all neighbors both ways. Each link has the delay that you asked
+  for, and stays within the ring or the sheet.
+
+**A run**
 - A cell never fires while it's recovering, and firings are in time order.
+- Each recovery is what the table gives for the rest before it.
 - Every firing traces back through its recorded causes to one supplied stimulus, along real links
   with their exact delays. `chain_to` returns that chain.
-- No stimulus or pulse is lost. Each that arrives during the run finds its cell firing or recovering.
-- Each recovery is what `recovery_after` gives for the rest before it, and at a row's own rest that's
-  the row's recovery. Its answers between and outside the rows are only tested.
-- In each reported reentry, one firing led to a later one of the same cell, and `loop_of` returns
-  the chain of causes between them.
-- A firing that's reported as a death caused no other, and has no pulse still on its way.
+- No stimulus or pulse is lost. Each that arrives during the run finds its cell firing or
+  recovering.
+- When several reach a rested cell at once, the cause is the one that NOTES.md names.
+
+**What it reports.** Each of these has all that it should, nothing else and nothing twice, with
+every field right:
+- `firings_by_cell`, `recovering_from`, `is_finished` and `fronts_at`.
+- `blocks`, in time order, with the obstacle that NOTES.md gives. Nothing is reported as blocked at
+  a cell that it fired.
+- `deaths`, in time order, with the ending that NOTES.md gives. A firing that's reported as a death
+  caused no other, and has no pulse still on its way.
+- `reentries`, in time order: the chains of causes that come back to a cell with no smaller loop
+  inside. `loop_of` returns that chain.
+- `circuits`, in the order that they first closed. Each reentry is in exactly one, and went around
+  its cells. No two have the same cells.
+
+**Panics.** `RecoveryTable`, `Tissue` and `run` can't panic, short of a run that queues 2^63 pulses.
+Nor can `blocks`, `deaths` or `is_finished`, or `fronts_at`, `recovering_from` or `chain_to` if you
+ask about something that's in the run.
+
+## What's checked at run time
+- `reentries` and `circuits` aren't proved free of panics. Their proof rests on a check, made on
+  every call, that their walk comes to each firing by way of its sender. A bug there would panic,
+  and not give a wrong answer.
+- Each question is checked to be about a time, a cell or a firing of the run. `loop_of` checks that
+  the reentry's earlier firing is in the chain to its later one.
 
 ## What's only tested
-- That `run` accepts good input, and which cause wins a tie. Random runs are compared with a model
-  that steps through every tick.
-- That no reentry is missed, and that a circuit's cells are those of its reentries' loops.
-- Fronts, recovering cells, blocks, `is_finished`, that no death is missed, and why each wave died.
+- That a run fails at `max_firings` only if it needs more, and which problem a refusal names.
+- The order of the blocks within one tick.
+- That a sheet has no links besides those between neighbors, and that neither it nor a ring of three
+  or more cells repeats one.
+- That large runs finish quickly, in test/large.stet.
+
+Small random runs are also compared with slow models of the firings, fronts, blocks, deaths,
+reentries and circuits.
