@@ -101,6 +101,29 @@ test "a stimulus that names a cell twice is blocked there once" {
   expect blocks(waves.run(steady(2, [], 9), stimuli, 99)) == [(3, 1, :wake), (3, 0, :wake)]
 }
 
+// Cell 0 fires at ticks 0, 9 and 12, and passes each on to cell 1. That has had some rest by the
+// time the second arrives, so it's slow to recover, and stops the third.
+fn run_train(delay: Int, is_one_wave: Bool) -> History {
+  recovery = RecoveryTable([Row { rest: 0, recovery: 3 }, Row { rest: 1, recovery: 9 }])
+  links = [one_way(0, 1, delay), one_way(2, 0, 0), one_way(2, 0, 9), one_way(2, 0, 12)]
+  train: List<Stimulus> = if is_one_wave {
+    [poke(0, 2)]
+  } else {
+    [poke(0, 0), poke(9, 0), poke(12, 0)]
+  }
+
+  waves.run(Tissue(3, links, recovery), train + [poke(delay - 1, 1)], 99)
+}
+
+test "a pulse that follows another down a slow link dies in its wake" {
+  delay = each(1, 3, 4, 10)
+  history = run_train(delay, is_one_wave: each(true, false))
+  expect blocks(history).last() == (12 + delay, 1, :wake)
+  expect history.deaths().any(death => {
+    death.cell == 0 and death.time == 12 and death.ending == :blocked(:wake)
+  })
+}
+
 test "blocks match a model of the notes" (setup: Setup, seed: u64) {
   for history in [setup.run(), busy_setup(seed).run()] {
     expect history.blocks() == model_blocks(history)
