@@ -38,6 +38,13 @@ pub fn History.blocks(self) -> List<Block> {
     every firing in @firings { firing.cell != block.cell or firing.cause != block.cause }
   }
 
+  // However slow a link is, a pulse that comes too soon after another along it is reported.
+  claim every pulse: Pulse {
+    if @comes_too_soon(pulse) {
+      any block in result { block.cause == :pulse(pulse) and block.obstacle == :wake }
+    }
+  }
+
   var blocks = @blocked_stimuli()
   delays_back = return_delays(@tissue.links)
   for sender, firing in @firings {

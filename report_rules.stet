@@ -169,6 +169,22 @@ spec fn History.is_block(self, block: Block) -> Bool {
     }
 }
 
+// Whether a pulse along a one-way link finds its cell recovering from another along the same link.
+spec fn History.comes_too_soon(self, pulse: Pulse) -> Bool {
+  sender = @firings.get(pulse.sender) else return false
+  link = @tissue.links.get(pulse.link) else return false
+  time = sender.time + link.delay
+  link.from == sender.cell
+    and time <= @until
+    and (every back in @tissue.links { back.from != link.to or back.to != link.from })
+    and any met in @firings {
+      occupies(met, link.to, time)
+        and met.cause is :pulse(other)
+        and other.link == pulse.link
+        and other != pulse
+    }
+}
+
 // Whether this pulse was sent, and either went on or hasn't yet arrived.
 spec fn History.keeps_wave_alive(self, pulse: Pulse) -> Bool {
   sender = @firings.get(pulse.sender) else return false

@@ -1,5 +1,5 @@
 import waves { Block, Cause, History, Link, Obstacle, Pulse, RecoveryTable, Row, Stimulus, Tissue }
-import ./helpers { Setup, busy_setup, one_way, poke, steady }
+import ./helpers { Cell, Setup, busy_setup, one_way, poke, steady }
 import ./model { model_blocks }
 
 // Returns each block's time, cell and obstacle.
@@ -122,6 +122,34 @@ test "a pulse that follows another down a slow link dies in its wake" {
   expect history.deaths().any(death => {
     death.cell == 0 and death.time == 12 and death.ending == :blocked(:wake)
   })
+}
+
+type LongDelay = Int where 2 <= it <= 30
+
+// Adds a cell that only `from` leads to, and stimulates it once. Returns the pulses that were
+// blocked there and the deaths at `from`, with times that leave out the delay between the two.
+fn side_branch(base: History, from: Cell, delay: Int) -> (List<(Int, Int, Obstacle?)>, List<Int>) {
+  side = base.tissue.cell_count
+  tissue = Tissue(side + 1, base.tissue.links + [one_way(from, side, delay)], base.tissue.recovery)
+  history = waves.run(tissue, base.stimuli + [poke(delay, side)], 60 + delay)
+  stopped = history.blocks().filter(block => block.cell == side).map(block => {
+    // A stimulus has no direction, so whether it's met head on does depend on the delay.
+    is_behind_pulse = history.firings[block.blocker].sender() is not none
+    obstacle: Obstacle? = if is_behind_pulse { block.obstacle } else { none }
+    (block.time - delay, Int(block.wave), obstacle)
+  })
+
+  deaths = history.deaths().filter(death => death.cell == from and death.time < 50)
+  (stopped, deaths.map(death => Int(death.time)))
+}
+
+test "a link's delay changes when pulses are stopped beyond it, and not whether" (
+  seed: u64,
+  from: Cell,
+  delay: LongDelay,
+) {
+  base = busy_setup(seed).run()
+  expect side_branch(base, from, delay) == side_branch(base, from, 1)
 }
 
 test "blocks match a model of the notes" (setup: Setup, seed: u64) {
