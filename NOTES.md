@@ -25,15 +25,16 @@
 - If several things reach a rested cell at the same tick, the cause is the stimulus that's listed
   first, or else the pulse of the earliest firing, along the link that's listed first.
 - A cell may link to itself, and two cells may have several links.
-- A blocked pulse is a collision if the cell that it reached fired no earlier than the sender did,
-  or had sent a pulse that hadn't reached the sender's cell before it fired. Otherwise it's a wake.
-  If that front is the pulse's own wave, it isn't a block at all. But a pulse that a self-link
-  brings back to the very firing that sent it has run into its own wake.
+- A blocked pulse has met a front if it crossed a pulse that the blocking firing sent back to the
+  sender's cell. So it has if that firing came no earlier than the sender, unless it's the sender
+  itself or was caused by an earlier pulse from the sender's cell. Otherwise the pulse has run into
+  a wake. Another wave's front is a collision, and the pulse's own isn't a block at all.
 - A blocked stimulus is a collision if its cell fired at the same tick, and otherwise a wake.
 - A stimulus that names a cell twice is blocked there once. Blocks at the same tick come in the
   order that settles a tie between causes.
 - A pulse isn't blocked, and its wave hasn't died at the firing that sent it, if it reached a cell
-  that's still recovering from a later firing of the same wave, which came by a faster path.
+  that's still recovering from a later firing of the same wave, which came by a faster path. An
+  earlier pulse from the same cell doesn't count as one.
 - A stimulus that fires no cell has blocks, but no death.
 - A firing that's stopped by both a wake and a collision dies of the wake.
 - Circuits are told apart by their cells and direction, and not by which of two parallel links

@@ -99,7 +99,8 @@ follow the readings of the spec in NOTES.md.
 every field right:
 - `firings_by_cell`, `recovering_from`, `is_finished` and `fronts_at`.
 - `blocks`, in time order, with the obstacle that NOTES.md gives. Nothing is reported as blocked at
-  a cell that it fired.
+  a cell that it fired. A pulse that's stopped by an earlier one along the same one-way link is
+  always reported, as a wake.
 - `deaths`, in time order, with the ending that NOTES.md gives. A firing that's reported as a death
   caused no other, and has no pulse still on its way.
 - `reentries`, in time order: the chains of causes that come back to a cell with no smaller loop

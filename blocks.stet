@@ -58,6 +58,12 @@ pub fn History.blocks(self) -> List<Block> {
     }
   }
 
+  prove every pulse: Pulse {
+    if @comes_too_soon(pulse) { @meets_wake(pulse) }
+  } by {
+    too_soon_is_wake(self, pulse)
+  }
+
   blocks.sort_by_int(block => block.time)
   blocks
 }
@@ -86,7 +92,7 @@ fn History.blocked_stimuli(self) -> List<Block> {
   blocks
 }
 
-fn History.fate_of(self, pulse: Pulse, delays_back: [Int]) -> Fate {
+fn History.fate_of(self, pulse: Pulse, delays_back: [Int?]) -> Fate {
   proved require are_return_delays(@tissue.links, delays_back) and @was_sent(pulse)
   claim (result is :on_its_way | :went_on) == @keeps_wave_alive(pulse)
   claim if result is :blocked(block) { @is_block(block) and block.cause == :pulse(pulse) }
@@ -102,11 +108,18 @@ fn History.fate_of(self, pulse: Pulse, delays_back: [Int]) -> Fate {
   blocker = @firing_met(link.to, time)
   met = @firings[blocker]
   is_same_wave = met.wave == sender.wave
-  if met.cause == :pulse(pulse) or (is_same_wave and met.time > sender.time) { return :went_on }
+  if met.cause == :pulse(pulse) { return :went_on }
+
+  // On a slow link, what's ahead of the pulse may reach the far cell after the pulse has set out.
+  is_ahead = blocker == pulse.sender
+    or (met.sender() is some(id) and id < pulse.sender and @firings[id].cell == sender.cell)
+  if is_same_wave and met.time > sender.time and not is_ahead { return :went_on }
 
   // The other firing is a front if it hadn't yet passed the sender's cell when the sender fired.
-  passed_at = met.time + delays_back[pulse.link]
-  is_front = blocker != pulse.sender and passed_at >= sender.time
+  is_crossing = link.from != link.to
+    and delays_back[pulse.link] is some(delay)
+    and met.time + delay >= sender.time
+  is_front = is_crossing or (met.time >= sender.time and not is_ahead)
   if is_front and is_same_wave { return :absorbed }
   obstacle: Obstacle = if is_front { :collision } else { :wake }
   :blocked(Block {
@@ -127,10 +140,8 @@ fn History.firing_met(self, cell: Int, time: Int) -> FiringId {
   @recovering_from(cell, time) else panic("whatever reaches a rested cell fires it")
 }
 
-// Returns, for each link, the longest delay of any link that goes the opposite way, or 0 if none
-// does.
-fn return_delays(links: [Link]) -> List<Int> {
-  proved require every link in links { link.delay >= 0 }
+// Returns, for each link, the longest delay of any link that goes the opposite way.
+fn return_delays(links: [Link]) -> List<Int?> {
   claim are_return_delays(links, result)
 
   var longest = Map<(Int, Int), Int>()
@@ -147,5 +158,5 @@ fn return_delays(links: [Link]) -> List<Int> {
     delay = max(delay, link.delay)
   }
 
-  links.map(link => longest.get((link.to, link.from)) else 0)
+  links.map(link => longest.get((link.to, link.from)))
 }

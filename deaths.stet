@@ -67,7 +67,7 @@ fn History.mark_senders(self) -> List<Bool> {
 }
 
 // Returns none if the wave went on, or still may. A wake outranks a collision.
-fn History.ending_of(self, sender: FiringId, delays_back: [Int]) -> Ending? {
+fn History.ending_of(self, sender: FiringId, delays_back: [Int?]) -> Ending? {
   proved require are_return_delays(@tissue.links, delays_back)
   claim (result is not none) == @has_died_at(sender)
   claim if result is some(ending) { @is_ending(sender, ending) }

@@ -134,15 +134,25 @@ spec fn has_its_cells(firings: [Firing], front: Front) -> Bool {
     }
 }
 
-// Whether a pulse fired the cell that it reached, or its wave came there by a faster path after the
-// pulse had left. `met` is the firing that occupied that cell when it arrived.
-spec fn goes_on(pulse: Pulse, sender: Firing, met: Firing) -> Bool {
-  met.cause == :pulse(pulse) or (met.wave == sender.wave and met.time > sender.time)
+// Whether `met` was caused by a pulse that left the same cell before this one did.
+spec fn is_led_by(firings: [Firing], pulse: Pulse, met: Firing) -> Bool {
+  met.cause is :pulse(leader)
+    and leader.sender < pulse.sender < firings.size
+    and firings[leader.sender].cell == firings[pulse.sender].cell
 }
 
-// Whether `met` fired no earlier than the sender, or its own pulse was then still on the way there.
+// Whether a pulse fired the cell that it reached, or its wave came there by a faster path after the
+// pulse had left. `met` is the firing that occupied that cell when it arrived.
+spec fn goes_on(firings: [Firing], pulse: Pulse, met: Firing) -> Bool {
+  sender = firings.get(pulse.sender) else return false
+  met.cause == :pulse(pulse)
+    or (met.wave == sender.wave and met.time > sender.time and not is_led_by(firings, pulse, met))
+}
+
+// Whether a pulse from `met`, at another cell, was on its way to the sender's when the sender
+// fired.
 spec fn is_oncoming(links: [Link], sender: Firing, met: Firing) -> Bool {
-  met.time >= sender.time or any back in links {
+  met.cell != sender.cell and any back in links {
     back.from == met.cell and back.to == sender.cell and met.time + back.delay >= sender.time
   }
 }
@@ -151,8 +161,9 @@ spec fn is_oncoming(links: [Link], sender: Firing, met: Firing) -> Bool {
 spec fn History.obstacle_to(self, pulse: Pulse, blocker: FiringId) -> Obstacle? {
   sender = @firings.get(pulse.sender) else return none
   met = @firings.get(blocker) else return none
-  if goes_on(pulse, sender, met) { return none }
-  if blocker == pulse.sender or not is_oncoming(@tissue.links, sender, met) { return :wake }
+  if goes_on(@firings, pulse, met) { return none }
+  is_behind = met.time < sender.time or blocker == pulse.sender or is_led_by(@firings, pulse, met)
+  if is_behind and not is_oncoming(@tissue.links, sender, met) { return :wake }
   if met.wave == sender.wave { none } else { :collision }
 }
 
@@ -176,7 +187,8 @@ spec fn History.comes_too_soon(self, pulse: Pulse) -> Bool {
   time = sender.time + link.delay
   link.from == sender.cell
     and time <= @until
-    and (every back in @tissue.links { back.from != link.to or back.to != link.from })
+    and (link.from == link.to
+      or every back in @tissue.links { back.from != link.to or back.to != link.from })
     and any met in @firings {
       occupies(met, link.to, time)
         and met.cause is :pulse(other)
@@ -191,8 +203,9 @@ spec fn History.keeps_wave_alive(self, pulse: Pulse) -> Bool {
   link = @tissue.links.get(pulse.link) else return false
   time = sender.time + link.delay
   link.from == sender.cell
-    and (time > @until
-      or any met in @firings { occupies(met, link.to, time) and goes_on(pulse, sender, met) })
+    and (time > @until or any met in @firings {
+      occupies(met, link.to, time) and goes_on(@firings, pulse, met)
+    })
 }
 
 spec fn History.has_died_at(self, sender: FiringId) -> Bool {

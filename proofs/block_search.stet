@@ -2,13 +2,14 @@
 
 part of waves
 
-spec fn are_return_delays(links: [Link], delays: [Int]) -> Bool {
+spec fn are_return_delays(links: [Link], delays: [Int?]) -> Bool {
   delays.size == links.size and every id, link in links {
-    delays[id] >= 0
-      and (every back in links {
-        if back.from == link.to and back.to == link.from { back.delay <= delays[id] }
-      })
-      and (delays[id] == 0 or any back in links {
+    (every back in links {
+      if back.from == link.to and back.to == link.from {
+        delays[id] is some(longest) and back.delay <= longest
+      }
+    })
+      and (delays[id] is none or any back in links {
         back.from == link.to and back.to == link.from and back.delay == delays[id]
       })
   }
@@ -49,4 +50,30 @@ spec fn History.has_stimulus_blocks_up_to(self, blocks: [Block], wave: Int, cell
     and every block: Block {
       if @is_block(block) and is_stimulus_done(block, wave, cells) { blocks.has(block) }
     }
+}
+
+spec fn History.meets_wake(self, pulse: Pulse) -> Bool {
+  any block: Block {
+    @is_block(block) and block.cause == :pulse(pulse) and block.obstacle == :wake
+  }
+}
+
+proof fn too_soon_is_wake(history: History, pulse: Pulse) {
+  require history.comes_too_soon(pulse)
+  claim history.meets_wake(pulse)
+
+  sender = history.firings[pulse.sender]
+  link = history.tissue.links[pulse.link]
+  time = sender.time + link.delay
+  if history.firings.find_where(met => occupies(met, link.to, time)) is some(blocker) {
+    prove is_led_by(history.firings, pulse, history.firings[blocker])
+    prove history.is_block(Block {
+      cell: link.to,
+      time,
+      cause: :pulse(pulse),
+      wave: sender.wave,
+      blocker,
+      obstacle: :wake,
+    })
+  }
 }

@@ -124,6 +124,13 @@ test "a pulse that follows another down a slow link dies in its wake" {
   })
 }
 
+test "a pulse that follows another around a self-link runs into its wake" {
+  recovery = RecoveryTable([Row { rest: 0, recovery: 3 }, Row { rest: 1, recovery: 9 }])
+  tissue = Tissue(1, [one_way(0, 0, 30)], recovery)
+  history = waves.run(tissue, [poke(0, 0), poke(9, 0), poke(12, 0), poke(29, 0)], 42)
+  expect blocks(history) == [(30, 0, :collision), (42, 0, :wake)]
+}
+
 type LongDelay = Int where 2 <= it <= 30
 
 // Adds a cell that only `from` leads to, and stimulates it once. Returns the pulses that were

@@ -67,11 +67,12 @@ fn pulse_block(history: History, pulse: Pulse) -> Block? {
   time = sender.time + link.delay
   blocker = latest_firing(history, link.to, time)
   met = history.firings[blocker]
-  is_crossing = history.tissue.links.any(back => {
+  is_crossing = met.cell != sender.cell and history.tissue.links.any(back => {
     back.from == met.cell and back.to == sender.cell and met.time + back.delay >= sender.time
   })
 
-  is_front = blocker != pulse.sender and (met.time >= sender.time or is_crossing)
+  is_new = blocker != pulse.sender and met.time >= sender.time and not follows(history, sender, met)
+  is_front = is_new or is_crossing
   if is_front and met.wave == sender.wave { return none }
   obstacle: Obstacle = if is_front { :collision } else { :wake }
   Block { cell: link.to, time, cause: :pulse(pulse), wave: sender.wave, blocker, obstacle }
@@ -83,7 +84,14 @@ fn goes_on(history: History, pulse: Pulse) -> Bool {
   sender = history.firings[pulse.sender]
   link = history.tissue.links[pulse.link]
   met = history.firings[latest_firing(history, link.to, sender.time + link.delay)]
-  met.wave == sender.wave and met.time > sender.time
+  met.wave == sender.wave and met.time > sender.time and not follows(history, sender, met)
+}
+
+// Whether `met` came straight from the sender's cell, and left it first.
+fn follows(history: History, sender: Firing, met: Firing) -> Bool {
+  :pulse(first) = met.cause else return false
+  leader = history.firings[first.sender]
+  leader.cell == sender.cell and leader.time < sender.time
 }
 
 fn latest_firing(history: History, cell: Int, time: Int) -> Int {
