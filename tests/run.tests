@@ -1,3 +1,4 @@
+import tasks
 import waves { Cause, Firing, History, Link, Pulse, RecoveryTable, Row, Stimulus, Tissue }
 import ./helpers { Setup, busy_setup, one_way, poke, steady, timeline }
 
@@ -54,6 +55,16 @@ test "a limit that's just enough changes nothing, and blocked pulses don't use i
   if Size.of(firings.size - 1) is some(limit) {
     expect waves.run(tissue, stimuli, until, max_firings: limit) fails :too_many_firings(_)
   }
+}
+
+test "a limit on firings also limits memory, however many pulses are on their way" {
+  // Cell 0 fires at every tick, and each time sends 2,000 pulses that are slow to arrive.
+  links = [one_way(0, 0)] + List.filled_by(2000, i => one_way(0, i + 1, 5000))
+  tissue = steady(2001, links, 1)
+  limits = tasks.Limits { memory: 16 << 20 }
+  expect tasks.isolated(limits: limits, () => {
+    waves.run(tissue, [poke(0, 0)], 10_000, max_firings: 2000).firings.size
+  }) fails waves.RunProblem.too_many_firings(2000)
 }
 
 test "times have to be in range, and stimuli have to name cells that exist" {
