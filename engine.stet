@@ -42,7 +42,11 @@ fn find_firings(
 
   var engine = Engine { recovered_at: List<Int?>.filled(tissue.cell_count, none) }
   engine.queue_stimuli(tissue, stimuli, until)
+  spec stimulus_count = engine.queue.size
   while engine.queue.pop(comes_first) is some(arrival) {
+    // This is why a limit on the firings is also a limit on memory.
+    invariant engine.queue.size <= stimulus_count + engine.firings.size
+
     invariant engine.has_sound_firings(tissue, stimuli, until)
     invariant engine.has_sound_recoveries(tissue.recovery)
     invariant engine.has_sound_queue(tissue, stimuli, until)
