@@ -94,6 +94,7 @@ follow the readings of the spec in NOTES.md.
 - No stimulus or pulse is lost. Each that arrives during the run finds its cell firing or
   recovering.
 - When several reach a rested cell at once, the cause is the one that NOTES.md names.
+- However many pulses are on their way, a run queues no more than its stimuli and one for each firing.
 
 **What it reports.** Each of these has all that it should, nothing else and nothing twice, with
 every field right:
@@ -108,9 +109,9 @@ every field right:
 - `circuits`, in the order that they first closed. Each reentry is in exactly one, and went around
   its cells. No two have the same cells.
 
-**Panics.** `RecoveryTable`, `Tissue` and `run` can't panic, short of a run that queues 2^63 pulses.
-Nor can `blocks`, `deaths` or `is_finished`, or `fronts_at`, `recovering_from` or `chain_to` if you
-ask about something that's in the run.
+**Panics.** `RecoveryTable`, `Tissue` and `run` can't panic. Nor can `blocks`, `deaths` or
+`is_finished`, or `fronts_at`, `recovering_from` or `chain_to` if you ask about something that's in
+the run.
 
 ## What's checked at run time
 - `reentries` and `circuits` aren't proved free of panics. Their proof rests on a check, made on

@@ -3,20 +3,34 @@
 part of waves
 
 // A stimulus or a pulse that's on its way to a cell.
-type Arrival { time: Ticks, order: Int, cell: Size, cause: Cause, wave: WaveId }
+type Arrival {
+  time: Ticks,
 
-// Of arrivals at the same time, the one that was queued first wins. So stimuli come before pulses.
+  // A pulse's sender. Stimuli are numbered below 0, in the order that they're listed.
+  source: Int,
+
+  // The cell's position in its stimulus, or the link's in its sender's route.
+  place: Size,
+  cell: Size,
+  cause: Cause,
+  wave: WaveId,
+}
+
 fn comes_first(a: Arrival, b: Arrival) -> Bool {
-  a.time < b.time or (a.time == b.time and a.order < b.order)
+  if a.time != b.time { return a.time < b.time }
+  a.source < b.source or (a.source == b.source and a.place < b.place)
 }
 
 type Engine {
+  // Of each firing's pulses, this holds only the next to arrive.
   queue: Heap<Arrival> = Heap(),
-  queued_count: Int = 0,
   firings: List<Firing> = [],
 
   // When each cell's latest recovery ends, or none if it has never fired.
   recovered_at: List<Int?>,
+
+  // For each cell, the links that leave it, in the order that their pulses arrive.
+  routes: List<List<Size>>,
 }
 
 fn find_firings(
@@ -26,7 +40,7 @@ fn find_firings(
   max_firings: Size?,
 ) -> List<Firing> fails RunProblem {
   proved require are_in_range(stimuli, tissue.cell_count)
-  claim never panics except [Engine.enqueue]
+  claim never panics
   claim if max_firings is some(limit) { fails or result.size <= limit } else { succeeds }
   claim if succeeds { is_in_time_order(result) and respects_recovery(result) }
   claim if succeeds { follows_table(tissue.recovery, result) }
@@ -40,7 +54,8 @@ fn find_firings(
     every firing in result { firing.cell < tissue.cell_count and firing.time <= until }
   }
 
-  var engine = Engine { recovered_at: List<Int?>.filled(tissue.cell_count, none) }
+  recovered_at = List<Int?>.filled(tissue.cell_count, none)
+  var engine = Engine { recovered_at, routes: find_routes(tissue) }
   engine.queue_stimuli(tissue, stimuli, until)
   spec stimulus_count = engine.queue.size
   while engine.queue.pop(comes_first) is some(arrival) {
@@ -51,68 +66,75 @@ fn find_firings(
     invariant engine.has_sound_recoveries(tissue.recovery)
     invariant engine.has_sound_queue(tissue, stimuli, until)
     invariant engine.accounts_for_stimuli(stimuli, until)
-    invariant every sender in 0..engine.firings.size {
-      engine.accounts_for_pulses(sender, tissue.links, until)
+    invariant engine.accounts_for_pulses(tissue.links, until, none)
+    invariant settles_ties(tissue.links, stimuli, engine.firings)
+
+    prove arrival.cell < tissue.cell_count
+    prove engine.accounts_for_pulses(tissue.links, until, arrival)
+    if not engine.is_recovering(arrival.cell, arrival.time) {
+      if max_firings is some(limit) and engine.firings.size >= limit {
+        fail :too_many_firings(limit)
+      }
+
+      proof first_arrival_wins(engine, arrival, tissue, stimuli, until)
+      engine.fire(arrival, tissue, stimuli, until)
+      engine.queue_next_pulse(engine.firings.size - 1, 0, tissue, stimuli, until)
+      prove every id, link in tissue.links {
+        if link.from == arrival.cell {
+          engine.accounts_for_pulse(engine.firings.size - 1, id, tissue.links, until, arrival)
+        }
+      }
     }
 
-    invariant engine.has_ranked_queue() and settles_ties(tissue.links, stimuli, engine.firings)
-
-    prove arrival.cell < tissue.cell_count and engine.has_ranked_queue()
-    if engine.is_recovering(arrival.cell, arrival.time) { continue }
-    if max_firings is some(limit) and engine.firings.size >= limit { fail :too_many_firings(limit) }
-
-    // Anything else that reaches this rested cell now is still in the queue, behind this arrival.
-    prove not is_busy(engine.firings, arrival.cell, arrival.time)
-    prove every other in engine.queue.items() {
-      other.time != arrival.time or not outranks(other.cause, arrival.cause)
+    prove is_busy(engine.firings, arrival.cell, arrival.time)
+    prove engine.accounts_for_pulses(tissue.links, until, arrival)
+    prove engine.is_due(arrival, tissue, stimuli, until)
+    if arrival.cause is :pulse(pulse) {
+      engine.queue_next_pulse(pulse.sender, arrival.place + 1, tissue, stimuli, until)
     }
 
-    engine.fire(arrival, tissue, stimuli, until)
-    engine.send_pulses(tissue, stimuli, until)
+    proof rest_of_route_is_enough(engine, arrival, tissue, stimuli, until)
   }
 
   take engine.firings
+}
+
+fn find_routes(tissue: Tissue) -> List<List<Size>> {
+  claim never panics
+  claim are_routes(result, tissue)
+
+  tissue.links_from.map(ids => ids.sorted_by(id => (tissue.links[id].delay, id)))
 }
 
 fn Engine.is_recovering(self, cell: Size, time: Ticks) -> Bool {
   @recovered_at[cell] is some(end) and time < end
 }
 
-fn Engine.enqueue(edit self, time: Ticks, cell: Size, cause: Cause, wave: WaveId) {
+fn Engine.enqueue(edit self, arrival: Arrival) {
   claim if is_heap(old @queue.items(), comes_first) { is_heap(@queue.items(), comes_first) }
-  claim @accounts_for(cause, cell, time) and @accounts_for_all_of(old self)
-  claim if (old self).has_ranked_queue() and (old self).may_queue(cause) { @has_ranked_queue() }
-  claim every arrival in @queue.items() {
-    (old @queue.items()).has(arrival)
-      or (arrival.time == time
-        and arrival.cell == cell
-        and arrival.cause == cause
-        and arrival.wave == wave)
-  }
+  claim @queue.size == old @queue.size + 1 and @queue.items().has(arrival)
+  claim every other in old @queue.items() { @queue.items().has(other) }
+  claim every other in @queue.items() { other == arrival or (old @queue.items()).has(other) }
 
-  @queue.push(Arrival { time, order: @queued_count, cell, cause, wave }, comes_first)
-  @queued_count += 1
+  @queue.push(arrival, comes_first)
 }
 
 fn Engine.queue_stimuli(edit self, tissue: Tissue, stimuli: [Stimulus], until: Ticks) {
   proved require @firings.size == 0 and @queue.size == 0
   proved require are_in_range(stimuli, tissue.cell_count)
-  claim never panics except [Engine.enqueue]
-  claim @has_sound_queue(tissue, stimuli, until) and @has_ranked_queue()
+  claim never panics
+  claim @has_sound_queue(tissue, stimuli, until)
   claim @accounts_for_stimuli(stimuli, until)
 
   for wave, stimulus in stimuli {
-    invariant @has_ranked_queue() and @may_queue(:stimulus(wave))
-
     if stimulus.time > until { continue }
-    for at, cell in stimulus.cells {
-      invariant every done in stimulus.cells[..at] {
+    source = wave - stimuli.size
+    for place, cell in stimulus.cells {
+      invariant every done in stimulus.cells[..place] {
         @accounts_for(:stimulus(wave), done, stimulus.time)
       }
 
-      invariant @has_ranked_queue() and @may_queue(:stimulus(wave))
-
-      @enqueue(stimulus.time, cell, :stimulus(wave), wave)
+      @enqueue(Arrival { time: stimulus.time, source, place, cell, cause: :stimulus(wave), wave })
     }
   }
 }
@@ -120,7 +142,7 @@ fn Engine.queue_stimuli(edit self, tissue: Tissue, stimuli: [Stimulus], until: T
 fn Engine.fire(edit self, arrival: Arrival, tissue: Tissue, stimuli: [Stimulus], until: Ticks) {
   proved require @has_sound_firings(tissue, stimuli, until)
     and @has_sound_queue(tissue, stimuli, until)
-  proved require is_due(arrival, @firings, tissue, stimuli, until)
+  proved require @is_due(arrival, tissue, stimuli, until)
   proved require arrival.cell < @recovered_at.size
     and not @is_recovering(arrival.cell, arrival.time)
   proved require every other in @queue.items() { arrival.time <= other.time }
@@ -135,7 +157,13 @@ fn Engine.fire(edit self, arrival: Arrival, tissue: Tissue, stimuli: [Stimulus],
   claim @firings[@firings.size - 1].cause == arrival.cause
     and @firings[@firings.size - 1].cell == arrival.cell
     and @firings[@firings.size - 1].time == arrival.time
-  claim is_busy(@firings, arrival.cell, arrival.time) and @accounts_for_all_of(old self)
+  claim is_busy(@firings, arrival.cell, arrival.time)
+  claim @accounts_for_all_of(old self, tissue.links, until)
+  claim every cell: Int {
+    every time: Int {
+      if is_busy(old @firings, cell, time) { is_busy(@firings, cell, time) }
+    }
+  }
 
   Arrival { time, cell, cause, wave, .. } = arrival
   rest = @recovered_at[cell].map(end => time - end)
@@ -153,40 +181,42 @@ fn Engine.fire(edit self, arrival: Arrival, tissue: Tissue, stimuli: [Stimulus],
   }
 }
 
-fn Engine.send_pulses(edit self, tissue: Tissue, stimuli: [Stimulus], until: Ticks) {
-  proved require @has_sound_queue(tissue, stimuli, until)
+// Queues the first of a firing's pulses that may fire a cell, from `start` in its route.
+fn Engine.queue_next_pulse(
+  edit self,
+  sender: FiringId,
+  start: Int,
+  tissue: Tissue,
+  stimuli: [Stimulus],
+  until: Ticks,
+) {
   proved require @has_sound_firings(tissue, stimuli, until)
     and @has_sound_recoveries(tissue.recovery)
-  proved require @firings.size > 0
-    and @has_ranked_queue()
-    and @may_queue(:pulse(Pulse { sender: @firings.size - 1, link: 0 }))
-  claim never panics except [Engine.enqueue]
-  claim @has_sound_queue(tissue, stimuli, until) and @has_ranked_queue()
-  claim @accounts_for_all_of(old self)
-  claim @accounts_for_pulses(@firings.size - 1, tissue.links, until)
+  proved require are_routes(@routes, tissue) and @has_sound_queue(tissue, stimuli, until)
+  proved require sender < @firings.size and 0 <= start <= @routes[@firings[sender].cell].size
+  proved require every id in @routes[@firings[sender].cell][start..] {
+    @firings[@firings.size - 1].time <= @firings[sender].time + tissue.links[id].delay
+  }
 
-  sender = @firings.size - 1
+  claim never panics
+  claim @has_sound_queue(tissue, stimuli, until) and @queue.size <= old @queue.size + 1
+  claim every other in old @queue.items() { @queue.items().has(other) }
+  claim @accounts_for_all_of(old self, tissue.links, until)
+  claim every id in @routes[@firings[sender].cell][start..] {
+    @accounts_for_pulse(sender, id, tissue.links, until, none)
+  }
+
   firing = @firings[sender]
-  for at, id in tissue.links_from[firing.cell] {
-    invariant every done in tissue.links_from[firing.cell][..at] {
-      firing.time + tissue.links[done].delay > until
-        or @accounts_for(
-          :pulse(Pulse { sender, link: done }),
-          tissue.links[done].to,
-          firing.time + tissue.links[done].delay,
-        )
-    }
-
-    invariant @has_ranked_queue() and every next in tissue.links_from[firing.cell][at..] {
-      @may_queue(:pulse(Pulse { sender, link: next }))
-    }
-
+  for place in start..@routes[firing.cell].size {
+    id = @routes[firing.cell][place]
     link = tissue.links[id]
     time = firing.time + link.delay
+    if time > until { return }
 
     // Many pulses, such as those that go backward, are already sure to be stopped.
-    if time <= until and not @is_recovering(link.to, time) {
-      @enqueue(time, link.to, :pulse(Pulse { sender, link: id }), firing.wave)
-    }
+    if @is_recovering(link.to, time) { continue }
+    cause: Cause = :pulse(Pulse { sender, link: id })
+    @enqueue(Arrival { time, source: sender, place, cell: link.to, cause, wave: firing.wave })
+    return
   }
 }

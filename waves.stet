@@ -79,8 +79,7 @@ pub fn run(
   until: Int,
   max_firings: Size? = none,
 ) -> History fails RunProblem {
-  // The exception is for the count of queued arrivals, which would take centuries to overflow.
-  claim never panics except [Engine.enqueue]
+  claim never panics
   claim if succeeds {
     identical(result.tissue, old tissue) and result.stimuli == old stimuli and result.until == until
   }

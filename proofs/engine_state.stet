@@ -23,38 +23,54 @@ spec fn Engine.has_sound_recoveries(self, recovery: RecoveryTable) -> Bool {
   }
 }
 
+// Each cell's route has all the links that leave it, by their delay and then as they're listed.
+spec fn are_routes(routes: [List<Size>], tissue: Tissue) -> Bool {
+  routes.size == tissue.cell_count
+    and (every cell, route in routes { is_route(route, cell, tissue.links) })
+}
+
+spec fn is_route(route: [Size], cell: Int, links: [Link]) -> Bool {
+  (every id in route { id < links.size and links[id].from == cell })
+    and (every id, link in links {
+      if link.from == cell { route.has(id) }
+    })
+    and every j in 0..route.size {
+      every i in 0..j {
+        links[route[i]].delay < links[route[j]].delay
+          or (links[route[i]].delay == links[route[j]].delay and route[i] <= route[j])
+      }
+    }
+}
+
 // Whether this arrival has a true cause, and could be the next to fire.
-spec fn is_due(
+spec fn Engine.is_due(
+  self,
   arrival: Arrival,
-  firings: [Firing],
   tissue: Tissue,
   stimuli: [Stimulus],
   until: Int,
 ) -> Bool {
-  reaches(tissue.links, stimuli, firings, arrival.cause, arrival.wave, arrival.cell, arrival.time)
+  reaches(tissue.links, stimuli, @firings, arrival.cause, arrival.wave, arrival.cell, arrival.time)
     and arrival.time <= until
-    and (firings.size == 0 or firings[firings.size - 1].time <= arrival.time)
+    and (@firings.size == 0 or @firings[@firings.size - 1].time <= arrival.time)
+    and match arrival.cause {
+      :stimulus(wave) => arrival.source == wave - stimuli.size
+      :pulse(pulse) => arrival.source == pulse.sender
+        and @routes.get(@firings[pulse.sender].cell) is some(route)
+        and arrival.place < route.size
+        and route[arrival.place] == pulse.link
+    }
 }
 
 spec fn Engine.has_sound_queue(self, tissue: Tissue, stimuli: [Stimulus], until: Int) -> Bool {
   is_heap(@queue.items(), comes_first)
-    and every arrival in @queue.items() { is_due(arrival, @firings, tissue, stimuli, until) }
+    and every arrival in @queue.items() { @is_due(arrival, tissue, stimuli, until) }
 }
 
 // Whether something that reaches this cell at this time has been dealt with, or is yet to be.
 spec fn Engine.accounts_for(self, cause: Cause, cell: Int, time: Int) -> Bool {
   is_busy(@firings, cell, time) or any arrival in @queue.items() {
     arrival.cause == cause and arrival.cell == cell and arrival.time == time
-  }
-}
-
-spec fn Engine.accounts_for_all_of(self, before: Engine) -> Bool {
-  every cause: Cause {
-    every cell: Int {
-      every time: Int {
-        if before.accounts_for(cause, cell, time) { @accounts_for(cause, cell, time) }
-      }
-    }
   }
 }
 
@@ -66,27 +82,90 @@ spec fn Engine.accounts_for_stimuli(self, stimuli: [Stimulus], until: Int) -> Bo
   }
 }
 
-spec fn Engine.accounts_for_pulses(self, sender: FiringId, links: [Link], until: Int) -> Bool {
+// Whether this arrival is the pulse along link `id`, due at `time`, or is ahead of it in its route.
+spec fn stands_for(arrival: Arrival, sender: Int, id: Int, time: Int) -> Bool {
+  arrival.cause is :pulse(pulse)
+    and pulse.sender == sender
+    and (arrival.time < time or (arrival.time == time and pulse.link <= id))
+}
+
+// Whether a pulse has been dealt with, or is yet to be. `taken` has just left the queue.
+spec fn Engine.accounts_for_pulse(
+  self,
+  sender: Int,
+  id: Int,
+  links: [Link],
+  until: Int,
+  taken: Arrival?,
+) -> Bool {
   firing = @firings.get(sender) else return false
-  every id: Size {
-    if links.get(id) is some(link)
-        and link.from == firing.cell
-        and firing.time + link.delay <= until {
-      @accounts_for(:pulse(Pulse { sender, link: id }), link.to, firing.time + link.delay)
+  link = links.get(id) else return false
+  time = firing.time + link.delay
+  time > until
+    or is_busy(@firings, link.to, time)
+    or (taken is some(arrival) and stands_for(arrival, sender, id, time))
+    or any arrival in @queue.items() { stands_for(arrival, sender, id, time) }
+}
+
+spec fn Engine.accounts_for_pulses(self, links: [Link], until: Int, taken: Arrival?) -> Bool {
+  every sender, firing in @firings {
+    every id, link in links {
+      if link.from == firing.cell { @accounts_for_pulse(sender, id, links, until, taken) }
     }
   }
 }
 
-// Arrivals were queued in the order that wins ties.
-spec fn Engine.has_ranked_queue(self) -> Bool {
-  every a in @queue.items() {
-    a.order < @queued_count and every b in @queue.items() {
-      if outranks(a.cause, b.cause) { a.order < b.order }
+spec fn Engine.accounts_for_all_of(self, before: Engine, links: [Link], until: Int) -> Bool {
+  every sender: Int {
+    every id: Int {
+      every taken: Arrival? {
+        if before.accounts_for_pulse(sender, id, links, until, taken) {
+          @accounts_for_pulse(sender, id, links, until, taken)
+        }
+      }
     }
   }
 }
 
-// Whether this cause outranks nothing in the queue, so that it may be queued next.
-spec fn Engine.may_queue(self, cause: Cause) -> Bool {
-  every arrival in @queue.items() { not outranks(cause, arrival.cause) }
+// Anything else that reaches a rested cell at the same tick is still to come, behind this arrival.
+proof fn first_arrival_wins(
+  engine: Engine,
+  arrival: Arrival,
+  tissue: Tissue,
+  stimuli: [Stimulus],
+  until: Int,
+) {
+  require are_routes(engine.routes, tissue), engine.has_sound_queue(tissue, stimuli, until)
+  require engine.is_due(arrival, tissue, stimuli, until)
+  require is_minimum(arrival, engine.queue.items(), comes_first)
+  require not is_busy(engine.firings, arrival.cell, arrival.time)
+  require engine.accounts_for_pulses(tissue.links, until, arrival)
+  require every wave, stimulus in stimuli {
+    if stimulus.time == arrival.time and stimulus.cells.has(arrival.cell) {
+      arrival.cause == :stimulus(wave)
+        or engine.accounts_for(:stimulus(wave), arrival.cell, arrival.time)
+    }
+  }
+
+  claim wins_tie(tissue.links, stimuli, engine.firings, arrival.cause, arrival.cell, arrival.time)
+}
+
+// A pulse that has been dealt with needn't stand for the rest of its route, once the queue does.
+proof fn rest_of_route_is_enough(
+  engine: Engine,
+  arrival: Arrival,
+  tissue: Tissue,
+  stimuli: [Stimulus],
+  until: Int,
+) {
+  require are_routes(engine.routes, tissue), engine.is_due(arrival, tissue, stimuli, until)
+  require is_busy(engine.firings, arrival.cell, arrival.time)
+  require engine.accounts_for_pulses(tissue.links, until, arrival)
+  require if arrival.cause is :pulse(pulse) {
+    every id in engine.routes[engine.firings[pulse.sender].cell][arrival.place + 1..] {
+      engine.accounts_for_pulse(pulse.sender, id, tissue.links, until, none)
+    }
+  }
+
+  claim engine.accounts_for_pulses(tissue.links, until, none)
 }
