@@ -1,3 +1,5 @@
+import sim
+import tasks
 import waves { Firing, History, Link, Reentry }
 import ./helpers { Setup, busy_setup, one_way, one_way_loop, poke, steady }
 
@@ -42,6 +44,14 @@ test "a loop with a smaller one inside it is left out" {
   history = waves.run(steady(3, links, 4), [poke(0, 0)], 5)
   expect history.cells_of(history.chain_to(5)) == [0, 1, 2, 1, 2, 0]
   expect loops(history) == [[1, 2, 1], [2, 1, 2]]
+}
+
+test "a reentry from another run isn't given a loop that doesn't close" {
+  sim.allow_panics(1)
+  echo = waves.run(steady(2, Link.both_ways(0, 1, 1), 2), [poke(0, 0)], 9).reentries()[0]
+  reentry = Reentry { ..echo, earlier: each(echo.earlier, echo.later) }
+  line = waves.run(steady(5, Link.sheet(5, 1, 1), 9), [poke(0, 0)], 9)
+  expect tasks.isolated(() => line.loop_of(reentry)) fails tasks.StopReport { .. }
 }
 
 test "reentries match a search of every chain" (setup: Setup, seed: u64) {
