@@ -60,6 +60,9 @@ pub fn History.loop_of(self, reentry: Reentry) -> List<FiringId> {
   claim is_chain(@firings, result)
   claim result[0] == reentry.earlier and result[result.size - 1] == reentry.later
 
+  // Whatever it's given, what it returns passes through the same cell twice.
+  claim result.size >= 2 and @firings[result[0]].cell == @firings[result[result.size - 1]].cell
+
   chain = @chain_since(reentry.earlier, reentry.later)
 
   // So the panic below never happens for a reentry that this history reported.
