@@ -118,7 +118,7 @@ the run.
   every call, that their walk comes to each firing by way of its sender. A bug there would panic,
   and not give a wrong answer.
 - Each question is checked to be about a time, a cell or a firing of the run. `loop_of` checks that
-  the reentry's earlier firing is in the chain to its later one.
+  the reentry's earlier firing led to its later one, and is of the same cell.
 
 ## What's only tested
 - That a run fails at `max_firings` only if it needs more, and which problem a refusal names.

@@ -63,11 +63,14 @@ pub fn History.loop_of(self, reentry: Reentry) -> List<FiringId> {
   // Whatever it's given, what it returns passes through the same cell twice.
   claim result.size >= 2 and @firings[result[0]].cell == @firings[result[result.size - 1]].cell
 
-  chain = @chain_since(reentry.earlier, reentry.later)
+  Reentry { earlier, later, .. } = reentry
+  chain = @chain_since(earlier, later)
+  is_loop =
+    chain[0] == earlier and earlier < later and @firings[earlier].cell == @firings[later].cell
 
   // So the panic below never happens for a reentry that this history reported.
-  prove if is_reentry(@firings, reentry) { chain[0] == reentry.earlier }
-  if chain[0] != reentry.earlier { panic("the reentry comes from this history") }
+  prove if is_reentry(@firings, reentry) { is_loop }
+  if not is_loop { panic("the reentry comes from this history") }
   chain
 }
 
