@@ -56,6 +56,10 @@ test "a tissue may be empty, but no smaller" {
   expect tissue_of(-1, []) fails :bad_cell_count(-1)
 }
 
+test "a sheet with no columns is empty at once, however many rows it has" {
+  expect Link.sheet(0, 1 << 40, 1).is_empty()
+}
+
 test "a link has to join cells that exist" {
   cell = each(-1, 2)
   expect tissue_of(2, [Link { from: cell, to: 0, delay: 1 }]) fails :unknown_cell(_)
