@@ -1,5 +1,6 @@
 // The cells, and the links that carry pulses between them.
 
+import cost
 import ./recovery { RecoveryTable, Ticks, max_ticks }
 
 // Carries a pulse one way, from one cell to another, in `delay` ticks. Cells are numbered from 0.
@@ -116,6 +117,9 @@ pub fn Link.sheet(width: Size, height: Size, delay: Int) -> List<Link> {
   claim every y in 0..height {
     every x in 0..width { joins_right_and_down(result, width, height, x, y) }
   }
+
+  // The work goes by the number of cells, and not by either side alone.
+  claim cost.steps() <= 1000 * (width * height + 1)
 
   var links = List<Link>()
   for y in 0..height {
