@@ -122,6 +122,7 @@ pub fn Link.sheet(width: Size, height: Size, delay: Int) -> List<Link> {
   claim cost.steps() <= 1000 * (width * height + 1)
 
   var links = List<Link>()
+  if width == 0 { return links }
   for y in 0..height {
     for x in 0..width {
       cell = y * width + x
