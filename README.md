@@ -71,9 +71,9 @@ firings, and finding its blocks took about as long again.
 Asking about a time, a cell or a firing that isn't in the run is a mistake, and panics.
 
 ## What's proved
-The proofs are about calls that return. They assume that memory doesn't run out, and don't show that
-a call ends, apart from `chain_to`. Their terms are defined in rules.stet and report_rules.stet, and
-follow the readings of the spec in NOTES.md.
+The proofs are about calls that return. They assume that memory doesn't run out. They show that each
+report and `chain_to` come to an end, but not that `run` does. Their terms are defined in rules.stet
+and report_rules.stet, and follow the readings of the spec in NOTES.md.
 
 **What you supply**
 - `RecoveryTable`, `Tissue` and `run` refuse numbers that are out of range, and a table refuses rows
@@ -83,8 +83,8 @@ follow the readings of the spec in NOTES.md.
   rows, and the nearest row outside them. A cell that has never fired gets the row with the longest
   rest.
 - A tissue's `links_from` lists each link once, and its `longest_delay` is the longest.
-- `Link.ring` and `Link.sheet` join all neighbors both ways. Each link has the delay that you asked
-  for, and stays within the ring or the sheet.
+- `Link.ring` and `Link.sheet` join all neighbors both ways, and no other cells, with the delay that
+  you asked for. No link is repeated, except in a ring of one or two cells.
 
 **A run**
 - A cell never fires while it's recovering, and firings are in time order.
@@ -99,9 +99,9 @@ follow the readings of the spec in NOTES.md.
 **What it reports.** Each of these has all that it should, nothing else and nothing twice, with
 every field right:
 - `firings_by_cell`, `recovering_from`, `is_finished` and `fronts_at`.
-- `blocks`, in time order, with the obstacle that NOTES.md gives. Nothing is reported as blocked at
-  a cell that it fired. A pulse that's stopped by an earlier one along the same one-way link is
-  always reported, as a wake.
+- `blocks`, in time order, with the obstacle and the order within a tick that NOTES.md gives. Nothing
+  is reported as blocked at a cell that it fired. A pulse that's stopped by an earlier one along the
+  same one-way link is always reported, as a wake.
 - `deaths`, in time order, with the ending that NOTES.md gives. A firing that's reported as a death
   caused no other, and has no pulse still on its way.
 - `reentries`, in time order: the chains of causes that come back to a cell with no smaller loop
@@ -122,9 +122,7 @@ the run.
 
 ## What's only tested
 - That a run fails at `max_firings` only if it needs more, and which problem a refusal names.
-- The order of the blocks within one tick.
-- That a sheet has no links besides those between neighbors, and that neither it nor a ring of three
-  or more cells repeats one.
+- The order of the firings within one tick, and of one stimulus's blocks.
 - That large runs finish quickly, in test/large.stet.
 
 Small random runs are also compared with slow models of the firings, fronts, blocks, deaths,

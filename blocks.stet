@@ -25,6 +25,7 @@ type Fate = on_its_way | went_on | absorbed | blocked(Block)
 // front, as those that go backward do, isn't blocked.
 pub fn History.blocks(self) -> List<Block> {
   claim never panics
+  claim terminates
   claim every block in result { @is_block(block) }
   claim every block: Block {
     if @is_block(block) { result.has(block) }
@@ -32,6 +33,11 @@ pub fn History.blocks(self) -> List<Block> {
 
   claim result.all_distinct(block => (block.cause, block.cell))
   claim result.sorted((a, b) => a.time < b.time)
+  claim every j, later in result {
+    every earlier in result[..j] {
+      earlier.time != later.time or not outranks(later.cause, earlier.cause)
+    }
+  }
 
   // Nothing is reported as blocked at a cell that it fired.
   claim every block in result {

@@ -8,6 +8,7 @@ pub data Circuit { cells: List<Size>, reentries: List<Reentry> }
 
 // Returns the circuits in the order that they first closed. Every reentry is in exactly one.
 pub fn History.circuits(self) -> List<Circuit> {
+  claim terminates
   claim every circuit in result { is_circuit(@firings, circuit) }
   claim are_apart_and_in_order(result)
   claim every later in 0..@firings.size {

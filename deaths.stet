@@ -12,6 +12,7 @@ pub data Death { firing: FiringId, cell: Size, time: Ticks, wave: WaveId, ending
 // Returns the deaths in time order. A firing isn't among them until all of its pulses have arrived.
 pub fn History.deaths(self) -> List<Death> {
   claim never panics
+  claim terminates
   claim every death in result { @is_death(death) }
   claim every id in 0..@firings.size {
     if @has_died_at(id) {

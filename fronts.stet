@@ -11,6 +11,7 @@ pub data Front { wave: WaveId, firings: List<FiringId>, cells: List<Size> }
 pub fn History.fronts_at(self, time: Int) -> List<Front> {
   require 0 <= time <= @until
   claim never panics
+  claim terminates
   claim result.strictly_sorted((a, b) => a.wave < b.wave)
   claim every front in result {
     are_on_front(@tissue.links, @firings, front.firings, front.wave, time)
@@ -70,6 +71,7 @@ fn History.front_of(self, wave: WaveId, firings: [FiringId]) -> Front {
 pub fn History.recovering_from(self, cell: Int, time: Int) -> FiringId? {
   require 0 <= cell < @tissue.cell_count and 0 <= time <= @until
   claim never panics
+  claim terminates
   claim if result is some(id) { id < @firings.size }
   claim every id, firing in @firings { (result == id) == occupies(firing, cell, time) }
 
@@ -81,6 +83,7 @@ pub fn History.recovering_from(self, cell: Int, time: Int) -> FiringId? {
 // Whether every stimulus and pulse has arrived, so that a longer run would find nothing more.
 pub fn History.is_finished(self) -> Bool {
   claim never panics
+  claim terminates
   claim result
     == ((every stimulus in @stimuli { stimulus.time <= @until })
       and every firing in @firings { not is_sending(@tissue.links, firing, @until) })

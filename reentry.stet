@@ -16,6 +16,7 @@ pub data Reentry {
 // Returns the reentries in time order. A loop that has a smaller loop inside it is left out, so
 // each one's loop passes through its other cells just once.
 pub fn History.reentries(self) -> List<Reentry> {
+  claim terminates
   claim every reentry in result { is_reentry(@firings, reentry) }
   claim every later in 0..@firings.size {
     every earlier in 0..later {
@@ -98,6 +99,7 @@ fn History.earlier_visits(self) -> List<FiringId?> {
 
     firing = @firings[id]
     while at != firing.sender() {
+      decreases (at else -1) + 1
       invariant last_visits.size == @tissue.cell_count
         and has_whole_path(@firings, last_visits, earlier_visits, at)
       invariant are_on_path(@firings, last_visits, at)

@@ -88,7 +88,8 @@ spec fn are_joined(links: [Link], a: Int, b: Int) -> Bool {
     and any link in links { link.from == b and link.to == a }
 }
 
-// Returns links that join each cell both ways to the next, and the last to the first.
+// Returns links that join each cell both ways to the next, and the last to the first. So two cells
+// are joined twice, once around each side.
 pub fn Link.ring(cell_count: Size, delay: Int) -> List<Link> {
   claim every link in result {
     link.delay == delay
@@ -98,9 +99,16 @@ pub fn Link.ring(cell_count: Size, delay: Int) -> List<Link> {
   }
 
   claim every cell in 0..cell_count { are_joined(result, cell, (cell + 1) % cell_count) }
+  claim if cell_count >= 3 { result.all_distinct(link => (link.from, link.to)) }
 
   var links = List<Link>()
   for cell in 0..cell_count {
+    invariant cell_count < 3 or links.all_distinct(link => (link.from, link.to))
+    invariant every link in links {
+      (0 <= link.from < cell and link.to == (link.from + 1) % cell_count)
+        or (0 <= link.to < cell and link.from == (link.to + 1) % cell_count)
+    }
+
     links += Link.both_ways(cell, (cell + 1) % cell_count, delay)
   }
 
@@ -118,13 +126,23 @@ pub fn Link.sheet(width: Size, height: Size, delay: Int) -> List<Link> {
     every x in 0..width { joins_right_and_down(result, width, height, x, y) }
   }
 
+  claim every link in result {
+    are_beside(link.from, link.to, width) or are_beside(link.to, link.from, width)
+  }
+
+  claim result.all_distinct(link => (link.from, link.to))
+
   // The work goes by the number of cells, and not by either side alone.
   claim cost.steps() <= 1000 * (width * height + 1)
 
   var links = List<Link>()
   if width == 0 { return links }
   for y in 0..height {
+    invariant are_distinct_before(links, y * width)
+
     for x in 0..width {
+      invariant are_distinct_before(links, y * width + x)
+
       cell = y * width + x
       if x + 1 < width { links += Link.both_ways(cell, cell + 1, delay) }
       if y + 1 < height { links += Link.both_ways(cell, cell + width, delay) }
@@ -132,6 +150,17 @@ pub fn Link.sheet(width: Size, height: Size, delay: Int) -> List<Link> {
   }
 
   links
+}
+
+// Whether cell `b` is just below `a`, or just to its right in the same row.
+spec fn are_beside(a: Int, b: Int, width: Int) -> Bool {
+  width > 0 and (b == a + width or (b == a + 1 and b % width != 0))
+}
+
+// Whether no link is repeated, and each has an end that comes before `cell`.
+spec fn are_distinct_before(links: [Link], cell: Int) -> Bool {
+  links.all_distinct(link => (link.from, link.to))
+    and every link in links { min(link.from, link.to) < cell }
 }
 
 spec fn joins_right_and_down(links: [Link], width: Int, height: Int, x: Int, y: Int) -> Bool {

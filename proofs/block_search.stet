@@ -21,6 +21,12 @@ spec fn History.was_sent(self, pulse: Pulse) -> Bool {
     and @tissue.links[pulse.link].from == @firings[pulse.sender].cell
 }
 
+spec fn are_ranked(blocks: [Block]) -> Bool {
+  every j in 0..blocks.size {
+    every i in 0..j { not outranks(blocks[j].cause, blocks[i].cause) }
+  }
+}
+
 // Stimuli come first, then the pulses of the firings before `sender`, and then its own along
 // `links`.
 spec fn is_pulse_done(block: Block, sender: Int, links: [Size]) -> Bool {
@@ -33,6 +39,7 @@ spec fn is_pulse_done(block: Block, sender: Int, links: [Size]) -> Bool {
 // Whether these are the blocks of every stimulus and of the pulses so far, once each.
 spec fn History.has_blocks_up_to(self, blocks: [Block], sender: Int, links: [Size]) -> Bool {
   blocks.all_distinct(block => (block.cause, block.cell))
+    and are_ranked(blocks)
     and (every block in blocks { @is_block(block) and is_pulse_done(block, sender, links) })
     and every block: Block {
       if @is_block(block) and is_pulse_done(block, sender, links) { blocks.has(block) }
@@ -46,6 +53,7 @@ spec fn is_stimulus_done(block: Block, wave: Int, cells: [Int]) -> Bool {
 // Whether these are the blocks of the stimuli before `wave`, and of that one at `cells`, once each.
 spec fn History.has_stimulus_blocks_up_to(self, blocks: [Block], wave: Int, cells: [Int]) -> Bool {
   blocks.all_distinct(block => (block.cause, block.cell))
+    and are_ranked(blocks)
     and (every block in blocks { @is_block(block) and is_stimulus_done(block, wave, cells) })
     and every block: Block {
       if @is_block(block) and is_stimulus_done(block, wave, cells) { blocks.has(block) }
