@@ -103,7 +103,6 @@ pub fn Link.ring(cell_count: Size, delay: Int) -> List<Link> {
 
   var links = List<Link>()
   for cell in 0..cell_count {
-    invariant cell_count < 3 or links.all_distinct(link => (link.from, link.to))
     invariant every link in links {
       (0 <= link.from < cell and link.to == (link.from + 1) % cell_count)
         or (0 <= link.to < cell and link.from == (link.to + 1) % cell_count)

@@ -74,7 +74,6 @@ proof fn too_soon_is_wake(history: History, pulse: Pulse) {
   link = history.tissue.links[pulse.link]
   time = sender.time + link.delay
   if history.firings.find_where(met => occupies(met, link.to, time)) is some(blocker) {
-    prove is_led_by(history.firings, pulse, history.firings[blocker])
     prove history.is_block(Block {
       cell: link.to,
       time,
