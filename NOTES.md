@@ -9,6 +9,13 @@
   cells, so that a flat front is one wave.
 - **Where has a wave died?** At each firing from which it got no further, even if the same wave
   lives on somewhere else.
+- **Has a branch died if its own wave overtook it?** Not if its pulse finds the cell still
+  recovering from that wave, but it has if another wave fired the cell in between. It could be
+  counted as dead in both cases, or in neither.
+- **When is a front told from a wake?** When the blocked pulse sets out, and not when it arrives.
+  So on a slow link it's a collision even if the other front passed long before it got there. And a
+  wave that's stopped by a cell that it fired at the sender's own tick, or by one whose pulse back
+  crosses this one, has no block there.
 - **Is a loop with a smaller loop inside it a reentry?** No, only the smaller one is reported.
   Otherwise each turn of a spiral would add new and ever longer circuits.
 

@@ -51,7 +51,8 @@ trip along a two-way link, its two cells will echo.
 `RecoveryTable`, `Tissue` and `run` fail with a message if a number is out of range. A wave that
 reenters may never stop, and every firing is kept, so you can pass `max_firings` to make a run fail
 before it fills the memory. A spiral on a million cells took 7 seconds and 1.3 GB for 12 million
-firings, and finding its blocks took about as long again.
+firings, and finding its blocks took about as long again. That can take five times as long as the run
+if each cell fires hundreds of times, and there may be a block for every pulse.
 
 ## What you get
 `waves.run` returns a `History`. A firing's id is its position in `firings`.
@@ -69,6 +70,9 @@ firings, and finding its blocks took about as long again.
 | `is_finished()` | Whether every stimulus and pulse has arrived |
 
 Asking about a time, a cell or a firing that isn't in the run is a mistake, and panics.
+
+`fronts_at` looks at every firing within the tissue's longest delay before that time. So one very
+slow link makes each call slow, which shows if you draw every tick of a long run.
 
 ## What's proved
 The proofs are about calls that return. They assume that memory doesn't run out. They show that each
@@ -94,7 +98,7 @@ and report_rules.stet, and follow the readings of the spec in NOTES.md.
 - No stimulus or pulse is lost. Each that arrives during the run finds its cell firing or
   recovering.
 - When several reach a rested cell at once, the cause is the one that NOTES.md names.
-- However many pulses are on their way, a run queues no more than its stimuli and one for each firing.
+- However many pulses are on their way, a run's queue grows by at most one for each firing.
 
 **What it reports.** Each of these has all that it should, nothing else and nothing twice, with
 every field right:
@@ -107,7 +111,7 @@ every field right:
 - `reentries`, in time order: the chains of causes that come back to a cell with no smaller loop
   inside. `loop_of` returns that chain.
 - `circuits`, in the order that they first closed. Each reentry is in exactly one, and went around
-  its cells. No two have the same cells.
+  its cells. No two have the same cells in the same order.
 
 **Panics.** `RecoveryTable`, `Tissue` and `run` can't panic. Nor can `blocks`, `deaths` or
 `is_finished`, or `fronts_at`, `recovering_from` or `chain_to` if you ask about something that's in

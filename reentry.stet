@@ -58,6 +58,7 @@ pub fn History.reentries(self) -> List<Reentry> {
 // caused by the one before it.
 pub fn History.loop_of(self, reentry: Reentry) -> List<FiringId> {
   require reentry.later < @firings.size
+  claim terminates
   claim is_chain(@firings, result)
   claim result[0] == reentry.earlier and result[result.size - 1] == reentry.later
 
