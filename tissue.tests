@@ -60,6 +60,10 @@ test "a sheet with no columns is empty at once, however many rows it has" {
   expect Link.sheet(0, 1 << 40, 1).is_empty()
 }
 
+test "a sheet with no cells is empty at once, whatever its other side" (side: Size) {
+  expect Link.sheet(0, side, 1).is_empty() and Link.sheet(side, 0, 1).is_empty()
+}
+
 test "a link has to join cells that exist" {
   cell = each(-1, 2)
   expect tissue_of(2, [Link { from: cell, to: 0, delay: 1 }]) fails :unknown_cell(_)
