@@ -32,10 +32,12 @@
 - If several things reach a rested cell at the same tick, the cause is the stimulus that's listed
   first, or else the pulse of the earliest firing, along the link that's listed first.
 - A cell may link to itself, and two cells may have several links.
-- A blocked pulse has met a front if it crossed a pulse that the blocking firing sent back to the
-  sender's cell. So it has if that firing came no earlier than the sender, unless it's the sender
-  itself or was caused by an earlier pulse from the sender's cell. Otherwise the pulse has run into
-  a wake. Another wave's front is a collision, and the pulse's own isn't a block at all.
+- A blocked pulse has met a front in two cases, and otherwise a wake. Another wave's front is a
+  collision, and the pulse's own isn't a block at all.
+  - The firing that blocked it came no earlier than the sender, and is neither the sender itself nor
+    caused by an earlier pulse from the sender's cell.
+  - That firing is of another cell, and its own pulse hadn't reached the sender's cell before the
+    sender fired, so that the two pulses crossed.
 - A blocked stimulus is a collision if its cell fired at the same tick, and otherwise a wake.
 - A stimulus that names a cell twice is blocked there once. Blocks at the same tick come in the
   order that settles a tie between causes.

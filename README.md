@@ -51,8 +51,8 @@ trip along a two-way link, its two cells will echo.
 `RecoveryTable`, `Tissue` and `run` fail with a message if a number is out of range. A wave that
 reenters may never stop, and every firing is kept, so you can pass `max_firings` to make a run fail
 before it fills the memory. A spiral on a million cells took 7 seconds and 1.3 GB for 12 million
-firings, and finding its blocks took about as long again. That can take five times as long as the run
-if each cell fires hundreds of times, and there may be a block for every pulse.
+firings, and finding its blocks took about as long again. That can take five times as long as the
+run if each cell fires hundreds of times, and there may be a block for every pulse.
 
 ## What you get
 `waves.run` returns a `History`. A firing's id is its position in `firings`.
@@ -103,9 +103,9 @@ and report_rules.stet, and follow the readings of the spec in NOTES.md.
 **What it reports.** Each of these has all that it should, nothing else and nothing twice, with
 every field right:
 - `firings_by_cell`, `recovering_from`, `is_finished` and `fronts_at`.
-- `blocks`, in time order, with the obstacle and the order within a tick that NOTES.md gives. Nothing
-  is reported as blocked at a cell that it fired. A pulse that's stopped by an earlier one along the
-  same one-way link is always reported, as a wake.
+- `blocks`, in time order, with the obstacle and the order within a tick that NOTES.md gives.
+  Nothing is reported as blocked at a cell that it fired. A pulse that's stopped by an earlier one
+  along the same one-way link is always reported, as a wake.
 - `deaths`, in time order, with the ending that NOTES.md gives. A firing that's reported as a death
   caused no other, and has no pulse still on its way.
 - `reentries`, in time order: the chains of causes that come back to a cell with no smaller loop
