@@ -43,7 +43,7 @@ fn find_firings(
   claim never panics
   claim if max_firings is some(limit) { fails or result.size <= limit } else { succeeds }
   claim if succeeds { is_in_time_order(result) and respects_recovery(result) }
-  claim if succeeds { follows_table(tissue.recovery, result) }
+  claim if succeeds { follows_tables(tissue, result) }
   claim if succeeds { settles_ties(tissue.links, stimuli, result) }
   claim if succeeds { loses_nothing(tissue.links, stimuli, result, until) }
   claim if succeeds {
@@ -63,7 +63,7 @@ fn find_firings(
     invariant engine.queue.size <= stimulus_count + engine.firings.size
 
     invariant engine.has_sound_firings(tissue, stimuli, until)
-    invariant engine.has_sound_recoveries(tissue.recovery)
+    invariant engine.has_sound_recoveries(tissue)
     invariant engine.has_sound_queue(tissue, stimuli, until)
     invariant engine.accounts_for_stimuli(stimuli, until)
     invariant engine.accounts_for_pulses(tissue.links, until, none)
@@ -146,12 +146,12 @@ fn Engine.fire(edit self, arrival: Arrival, tissue: Tissue, stimuli: [Stimulus],
   proved require arrival.cell < @recovered_at.size
     and not @is_recovering(arrival.cell, arrival.time)
   proved require every other in @queue.items() { arrival.time <= other.time }
-  proved require @has_sound_recoveries(tissue.recovery)
+  proved require @has_sound_recoveries(tissue)
   proved require settles_ties(tissue.links, stimuli, @firings)
     and wins_tie(tissue.links, stimuli, @firings, arrival.cause, arrival.cell, arrival.time)
   claim never panics
   claim @has_sound_firings(tissue, stimuli, until) and settles_ties(tissue.links, stimuli, @firings)
-  claim @has_sound_recoveries(tissue.recovery)
+  claim @has_sound_recoveries(tissue)
   claim @has_sound_queue(tissue, stimuli, until)
   claim @firings.size == old @firings.size + 1 and (old @firings).is_prefix_of(@firings)
   claim @firings[@firings.size - 1].cause == arrival.cause
@@ -167,7 +167,7 @@ fn Engine.fire(edit self, arrival: Arrival, tissue: Tissue, stimuli: [Stimulus],
 
   Arrival { time, cell, cause, wave, .. } = arrival
   rest = @recovered_at[cell].map(end => time - end)
-  recovered_at = time + tissue.recovery.recovery_after(rest)
+  recovered_at = time + tissue.recovery_of(cell).recovery_after(rest)
   @recovered_at[cell] = recovered_at
   firing = Firing { cell, time, recovered_at, cause, wave }
   spec before = @firings
@@ -190,8 +190,7 @@ fn Engine.queue_next_pulse(
   stimuli: [Stimulus],
   until: Ticks,
 ) {
-  proved require @has_sound_firings(tissue, stimuli, until)
-    and @has_sound_recoveries(tissue.recovery)
+  proved require @has_sound_firings(tissue, stimuli, until) and @has_sound_recoveries(tissue)
   proved require are_routes(@routes, tissue) and @has_sound_queue(tissue, stimuli, until)
   proved require sender < @firings.size and 0 <= start <= @routes[@firings[sender].cell].size
   proved require every id in @routes[@firings[sender].cell][start..] {

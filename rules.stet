@@ -104,8 +104,9 @@ spec fn last_recovery_end(firings: [Firing], count: Int, cell: Int) -> Int? {
   if last.cell == cell { last.recovered_at } else { last_recovery_end(firings, count - 1, cell) }
 }
 
-spec fn follows_table(recovery: RecoveryTable, firings: [Firing]) -> Bool {
+spec fn follows_tables(tissue: Tissue, firings: [Firing]) -> Bool {
   every id, firing in firings {
+    recovery = tissue.recovery_of(firing.cell)
     match last_recovery_end(firings, id, firing.cell) {
       none => firing.recovered_at == firing.time + recovery.recovery_after(none)
       some(end) => 0 <= end <= firing.time

@@ -1,5 +1,7 @@
 // The cells, and the links that carry pulses between them.
 
+part regions
+
 import ./recovery { RecoveryTable, Ticks, max_ticks }
 
 // Carries a pulse one way, from one cell to another, in `delay` ticks. Cells are numbered from 0.
@@ -26,12 +28,17 @@ pub type Tissue {
 
   // For each cell, the positions in `links` of those that leave it.
   pub readonly links_from: List<List<Size>>,
+  pub readonly regions: List<Region> = [],
+
+  // For each cell, the position in `regions` of the one that it's in. It's empty if there are none.
+  pub readonly region_by_cell: List<Size?> = [],
 }
   claim every link in @links {
     0 <= link.from < @cell_count and 0 <= link.to < @cell_count and 0 <= link.delay <= max_ticks
   }
   claim @links_from.size == @cell_count and is_index_of(@links_from, @links)
   claim is_longest_delay(@longest_delay, @links)
+  claim is_region_index(@region_by_cell, @regions)
 
 // Each link is listed once, under the cell that it leaves, and in the order that it was given.
 spec fn is_index_of(links_from: [List<Size>], links: [Link]) -> Bool {
@@ -63,6 +70,7 @@ pub fn Tissue.new(cell_count: Int, take links: List<Link>, take recovery: Recove
     result.cell_count == cell_count
       and result.links == old links
       and identical(result.recovery, old recovery)
+      and result.regions.is_empty()
   }
 
   size = Size.of(cell_count) else fail :bad_cell_count(cell_count)

@@ -19,6 +19,9 @@ pub type TableProblem = recovery.TableProblem
 pub type Link = tissue.Link
 pub type Tissue = tissue.Tissue
 pub type TissueProblem = tissue.TissueProblem
+pub type Region = tissue.Region
+pub type RegionCell = tissue.RegionCell
+pub type VariationProblem = tissue.VariationProblem
 
 // A position in the list of stimuli. A wave is all the firings that trace back to that stimulus.
 pub type WaveId = Size
@@ -49,7 +52,7 @@ pub type History {
 }
   claim is_in_time_order(@firings)
   claim respects_recovery(@firings)
-  claim follows_table(@tissue.recovery, @firings)
+  claim follows_tables(@tissue, @firings)
   claim has_true_causes(@tissue.links, @stimuli, @firings) and senders_come_first(@firings)
   claim settles_ties(@tissue.links, @stimuli, @firings)
   claim loses_nothing(@tissue.links, @stimuli, @firings, @until)

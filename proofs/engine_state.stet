@@ -17,8 +17,8 @@ spec fn Engine.has_sound_firings(self, tissue: Tissue, stimuli: [Stimulus], unti
     }
 }
 
-spec fn Engine.has_sound_recoveries(self, recovery: RecoveryTable) -> Bool {
-  follows_table(recovery, @firings) and every cell, end in @recovered_at {
+spec fn Engine.has_sound_recoveries(self, tissue: Tissue) -> Bool {
+  follows_tables(tissue, @firings) and every cell, end in @recovered_at {
     end == last_recovery_end(@firings, @firings.size, cell) and (end else 0) >= 0
   }
 }

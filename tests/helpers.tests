@@ -1,7 +1,11 @@
 // Short ways to set up a run, and small random ones.
 
 import random
-import waves { History, Link, RecoveryTable, Row, Stimulus, Tissue }
+import waves { History, Link, RecoveryTable, Region, Row, Stimulus, Tissue }
+
+pub fn recovery_table(rows: [(Int, Int)]) -> RecoveryTable {
+  RecoveryTable(rows.map(((rest, recovery)) => Row { rest, recovery }))
+}
 
 // Makes a tissue whose recovery doesn't depend on the rest.
 pub fn steady(cell_count: Int, links: [Link], recovery: Int) -> Tissue {
@@ -28,6 +32,18 @@ pub type Delay = Int where 0 <= it <= 4
 pub type Recovery = Int where 1 <= it <= 9
 pub type Time = Int where 0 <= it <= 40
 
+// Which of two regions a cell is in, if any.
+pub type Place = Int where 0 <= it <= 2
+
+// Each table has its values for rests of 1, 4 and 9.
+pub data Tables { recoveries: [Recovery; 3]? }
+
+pub data Variation { places: [Place; 6], regions: [Tables; 2] }
+
+fn three_recoveries(values: [Recovery; 3]) -> RecoveryTable {
+  recovery_table([(1, values[0]), (4, values[1]), (9, values[2])])
+}
+
 pub data Setup {
   links: List<(Cell, Cell, Delay)>,
   stimuli: List<(Time, List<Cell>)>,
@@ -35,13 +51,24 @@ pub data Setup {
   // The recoveries after rests of 1, 4 and 9.
   recoveries: [Recovery; 3],
   until: Time,
+  variation: Variation? = none,
 }
 
 pub fn Setup.run(self) -> History {
-  rows = List.filled_by(3, i => Row { rest: (i + 1) * (i + 1), recovery: @recoveries[i] })
-  links = @links.map(((from, to, delay)) => one_way(from, to, delay))
   stimuli = @stimuli.map(((time, cells)) => Stimulus { time, cells: cells.map(cell => Int(cell)) })
-  waves.run(Tissue(6, links, RecoveryTable(rows)), stimuli, @until)
+  waves.run(@tissue(), stimuli, @until)
+}
+
+fn Setup.tissue(self) -> Tissue {
+  links = @links.map(((from, to, delay)) => one_way(from, to, delay))
+  recovery = three_recoveries(@recoveries)
+  variation = @variation else return Tissue(6, links, recovery)
+  regions = List.filled_by(2, place => Region {
+    cells: List.filled_by(6, cell => Int(cell)).filter(cell => variation.places[cell] == place),
+    recovery: variation.regions[place].recoveries.map(values => three_recoveries(values)),
+  })
+
+  Tissue.varied(6, links, recovery, regions: regions)
 }
 
 // A generated Setup often has few links, or stimuli that come after its end. This one is always a
@@ -60,6 +87,22 @@ pub fn busy_setup(seed: u64) -> Setup {
     stimuli.push((rng.below(16), cells))
   }
 
-  recoveries: [Recovery; 3] = [rng.between(1, 9), rng.between(1, 9), rng.between(1, 9)]
-  Setup { links, stimuli, recoveries, until: rng.between(10, 30) }
+  Setup { links, stimuli, recoveries: draw_recoveries(edit rng), until: rng.between(10, 30) }
+}
+
+// A busy setup whose cells don't all use the same tables.
+pub fn varied_setup(seed: u64) -> Setup {
+  var rng = random.new(~seed)
+  var places: [Place; 6] = [0; 6]
+  for edit place in places { place = rng.below(3) }
+  regions = [draw_tables(edit rng), draw_tables(edit rng)]
+  Setup { ..busy_setup(seed), variation: Variation { places, regions } }
+}
+
+fn draw_tables(edit rng: random.Rng) -> Tables {
+  Tables { recoveries: if rng.chance(0.6) { draw_recoveries(edit rng) } else { none } }
+}
+
+fn draw_recoveries(edit rng: random.Rng) -> [Recovery; 3] {
+  [rng.between(1, 9), rng.between(1, 9), rng.between(1, 9)]
 }

@@ -1,6 +1,6 @@
 import tasks
 import waves { Cause, Firing, History, Link, Pulse, RecoveryTable, Row, Stimulus, Tissue }
-import ./helpers { Setup, busy_setup, one_way, poke, steady, timeline }
+import ./helpers { Setup, busy_setup, one_way, poke, steady, timeline, varied_setup }
 
 test "a pulse travels down a line, and doesn't come back" {
   history = waves.run(steady(3, Link.sheet(3, 1, 2), 10), [poke(5, 0)], 100)
@@ -89,7 +89,7 @@ test "a refusal says what was wrong" {
 }
 
 test "a run matches a model that steps through every tick" (setup: Setup, seed: u64) {
-  for history in [setup.run(), busy_setup(seed).run()] {
+  for history in [setup.run(), busy_setup(seed).run(), varied_setup(seed).run()] {
     expect history.firings == model_firings(history.tissue, history.stimuli, history.until)
   }
 }
@@ -137,7 +137,9 @@ fn model_reach(
 ) {
   rest = firings.last_where(firing => firing.cell == cell).map(firing => time - firing.recovered_at)
   if rest is some(ticks) and ticks < 0 { return }
-  recovered_at = time + model_recovery(tissue.recovery.rows, rest else 1000)
+  region = tissue.regions.first_where(region => region.cells.has(cell))
+  recovery = region?.recovery else tissue.recovery
+  recovered_at = time + model_recovery(recovery.rows, rest else 1000)
   firings.push(Firing { cell, time, recovered_at, cause, wave })
 }
 
