@@ -1,5 +1,7 @@
 // Time, and the table that says how long a cell takes to recover.
 
+import ./interpolation { Point, is_line_rounded_up, read_rows }
+
 // The limit lets any two times be added in an Int. It's over 30 years of nanoseconds.
 pub const max_ticks = 1_000_000_000_000_000_000
 
@@ -8,6 +10,8 @@ pub type Ticks = Int where 0 <= it <= max_ticks
 
 // A cell that has rested for `rest` ticks when it fires then needs `recovery` ticks to recover.
 pub data Row { rest: Int, recovery: Int }
+
+fn Row.point(self) -> Point { Point { rest: @rest, value: @recovery } }
 
 pub type TableProblem = no_rows | bad_rest(Row) | bad_recovery(Row) | conflicting_rows(Row, Row)
 
@@ -77,35 +81,9 @@ pub fn RecoveryTable.recovery_after(self, rest: Int?) -> Ticks {
 
   claim every i in 1..@rows.size {
     if rest is some(ticks) and @rows[i - 1].rest <= ticks < @rows[i].rest {
-      is_line_rounded_up(@rows[i - 1], @rows[i], ticks, result)
+      is_line_rounded_up(@rows[i - 1].point(), @rows[i].point(), ticks, result)
     }
   }
 
-  last = @rows[@rows.size - 1]
-  ticks = rest else return last.recovery
-  next = @rows.partition_point(row => row.rest <= ticks)
-  if next == 0 { return @rows[0].recovery }
-  if next == @rows.size { return last.recovery }
-  interpolate(@rows[next - 1], @rows[next], ticks)
-}
-
-// Whether `recovery` is on the line between two rows, or less than a tick above it. Both sides are
-// multiplied by the distance between the rows, to keep them whole.
-spec fn is_line_rounded_up(low: Row, high: Row, rest: Int, recovery: Int) -> Bool {
-  span = high.rest - low.rest
-  line = low.recovery * span + (high.recovery - low.recovery) * (rest - low.rest)
-  (recovery - 1) * span < line <= recovery * span
-}
-
-// Rounds up, so that a cell never fires sooner than the line between the two rows allows.
-fn interpolate(low: Row, high: Row, rest: Int) -> Int {
-  require 0 <= low.rest <= rest < high.rest <= max_ticks
-  require 1 <= low.recovery <= max_ticks and 1 <= high.recovery <= max_ticks
-  claim min(low.recovery, high.recovery) <= result <= max(low.recovery, high.recovery)
-  claim if rest == low.rest { result == low.recovery }
-  claim is_line_rounded_up(low, high, rest, result)
-
-  span = i128(high.rest - low.rest)
-  weighted = i128(low.recovery) * (high.rest - rest) + i128(high.recovery) * (rest - low.rest)
-  Int((weighted + span - 1) / span)
+  read_rows(@rows, rest, row => row.point())
 }
