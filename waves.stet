@@ -7,6 +7,7 @@ part rules, report_rules, engine, causes, fronts, blocks, deaths, reentry, circu
 part proofs/engine_state, proofs/block_search, proofs/cause_tree, proofs/gathering
 
 import ./recovery
+import ./slowing
 import ./tissue
 
 pub const max_ticks = recovery.max_ticks
@@ -15,6 +16,11 @@ pub type Ticks = recovery.Ticks
 pub type Row = recovery.Row
 pub type RecoveryTable = recovery.RecoveryTable
 pub type TableProblem = recovery.TableProblem
+
+pub type Percent = slowing.Percent
+pub type SlowingRow = slowing.SlowingRow
+pub type SlowingTable = slowing.SlowingTable
+pub type SlowingProblem = slowing.SlowingProblem
 
 pub type Link = tissue.Link
 pub type Tissue = tissue.Tissue

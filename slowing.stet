@@ -1,0 +1,95 @@
+// The table that says how much longer a tired cell's pulses take.
+
+import ./interpolation { Point, is_line_rounded_up, read_rows }
+import ./recovery { max_ticks }
+
+pub const max_percent = 1_000_000
+
+// How long a pulse takes, as a percent of its link's delay.
+pub type Percent = Int where 100 <= it <= max_percent
+
+// A cell that has rested for `rest` ticks when it fires sends pulses that take `percent` of their
+// links' delays.
+pub data SlowingRow { rest: Int, percent: Int }
+
+fn SlowingRow.point(self) -> Point { Point { rest: @rest, value: @percent } }
+
+pub type SlowingProblem =
+  | no_rows
+  | bad_rest(SlowingRow)
+  | bad_percent(SlowingRow)
+  | conflicting_rows(SlowingRow, SlowingRow)
+
+pub SlowingProblem is Shown {
+  fn text(self) -> Text {
+    match self {
+      :no_rows => "the slowing table has no rows"
+      :bad_rest(row) => "a rest of {row.rest} in the slowing table isn't from 0 to {max_ticks}"
+      :bad_percent(row) => "a slowing of {row.percent} percent isn't from 100 to {max_percent}"
+      :conflicting_rows(a, b) =>
+        "a rest of {a.rest} has two slowings, {a.percent} and {b.percent} percent"
+    }
+  }
+}
+
+pub type SlowingTable { pub readonly rows: List<SlowingRow>, pub readonly largest_percent: Percent }
+  claim every row in @rows {
+    0 <= row.rest <= max_ticks and 100 <= row.percent <= @largest_percent
+  }
+  claim any row in @rows { row.percent == @largest_percent }
+  claim every j in 0..@rows.size {
+    every i in 0..j { @rows[i].rest < @rows[j].rest or @rows[i] == @rows[j] }
+  }
+
+spec fn is_usable(rows: [SlowingRow]) -> Bool {
+  rows.size > 0 and every row in rows {
+    0 <= row.rest <= max_ticks
+      and 100 <= row.percent <= 1_000_000
+      and every other in rows { other.rest != row.rest or other == row }
+  }
+}
+
+// The rows may be in any order.
+pub fn SlowingTable.new(rows: [SlowingRow]) -> SlowingTable fails SlowingProblem {
+  claim never panics
+  claim succeeds == is_usable(rows)
+  claim if succeeds { is_permutation(result.rows, rows) }
+
+  if rows.is_empty() { fail :no_rows }
+  sorted = rows.sorted_by(row => row.rest)
+  var largest_percent: Percent = 100
+  for i, row in sorted {
+    if not 0 <= row.rest <= max_ticks { fail :bad_rest(row) }
+    percent = Percent.of(row.percent) else fail :bad_percent(row)
+    if i > 0 and sorted[i - 1].rest == row.rest and sorted[i - 1] != row {
+      fail :conflicting_rows(sorted[i - 1], row)
+    }
+
+    largest_percent = max(largest_percent, percent)
+  }
+
+  SlowingTable { rows: sorted, largest_percent }
+}
+
+// Returns the percent for the pulses of a cell that fires after this much rest. A cell that has
+// never fired has a rest of none, which counts as the longest in the table.
+pub fn SlowingTable.percent_after(self, rest: Int?) -> Percent {
+  claim never panics
+  claim result <= @largest_percent
+  claim every row in @rows {
+    if rest == row.rest { result == row.percent }
+  }
+
+  claim if rest is some(ticks) and ticks <= @rows[0].rest { result == @rows[0].percent }
+  claim if (rest else max_ticks) >= @rows[@rows.size - 1].rest {
+    result == @rows[@rows.size - 1].percent
+  }
+
+  claim every i in 1..@rows.size {
+    if rest is some(ticks) and @rows[i - 1].rest <= ticks < @rows[i].rest {
+      is_line_rounded_up(@rows[i - 1].point(), @rows[i].point(), ticks, result)
+    }
+  }
+
+  read_rows(@rows, rest, row => row.point())
+}
