@@ -104,6 +104,12 @@ spec fn last_recovery_end(firings: [Firing], count: Int, cell: Int) -> Int? {
   if last.cell == cell { last.recovered_at } else { last_recovery_end(firings, count - 1, cell) }
 }
 
+// How long a cell had rested before this firing, or none if it hadn't fired before.
+spec fn rest_of(firings: [Firing], id: Int) -> Int? {
+  firing = try firings.get(id)
+  firing.time - try last_recovery_end(firings, id, firing.cell)
+}
+
 spec fn follows_tables(tissue: Tissue, firings: [Firing]) -> Bool {
   every id, firing in firings {
     recovery = tissue.recovery_of(firing.cell)

@@ -3,7 +3,7 @@
 
 pub module
 
-part rules, report_rules, engine, causes, fronts, blocks, deaths, reentry, circuits
+part rules, report_rules, engine, causes, pulses, fronts, blocks, deaths, reentry, circuits
 part proofs/engine_state, proofs/block_search, proofs/cause_tree, proofs/gathering
 
 import ./recovery

@@ -3,6 +3,11 @@
 
 import waves { Block, Cause, Death, Ending, Firing, History, Obstacle, Pulse }
 
+pub fn model_rest(firings: [Firing], id: Int) -> Int? {
+  previous = try firings[..id].last_where(other => other.cell == firings[id].cell)
+  firings[id].time - previous.recovered_at
+}
+
 // Returns the blocks by stepping through every tick.
 pub fn model_blocks(history: History) -> List<Block> {
   var blocks = List<Block>()

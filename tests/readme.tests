@@ -15,7 +15,15 @@ test "the example gives what it's shown to print" {
     == [[0, 1, 2, 3, 4, 5, 6, 7, 8, 9, 10, 11]]
 }
 
-type Mistake = early_front | late_front | late_recovery | no_cell | no_chain | no_firing | no_loop
+type Mistake =
+  | early_front
+  | late_front
+  | late_recovery
+  | no_cell
+  | no_chain
+  | no_firing
+  | no_loop
+  | no_rest
 
 fn make_mistake(history: History, mistake: Mistake) {
   match mistake {
@@ -25,6 +33,7 @@ fn make_mistake(history: History, mistake: Mistake) {
     :no_cell => _ = history.recovering_from(history.tissue.cell_count, 0)
     :no_chain => _ = history.chain_to(history.firings.size)
     :no_firing => _ = history.cells_of([history.firings.size])
+    :no_rest => _ = history.rest_before(history.firings.size)
 
     // Firing 1 is of another wave, so it led to nothing on the loop.
     :no_loop => _ = history.loop_of(Reentry { ..history.reentries()[0], earlier: 1 })

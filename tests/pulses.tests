@@ -1,0 +1,17 @@
+import waves
+import ./helpers { Setup, one_way, poke, steady, varied_setup }
+import ./model { model_rest }
+
+test "a rest runs from the end of the same cell's last recovery, and a first firing has none" {
+  tissue = steady(2, [one_way(0, 1, 10)], 5)
+  history = waves.run(tissue, [poke(0, 0), poke(15, 0), poke(20, 0)], 25)
+  expect List.filled_by(5, id => history.rest_before(id)) == [none, none, 10, 0, 10]
+}
+
+test "rests match a search of every firing" (setup: Setup, seed: u64) {
+  for history in [setup.run(), varied_setup(seed).run()] {
+    for id in 0..history.firings.size {
+      expect history.rest_before(id) == model_rest(history.firings, id)
+    }
+  }
+}
