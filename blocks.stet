@@ -108,7 +108,7 @@ fn History.fate_of(self, pulse: Pulse, delays_back: [Int?]) -> Fate {
 
   sender = @firings[pulse.sender]
   link = @tissue.links[pulse.link]
-  time = sender.time + link.delay
+  time = @arrival_of(pulse)
   if time > @until { return :on_its_way }
 
   blocker = @firing_met(link.to, time)

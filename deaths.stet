@@ -24,15 +24,14 @@ pub fn History.deaths(self) -> List<Death> {
 
   // No wave went on from a place where it's reported dead, and none still can.
   claim every death in result {
-    is_spent(@tissue.links, @firings, death.firing, @until)
-      and death.cell == @firings[death.firing].cell
+    is_spent(@tissue, @firings, death.firing, @until) and death.cell == @firings[death.firing].cell
   }
 
   is_sender = @mark_senders()
   delays_back = return_delays(@tissue.links)
   var deaths = List<Death>()
   for id, firing in @firings {
-    if is_sender[id] or @has_pulse_after(firing, @until) { continue }
+    if is_sender[id] or @has_pulse_after(id, @until) { continue }
     ending = @ending_of(id, delays_back) else continue
     deaths.push(Death {
       firing: id,

@@ -44,10 +44,10 @@ fn find_firings(
   claim if max_firings is some(limit) { fails or result.size <= limit } else { succeeds }
   claim if succeeds { is_in_time_order(result) and respects_recovery(result) }
   claim if succeeds { follows_tables(tissue, result) }
-  claim if succeeds { settles_ties(tissue.links, stimuli, result) }
-  claim if succeeds { loses_nothing(tissue.links, stimuli, result, until) }
+  claim if succeeds { settles_ties(tissue, stimuli, result) }
+  claim if succeeds { loses_nothing(tissue, stimuli, result, until) }
   claim if succeeds {
-    has_true_causes(tissue.links, stimuli, result) and senders_come_first(result)
+    has_true_causes(tissue, stimuli, result) and senders_come_first(result)
   }
 
   claim if succeeds {
@@ -66,11 +66,11 @@ fn find_firings(
     invariant engine.has_sound_recoveries(tissue)
     invariant engine.has_sound_queue(tissue, stimuli, until)
     invariant engine.accounts_for_stimuli(stimuli, until)
-    invariant engine.accounts_for_pulses(tissue.links, until, none)
-    invariant settles_ties(tissue.links, stimuli, engine.firings)
+    invariant engine.accounts_for_pulses(tissue, until, none)
+    invariant settles_ties(tissue, stimuli, engine.firings)
 
     prove arrival.cell < tissue.cell_count
-    prove engine.accounts_for_pulses(tissue.links, until, arrival)
+    prove engine.accounts_for_pulses(tissue, until, arrival)
     if not engine.is_recovering(arrival.cell, arrival.time) {
       if max_firings is some(limit) and engine.firings.size >= limit {
         fail :too_many_firings(limit)
@@ -81,13 +81,13 @@ fn find_firings(
       engine.queue_next_pulse(engine.firings.size - 1, 0, tissue, stimuli, until)
       prove every id, link in tissue.links {
         if link.from == arrival.cell {
-          engine.accounts_for_pulse(engine.firings.size - 1, id, tissue.links, until, arrival)
+          engine.accounts_for_pulse(engine.firings.size - 1, id, tissue, until, arrival)
         }
       }
     }
 
     prove is_busy(engine.firings, arrival.cell, arrival.time)
-    prove engine.accounts_for_pulses(tissue.links, until, arrival)
+    prove engine.accounts_for_pulses(tissue, until, arrival)
     prove engine.is_due(arrival, tissue, stimuli, until)
     if arrival.cause is :pulse(pulse) {
       engine.queue_next_pulse(pulse.sender, arrival.place + 1, tissue, stimuli, until)
@@ -147,10 +147,10 @@ fn Engine.fire(edit self, arrival: Arrival, tissue: Tissue, stimuli: [Stimulus],
     and not @is_recovering(arrival.cell, arrival.time)
   proved require every other in @queue.items() { arrival.time <= other.time }
   proved require @has_sound_recoveries(tissue)
-  proved require settles_ties(tissue.links, stimuli, @firings)
-    and wins_tie(tissue.links, stimuli, @firings, arrival.cause, arrival.cell, arrival.time)
+  proved require settles_ties(tissue, stimuli, @firings)
+    and wins_tie(tissue, stimuli, @firings, arrival.cause, arrival.cell, arrival.time)
   claim never panics
-  claim @has_sound_firings(tissue, stimuli, until) and settles_ties(tissue.links, stimuli, @firings)
+  claim @has_sound_firings(tissue, stimuli, until) and settles_ties(tissue, stimuli, @firings)
   claim @has_sound_recoveries(tissue)
   claim @has_sound_queue(tissue, stimuli, until)
   claim @firings.size == old @firings.size + 1 and (old @firings).is_prefix_of(@firings)
@@ -158,7 +158,7 @@ fn Engine.fire(edit self, arrival: Arrival, tissue: Tissue, stimuli: [Stimulus],
     and @firings[@firings.size - 1].cell == arrival.cell
     and @firings[@firings.size - 1].time == arrival.time
   claim is_busy(@firings, arrival.cell, arrival.time)
-  claim @accounts_for_all_of(old self, tissue.links, until)
+  claim @accounts_for_all_of(old self, tissue, until)
   claim every cell: Int {
     every time: Int {
       if is_busy(old @firings, cell, time) { is_busy(@firings, cell, time) }
@@ -194,15 +194,15 @@ fn Engine.queue_next_pulse(
   proved require are_routes(@routes, tissue) and @has_sound_queue(tissue, stimuli, until)
   proved require sender < @firings.size and 0 <= start <= @routes[@firings[sender].cell].size
   proved require every id in @routes[@firings[sender].cell][start..] {
-    @firings[@firings.size - 1].time <= @firings[sender].time + tissue.links[id].delay
+    @firings[@firings.size - 1].time <= arrival_time(tissue, @firings, sender, tissue.links[id])
   }
 
   claim never panics
   claim @has_sound_queue(tissue, stimuli, until) and @queue.size <= old @queue.size + 1
   claim every other in old @queue.items() { @queue.items().has(other) }
-  claim @accounts_for_all_of(old self, tissue.links, until)
+  claim @accounts_for_all_of(old self, tissue, until)
   claim every id in @routes[@firings[sender].cell][start..] {
-    @accounts_for_pulse(sender, id, tissue.links, until, none)
+    @accounts_for_pulse(sender, id, tissue, until, none)
   }
 
   firing = @firings[sender]

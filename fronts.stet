@@ -14,12 +14,12 @@ pub fn History.fronts_at(self, time: Int) -> List<Front> {
   claim terminates
   claim result.strictly_sorted((a, b) => a.wave < b.wave)
   claim every front in result {
-    are_on_front(@tissue.links, @firings, front.firings, front.wave, time)
+    are_on_front(@tissue, @firings, front.firings, front.wave, time)
   }
 
   claim every front in result { has_its_cells(@firings, front) }
-  claim every id, firing in @firings {
-    if is_on_front(@tissue.links, firing, time) {
+  claim every id in 0..@firings.size {
+    if is_on_front(@tissue, @firings, id, time) {
       any front in result { front.firings.has(id) }
     }
   }
@@ -31,9 +31,9 @@ pub fn History.fronts_at(self, time: Int) -> List<Front> {
 
 // Returns the firings that are on each moving wave's front.
 fn History.front_firings(self, time: Ticks) -> Map<WaveId, List<FiringId>> {
-  claim every wave, ids in result { are_on_front(@tissue.links, @firings, ids, wave, time) }
+  claim every wave, ids in result { are_on_front(@tissue, @firings, ids, wave, time) }
   claim every id, firing in @firings {
-    if is_on_front(@tissue.links, firing, time) {
+    if is_on_front(@tissue, @firings, id, time) {
       result.get(firing.wave) is some(ids) and ids.has(id)
     }
   }
@@ -43,17 +43,17 @@ fn History.front_firings(self, time: Ticks) -> Map<WaveId, List<FiringId>> {
   var by_wave = Map<WaveId, List<FiringId>>()
   for id in start..end {
     invariant every wave, ids in by_wave {
-      are_on_front(@tissue.links, @firings, ids, wave, time) and every done in ids { done < id }
+      are_on_front(@tissue, @firings, ids, wave, time) and every done in ids { done < id }
     }
 
     invariant every done in start..id {
-      if is_on_front(@tissue.links, @firings[done], time) {
+      if is_on_front(@tissue, @firings, done, time) {
         by_wave.get(@firings[done].wave) is some(ids) and ids.has(done)
       }
     }
 
     firing = @firings[id]
-    if firing.time == time or @has_pulse_after(firing, time) {
+    if firing.time == time or @has_pulse_after(id, time) {
       by_wave.get_or_insert(firing.wave, []).push(id)
     }
   }
@@ -86,16 +86,20 @@ pub fn History.is_finished(self) -> Bool {
   claim terminates
   claim result
     == ((every stimulus in @stimuli { stimulus.time <= @until })
-      and every firing in @firings { not is_sending(@tissue.links, firing, @until) })
+      and every id in 0..@firings.size { not is_sending(@tissue, @firings, id, @until) })
 
-  @stimuli.all(stimulus => stimulus.time <= @until)
-    and not @firings.any(firing => @has_pulse_after(firing, @until))
+  if @stimuli.any(stimulus => stimulus.time > @until) { return false }
+  for id in 0..@firings.size {
+    if @has_pulse_after(id, @until) { return false }
+  }
+
+  true
 }
 
-fn History.has_pulse_after(self, firing: Firing, time: Int) -> Bool {
-  claim result == is_sending(@tissue.links, firing, time)
+fn History.has_pulse_after(self, sender: FiringId, time: Int) -> Bool {
+  claim result == is_sending(@tissue, @firings, sender, time)
 
-  @tissue.links_from[firing.cell].any(id => firing.time + @tissue.links[id].delay > time)
+  @tissue.links_from[@firings[sender].cell].any(link => @arrival_of(Pulse { sender, link }) > time)
 }
 
 fn index_by_cell(firings: [Firing], cell_count: Size) -> List<List<FiringId>> {

@@ -1,4 +1,4 @@
-// Says how long a cell had rested when it fired.
+// Says how long a cell had rested when it fired, and when its pulses arrive.
 
 part of waves
 
@@ -14,4 +14,15 @@ pub fn History.rest_before(self, id: FiringId) -> Ticks? {
   ids = @firings_by_cell[firing.cell]
   previous = try ids.get(ids.partition_point(other => other < id) - 1)
   firing.time - @firings[previous].recovered_at
+}
+
+// Returns the tick at which a pulse reaches the far end of its link, which may be after `until`.
+pub fn History.arrival_of(self, pulse: Pulse) -> Int {
+  require pulse.sender < @firings.size and pulse.link < @tissue.links.size
+  require @tissue.links[pulse.link].from == @firings[pulse.sender].cell
+  claim never panics
+  claim terminates
+  claim result == arrival_time(@tissue, @firings, pulse.sender, @tissue.links[pulse.link])
+
+  @firings[pulse.sender].time + @tissue.links[pulse.link].delay
 }

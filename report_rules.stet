@@ -1,5 +1,5 @@
 // The terms that the claims about chains, reentries, circuits, fronts, blocks and deaths are
-// written in. They read a run's links, stimuli and firings, and none of the indexes that the code
+// written in. They read a run's tissue, stimuli and firings, and none of the indexes that the code
 // uses.
 
 part of waves
@@ -100,28 +100,29 @@ spec fn are_apart_and_in_order(circuits: [Circuit]) -> Bool {
 }
 
 // Whether a firing caused no other, and has no pulse left that could.
-spec fn is_spent(links: [Link], firings: [Firing], id: Int, until: Int) -> Bool {
+spec fn is_spent(tissue: Tissue, firings: [Firing], id: Int, until: Int) -> Bool {
   0 <= id < firings.size
     and (every other in firings { not (other.cause is :pulse(pulse) and pulse.sender == id) })
-    and every link in links {
-      link.from != firings[id].cell or firings[id].time + link.delay <= until
+    and every link in tissue.links {
+      link.from != firings[id].cell or arrival_time(tissue, firings, id, link) <= until
     }
 }
 
-spec fn is_on_front(links: [Link], firing: Firing, time: Int) -> Bool {
-  firing.time == time or (firing.time < time and is_sending(links, firing, time))
+spec fn is_on_front(tissue: Tissue, firings: [Firing], id: Int, time: Int) -> Bool {
+  firing = firings.get(id) else return false
+  firing.time == time or (firing.time < time and is_sending(tissue, firings, id, time))
 }
 
 // Whether these are some of a wave's firings, in order, that are on its front at this time.
 spec fn are_on_front(
-  links: [Link],
+  tissue: Tissue,
   firings: [Firing],
   ids: [FiringId],
   wave: Int,
   time: Int,
 ) -> Bool {
   ids.size > 0 and is_rising(ids) and every id in ids {
-    id < firings.size and firings[id].wave == wave and is_on_front(links, firings[id], time)
+    id < firings.size and firings[id].wave == wave and is_on_front(tissue, firings, id, time)
   }
 }
 
@@ -149,11 +150,14 @@ spec fn goes_on(firings: [Firing], pulse: Pulse, met: Firing) -> Bool {
     or (met.wave == sender.wave and met.time > sender.time and not is_led_by(firings, pulse, met))
 }
 
-// Whether a pulse from `met`, at another cell, was on its way to the sender's when the sender
+// Whether a pulse from `blocker`, at another cell, was on its way to the sender's when the sender
 // fired.
-spec fn is_oncoming(links: [Link], sender: Firing, met: Firing) -> Bool {
-  met.cell != sender.cell and any back in links {
-    back.from == met.cell and back.to == sender.cell and met.time + back.delay >= sender.time
+spec fn History.is_oncoming(self, sender: Firing, blocker: FiringId) -> Bool {
+  met = @firings.get(blocker) else return false
+  met.cell != sender.cell and any back in @tissue.links {
+    back.from == met.cell
+      and back.to == sender.cell
+      and arrival_time(@tissue, @firings, blocker, back) >= sender.time
   }
 }
 
@@ -163,14 +167,14 @@ spec fn History.obstacle_to(self, pulse: Pulse, blocker: FiringId) -> Obstacle? 
   met = @firings.get(blocker) else return none
   if goes_on(@firings, pulse, met) { return none }
   is_behind = met.time < sender.time or blocker == pulse.sender or is_led_by(@firings, pulse, met)
-  if is_behind and not is_oncoming(@tissue.links, sender, met) { return :wake }
+  if is_behind and not @is_oncoming(sender, blocker) { return :wake }
   if met.wave == sender.wave { none } else { :collision }
 }
 
 // Whether this really happened, with every field as it's given.
 spec fn History.is_block(self, block: Block) -> Bool {
   block.time <= @until
-    and reaches(@tissue.links, @stimuli, @firings, block.cause, block.wave, block.cell, block.time)
+    and reaches(@tissue, @stimuli, @firings, block.cause, block.wave, block.cell, block.time)
     and block.blocker < @firings.size
     and occupies(@firings[block.blocker], block.cell, block.time)
     and match block.cause {
@@ -184,7 +188,7 @@ spec fn History.is_block(self, block: Block) -> Bool {
 spec fn History.comes_too_soon(self, pulse: Pulse) -> Bool {
   sender = @firings.get(pulse.sender) else return false
   link = @tissue.links.get(pulse.link) else return false
-  time = sender.time + link.delay
+  time = arrival_time(@tissue, @firings, pulse.sender, link)
   link.from == sender.cell
     and time <= @until
     and (link.from == link.to
@@ -201,7 +205,7 @@ spec fn History.comes_too_soon(self, pulse: Pulse) -> Bool {
 spec fn History.keeps_wave_alive(self, pulse: Pulse) -> Bool {
   sender = @firings.get(pulse.sender) else return false
   link = @tissue.links.get(pulse.link) else return false
-  time = sender.time + link.delay
+  time = arrival_time(@tissue, @firings, pulse.sender, link)
   link.from == sender.cell
     and (time > @until or any met in @firings {
       occupies(met, link.to, time) and goes_on(@firings, pulse, met)

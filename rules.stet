@@ -25,9 +25,15 @@ spec fn respects_recovery(firings: [Firing]) -> Bool {
     }
 }
 
+// When the pulse that a firing sends along this link arrives.
+spec fn arrival_time(tissue: Tissue, firings: [Firing], sender: Int, link: Link) -> Int {
+  firing = firings.get(sender) else return 0
+  firing.time + link.delay
+}
+
 // Whether this cause really reaches this cell at this time, as part of this wave.
 spec fn reaches(
-  links: [Link],
+  tissue: Tissue,
   stimuli: [Stimulus],
   firings: [Firing],
   cause: Cause,
@@ -39,17 +45,17 @@ spec fn reaches(
     :stimulus(id) =>
       id == wave and id < stimuli.size and stimuli[id].time == time and stimuli[id].cells.has(cell)
     :pulse(pulse) => pulse.sender < firings.size
-      and pulse.link < links.size
+      and tissue.links.get(pulse.link) is some(link)
       and firings[pulse.sender].wave == wave
-      and firings[pulse.sender].cell == links[pulse.link].from
-      and cell == links[pulse.link].to
-      and time == firings[pulse.sender].time + links[pulse.link].delay
+      and firings[pulse.sender].cell == link.from
+      and cell == link.to
+      and time == arrival_time(tissue, firings, pulse.sender, link)
   }
 }
 
-spec fn has_true_causes(links: [Link], stimuli: [Stimulus], firings: [Firing]) -> Bool {
+spec fn has_true_causes(tissue: Tissue, stimuli: [Stimulus], firings: [Firing]) -> Bool {
   every firing in firings {
-    reaches(links, stimuli, firings, firing.cause, firing.wave, firing.cell, firing.time)
+    reaches(tissue, stimuli, firings, firing.cause, firing.wave, firing.cell, firing.time)
   }
 }
 
@@ -65,7 +71,7 @@ spec fn outranks(a: Cause, b: Cause) -> Bool {
 
 // Whether nothing that outranks this cause reaches the same cell at the same tick.
 spec fn wins_tie(
-  links: [Link],
+  tissue: Tissue,
   stimuli: [Stimulus],
   firings: [Firing],
   cause: Cause,
@@ -74,14 +80,14 @@ spec fn wins_tie(
 ) -> Bool {
   every rival: Cause {
     every wave: WaveId {
-      if reaches(links, stimuli, firings, rival, wave, cell, time) { not outranks(rival, cause) }
+      if reaches(tissue, stimuli, firings, rival, wave, cell, time) { not outranks(rival, cause) }
     }
   }
 }
 
-spec fn settles_ties(links: [Link], stimuli: [Stimulus], firings: [Firing]) -> Bool {
+spec fn settles_ties(tissue: Tissue, stimuli: [Stimulus], firings: [Firing]) -> Bool {
   every firing in firings {
-    wins_tie(links, stimuli, firings, firing.cause, firing.cell, firing.time)
+    wins_tie(tissue, stimuli, firings, firing.cause, firing.cell, firing.time)
   }
 }
 
@@ -140,8 +146,10 @@ spec fn occupies(firing: Firing, cell: Int, time: Int) -> Bool {
 }
 
 // Whether one of a firing's pulses arrives after this time.
-spec fn is_sending(links: [Link], firing: Firing, time: Int) -> Bool {
-  any link in links { link.from == firing.cell and firing.time + link.delay > time }
+spec fn is_sending(tissue: Tissue, firings: [Firing], id: Int, time: Int) -> Bool {
+  firings.get(id) is some(firing) and any link in tissue.links {
+    link.from == firing.cell and arrival_time(tissue, firings, id, link) > time
+  }
 }
 
 // Whether the cell fires at this time, or is still recovering.
@@ -152,17 +160,17 @@ spec fn is_busy(firings: [Firing], cell: Int, time: Int) -> Bool {
 }
 
 // No stimulus or pulse reaches a rested cell and leaves it rested.
-spec fn loses_nothing(links: [Link], stimuli: [Stimulus], firings: [Firing], until: Int) -> Bool {
+spec fn loses_nothing(tissue: Tissue, stimuli: [Stimulus], firings: [Firing], until: Int) -> Bool {
   (every stimulus in stimuli {
     every cell in stimulus.cells {
       stimulus.time > until or is_busy(firings, cell, stimulus.time)
     }
   })
-    and every firing in firings {
-      every link in links {
+    and every sender, firing in firings {
+      every link in tissue.links {
         link.from != firing.cell
-          or firing.time + link.delay > until
-          or is_busy(firings, link.to, firing.time + link.delay)
+          or arrival_time(tissue, firings, sender, link) > until
+          or is_busy(firings, link.to, arrival_time(tissue, firings, sender, link))
       }
     }
 }

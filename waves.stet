@@ -59,9 +59,9 @@ pub type History {
   claim is_in_time_order(@firings)
   claim respects_recovery(@firings)
   claim follows_tables(@tissue, @firings)
-  claim has_true_causes(@tissue.links, @stimuli, @firings) and senders_come_first(@firings)
-  claim settles_ties(@tissue.links, @stimuli, @firings)
-  claim loses_nothing(@tissue.links, @stimuli, @firings, @until)
+  claim has_true_causes(@tissue, @stimuli, @firings) and senders_come_first(@firings)
+  claim settles_ties(@tissue, @stimuli, @firings)
+  claim loses_nothing(@tissue, @stimuli, @firings, @until)
   claim every firing in @firings { firing.cell < @tissue.cell_count and firing.time <= @until }
   claim @firings_by_cell.size == @tissue.cell_count and is_index_by_cell(@firings_by_cell, @firings)
   claim are_in_range(@stimuli, @tissue.cell_count)

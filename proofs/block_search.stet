@@ -72,7 +72,7 @@ proof fn too_soon_is_wake(history: History, pulse: Pulse) {
 
   sender = history.firings[pulse.sender]
   link = history.tissue.links[pulse.link]
-  time = sender.time + link.delay
+  time = arrival_time(history.tissue, history.firings, pulse.sender, link)
   if history.firings.find_where(met => occupies(met, link.to, time)) is some(blocker) {
     prove history.is_block(Block {
       cell: link.to,

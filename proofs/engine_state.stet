@@ -6,7 +6,7 @@ part of waves
 spec fn Engine.has_sound_firings(self, tissue: Tissue, stimuli: [Stimulus], until: Int) -> Bool {
   is_in_time_order(@firings)
     and respects_recovery(@firings)
-    and has_true_causes(tissue.links, stimuli, @firings)
+    and has_true_causes(tissue, stimuli, @firings)
     and senders_come_first(@firings)
     and @recovered_at.size == tissue.cell_count
     and every firing in @firings {
@@ -50,7 +50,7 @@ spec fn Engine.is_due(
   stimuli: [Stimulus],
   until: Int,
 ) -> Bool {
-  reaches(tissue.links, stimuli, @firings, arrival.cause, arrival.wave, arrival.cell, arrival.time)
+  reaches(tissue, stimuli, @firings, arrival.cause, arrival.wave, arrival.cell, arrival.time)
     and arrival.time <= until
     and (@firings.size == 0 or @firings[@firings.size - 1].time <= arrival.time)
     and match arrival.cause {
@@ -94,33 +94,33 @@ spec fn Engine.accounts_for_pulse(
   self,
   sender: Int,
   id: Int,
-  links: [Link],
+  tissue: Tissue,
   until: Int,
   taken: Arrival?,
 ) -> Bool {
-  firing = @firings.get(sender) else return false
-  link = links.get(id) else return false
-  time = firing.time + link.delay
+  if not 0 <= sender < @firings.size { return false }
+  link = tissue.links.get(id) else return false
+  time = arrival_time(tissue, @firings, sender, link)
   time > until
     or is_busy(@firings, link.to, time)
     or (taken is some(arrival) and stands_for(arrival, sender, id, time))
     or any arrival in @queue.items() { stands_for(arrival, sender, id, time) }
 }
 
-spec fn Engine.accounts_for_pulses(self, links: [Link], until: Int, taken: Arrival?) -> Bool {
+spec fn Engine.accounts_for_pulses(self, tissue: Tissue, until: Int, taken: Arrival?) -> Bool {
   every sender, firing in @firings {
-    every id, link in links {
-      if link.from == firing.cell { @accounts_for_pulse(sender, id, links, until, taken) }
+    every id, link in tissue.links {
+      if link.from == firing.cell { @accounts_for_pulse(sender, id, tissue, until, taken) }
     }
   }
 }
 
-spec fn Engine.accounts_for_all_of(self, before: Engine, links: [Link], until: Int) -> Bool {
+spec fn Engine.accounts_for_all_of(self, before: Engine, tissue: Tissue, until: Int) -> Bool {
   every sender: Int {
     every id: Int {
       every taken: Arrival? {
-        if before.accounts_for_pulse(sender, id, links, until, taken) {
-          @accounts_for_pulse(sender, id, links, until, taken)
+        if before.accounts_for_pulse(sender, id, tissue, until, taken) {
+          @accounts_for_pulse(sender, id, tissue, until, taken)
         }
       }
     }
@@ -139,7 +139,7 @@ proof fn first_arrival_wins(
   require engine.is_due(arrival, tissue, stimuli, until)
   require is_minimum(arrival, engine.queue.items(), comes_first)
   require not is_busy(engine.firings, arrival.cell, arrival.time)
-  require engine.accounts_for_pulses(tissue.links, until, arrival)
+  require engine.accounts_for_pulses(tissue, until, arrival)
   require every wave, stimulus in stimuli {
     if stimulus.time == arrival.time and stimulus.cells.has(arrival.cell) {
       arrival.cause == :stimulus(wave)
@@ -147,7 +147,7 @@ proof fn first_arrival_wins(
     }
   }
 
-  claim wins_tie(tissue.links, stimuli, engine.firings, arrival.cause, arrival.cell, arrival.time)
+  claim wins_tie(tissue, stimuli, engine.firings, arrival.cause, arrival.cell, arrival.time)
 }
 
 // A pulse that has been dealt with needn't stand for the rest of its route, once the queue does.
@@ -160,12 +160,12 @@ proof fn rest_of_route_is_enough(
 ) {
   require are_routes(engine.routes, tissue), engine.is_due(arrival, tissue, stimuli, until)
   require is_busy(engine.firings, arrival.cell, arrival.time)
-  require engine.accounts_for_pulses(tissue.links, until, arrival)
+  require engine.accounts_for_pulses(tissue, until, arrival)
   require if arrival.cause is :pulse(pulse) {
     every id in engine.routes[engine.firings[pulse.sender].cell][arrival.place + 1..] {
-      engine.accounts_for_pulse(pulse.sender, id, tissue.links, until, none)
+      engine.accounts_for_pulse(pulse.sender, id, tissue, until, none)
     }
   }
 
-  claim engine.accounts_for_pulses(tissue.links, until, none)
+  claim engine.accounts_for_pulses(tissue, until, none)
 }

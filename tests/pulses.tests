@@ -1,4 +1,4 @@
-import waves
+import waves { Pulse }
 import ./helpers { Setup, one_way, poke, steady, varied_setup }
 import ./model { model_rest }
 
@@ -14,4 +14,9 @@ test "rests match a search of every firing" (setup: Setup, seed: u64) {
       expect history.rest_before(id) == model_rest(history.firings, id)
     }
   }
+}
+
+test "a pulse has a time of arrival, even if that's after the run's end" {
+  history = waves.run(steady(2, [one_way(0, 1, 3), one_way(0, 1, 50)], 5), [poke(4, 0)], 10)
+  expect List.filled_by(2, link => history.arrival_of(Pulse { sender: 0, link })) == [7, 54]
 }

@@ -2,7 +2,7 @@
 
 import sim
 import tasks
-import waves { History, Link, RecoveryTable, Reentry, Row, Tissue }
+import waves { History, Link, Pulse, RecoveryTable, Reentry, Row, Tissue }
 import ./helpers { one_way_loop, poke, steady }
 
 test "the example gives what it's shown to print" {
@@ -24,6 +24,9 @@ type Mistake =
   | no_firing
   | no_loop
   | no_rest
+  | no_sender
+  | no_link
+  | unsent_pulse
 
 fn make_mistake(history: History, mistake: Mistake) {
   match mistake {
@@ -34,6 +37,11 @@ fn make_mistake(history: History, mistake: Mistake) {
     :no_chain => _ = history.chain_to(history.firings.size)
     :no_firing => _ = history.cells_of([history.firings.size])
     :no_rest => _ = history.rest_before(history.firings.size)
+    :no_sender => _ = history.arrival_of(Pulse { sender: history.firings.size, link: 0 })
+    :no_link => _ = history.arrival_of(Pulse { sender: 0, link: history.tissue.links.size })
+
+    // Link 1 leaves another cell.
+    :unsent_pulse => _ = history.arrival_of(Pulse { sender: 0, link: 1 })
 
     // Firing 1 is of another wave, so it led to nothing on the loop.
     :no_loop => _ = history.loop_of(Reentry { ..history.reentries()[0], earlier: 1 })
