@@ -14,6 +14,9 @@ type Arrival {
   cell: Size,
   cause: Cause,
   wave: WaveId,
+
+  // How much a pulse was slowed, as the rest of its sender's will be.
+  percent: Percent = 100,
 }
 
 fn comes_first(a: Arrival, b: Arrival) -> Bool {
@@ -29,7 +32,8 @@ type Engine {
   // When each cell's latest recovery ends, or none if it has never fired.
   recovered_at: List<Int?>,
 
-  // For each cell, the links that leave it, in the order that their pulses arrive.
+  // For each cell, the links that leave it, in the order that their pulses arrive. Slowing
+  // doesn't change that order, since a firing's pulses all get the same percent.
   routes: List<List<Size>>,
 }
 
@@ -77,8 +81,8 @@ fn find_firings(
       }
 
       proof first_arrival_wins(engine, arrival, tissue, stimuli, until)
-      engine.fire(arrival, tissue, stimuli, until)
-      engine.queue_next_pulse(engine.firings.size - 1, 0, tissue, stimuli, until)
+      percent = engine.fire(arrival, tissue, stimuli, until)
+      engine.queue_next_pulse(engine.firings.size - 1, 0, percent, tissue, stimuli, until)
       prove every id, link in tissue.links {
         if link.from == arrival.cell {
           engine.accounts_for_pulse(engine.firings.size - 1, id, tissue, until, arrival)
@@ -90,7 +94,14 @@ fn find_firings(
     prove engine.accounts_for_pulses(tissue, until, arrival)
     prove engine.is_due(arrival, tissue, stimuli, until)
     if arrival.cause is :pulse(pulse) {
-      engine.queue_next_pulse(pulse.sender, arrival.place + 1, tissue, stimuli, until)
+      engine.queue_next_pulse(
+        pulse.sender,
+        arrival.place + 1,
+        arrival.percent,
+        tissue,
+        stimuli,
+        until,
+      )
     }
 
     proof rest_of_route_is_enough(engine, arrival, tissue, stimuli, until)
@@ -139,7 +150,14 @@ fn Engine.queue_stimuli(edit self, tissue: Tissue, stimuli: [Stimulus], until: T
   }
 }
 
-fn Engine.fire(edit self, arrival: Arrival, tissue: Tissue, stimuli: [Stimulus], until: Ticks) {
+// Returns the percent for the new firing's pulses.
+fn Engine.fire(
+  edit self,
+  arrival: Arrival,
+  tissue: Tissue,
+  stimuli: [Stimulus],
+  until: Ticks,
+) -> Percent {
   proved require @has_sound_firings(tissue, stimuli, until)
     and @has_sound_queue(tissue, stimuli, until)
   proved require @is_due(arrival, tissue, stimuli, until)
@@ -157,6 +175,7 @@ fn Engine.fire(edit self, arrival: Arrival, tissue: Tissue, stimuli: [Stimulus],
   claim @firings[@firings.size - 1].cause == arrival.cause
     and @firings[@firings.size - 1].cell == arrival.cell
     and @firings[@firings.size - 1].time == arrival.time
+  claim result == percent_for(tissue, @firings, @firings.size - 1)
   claim is_busy(@firings, arrival.cell, arrival.time)
   claim @accounts_for_all_of(old self, tissue, until)
   claim every cell: Int {
@@ -179,6 +198,8 @@ fn Engine.fire(edit self, arrival: Arrival, tissue: Tissue, stimuli: [Stimulus],
       last_recovery_end(@firings, count, other) == last_recovery_end(before, count, other)
     }
   }
+
+  tissue.percent_after(cell, rest)
 }
 
 // Queues the first of a firing's pulses that may fire a cell, from `start` in its route.
@@ -186,6 +207,7 @@ fn Engine.queue_next_pulse(
   edit self,
   sender: FiringId,
   start: Int,
+  percent: Percent,
   tissue: Tissue,
   stimuli: [Stimulus],
   until: Ticks,
@@ -193,6 +215,7 @@ fn Engine.queue_next_pulse(
   proved require @has_sound_firings(tissue, stimuli, until) and @has_sound_recoveries(tissue)
   proved require are_routes(@routes, tissue) and @has_sound_queue(tissue, stimuli, until)
   proved require sender < @firings.size and 0 <= start <= @routes[@firings[sender].cell].size
+  proved require percent == percent_for(tissue, @firings, sender)
   proved require every id in @routes[@firings[sender].cell][start..] {
     @firings[@firings.size - 1].time <= arrival_time(tissue, @firings, sender, tissue.links[id])
   }
@@ -209,13 +232,23 @@ fn Engine.queue_next_pulse(
   for place in start..@routes[firing.cell].size {
     id = @routes[firing.cell][place]
     link = tissue.links[id]
-    time = firing.time + link.delay
-    if time > until { return }
+    travel = travel_time(link.delay, percent)
+    if travel > until - firing.time { return }
+    time = firing.time + Int(travel)
 
     // Many pulses, such as those that go backward, are already sure to be stopped.
     if @is_recovering(link.to, time) { continue }
     cause: Cause = :pulse(Pulse { sender, link: id })
-    @enqueue(Arrival { time, source: sender, place, cell: link.to, cause, wave: firing.wave })
+    @enqueue(Arrival {
+      time,
+      source: sender,
+      place,
+      cell: link.to,
+      cause,
+      wave: firing.wave,
+      percent,
+    })
+
     return
   }
 }

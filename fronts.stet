@@ -38,7 +38,7 @@ fn History.front_firings(self, time: Ticks) -> Map<WaveId, List<FiringId>> {
     }
   }
 
-  start = @firings.partition_point(firing => firing.time < time - @tissue.longest_delay)
+  start = @firings.partition_point(firing => firing.time < time - @tissue.longest_travel)
   end = @firings.partition_point(firing => firing.time <= time)
   var by_wave = Map<WaveId, List<FiringId>>()
   for id in start..end {

@@ -24,5 +24,19 @@ pub fn History.arrival_of(self, pulse: Pulse) -> Int {
   claim terminates
   claim result == arrival_time(@tissue, @firings, pulse.sender, @tissue.links[pulse.link])
 
-  @firings[pulse.sender].time + @tissue.links[pulse.link].delay
+  // Slowing never speeds a pulse up, and leaves those of a cell that has no table alone.
+  spec unslowed = @firings[pulse.sender].time + @tissue.links[pulse.link].delay
+  claim result >= unslowed
+  claim if @tissue.slowing_of(@firings[pulse.sender].cell) is none { result == unslowed }
+
+  Int(@arrival_after(pulse.sender, @tissue.links[pulse.link].delay))
+}
+
+// Returns when a firing's pulse arrives along a link that has this delay.
+fn History.arrival_after(self, sender: FiringId, delay: Ticks) -> i128 {
+  firing = @firings[sender]
+
+  // The rest takes a search to find, which a cell that has no table is spared.
+  table = @tissue.slowing_of(firing.cell) else return firing.time + delay
+  firing.time + travel_time(delay, table.percent_after(@rest_before(sender)))
 }

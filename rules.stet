@@ -25,10 +25,16 @@ spec fn respects_recovery(firings: [Firing]) -> Bool {
     }
 }
 
+// The percent that a firing's own slowing table gives for the rest that came before it.
+spec fn percent_for(tissue: Tissue, firings: [Firing], id: Int) -> Int {
+  firing = firings.get(id) else return 100
+  tissue.percent_after(firing.cell, rest_of(firings, id))
+}
+
 // When the pulse that a firing sends along this link arrives.
 spec fn arrival_time(tissue: Tissue, firings: [Firing], sender: Int, link: Link) -> Int {
   firing = firings.get(sender) else return 0
-  firing.time + link.delay
+  firing.time + slowed(link.delay, percent_for(tissue, firings, sender))
 }
 
 // Whether this cause really reaches this cell at this time, as part of this wave.

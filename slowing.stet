@@ -1,7 +1,7 @@
 // The table that says how much longer a tired cell's pulses take.
 
 import ./interpolation { Point, is_line_rounded_up, read_rows }
-import ./recovery { max_ticks }
+import ./recovery { Ticks, max_ticks }
 
 pub const max_percent = 1_000_000
 
@@ -92,4 +92,15 @@ pub fn SlowingTable.percent_after(self, rest: Int?) -> Percent {
   }
 
   read_rows(@rows, rest, row => row.point())
+}
+
+// A percent of a delay, rounded up to a whole tick.
+pub spec fn slowed(delay: Int, percent: Int) -> Int { (delay * percent).ceil_div(100) }
+
+// Returns how long a pulse takes along a link, which may be too long for an Int.
+pub fn travel_time(delay: Ticks, percent: Percent) -> i128 {
+  claim never panics
+  claim result == slowed(delay, percent)
+
+  if percent == 100 { delay } else { (i128(delay) * percent + 99) / 100 }
 }

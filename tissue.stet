@@ -3,6 +3,7 @@
 part regions
 
 import ./recovery { RecoveryTable, Ticks, max_ticks }
+import ./slowing { Percent, SlowingTable, slowed, travel_time }
 
 // Carries a pulse one way, from one cell to another, in `delay` ticks. Cells are numbered from 0.
 pub data Link { from: Int, to: Int, delay: Int }
@@ -24,7 +25,11 @@ pub type Tissue {
   pub readonly cell_count: Size,
   pub readonly links: List<Link>,
   pub readonly recovery: RecoveryTable,
+  pub readonly slowing: SlowingTable? = none,
   pub readonly longest_delay: Ticks,
+
+  // The longest that any pulse could take, at the largest percent in its sender's table.
+  pub readonly longest_travel: Ticks,
 
   // For each cell, the positions in `links` of those that leave it.
   pub readonly links_from: List<List<Size>>,
@@ -39,6 +44,7 @@ pub type Tissue {
   claim @links_from.size == @cell_count and is_index_of(@links_from, @links)
   claim is_longest_delay(@longest_delay, @links)
   claim is_region_index(@region_by_cell, @regions)
+  claim take_at_most(@longest_travel, @links, @slowing, @regions)
 
 // Each link is listed once, under the cell that it leaves, and in the order that it was given.
 spec fn is_index_of(links_from: [List<Size>], links: [Link]) -> Bool {
@@ -70,6 +76,7 @@ pub fn Tissue.new(cell_count: Int, take links: List<Link>, take recovery: Recove
     result.cell_count == cell_count
       and result.links == old links
       and identical(result.recovery, old recovery)
+      and result.slowing is none
       and result.regions.is_empty()
   }
 
@@ -82,7 +89,14 @@ pub fn Tissue.new(cell_count: Int, take links: List<Link>, take recovery: Recove
     longest_delay = max(longest_delay, link.delay)
   }
 
-  Tissue { cell_count: size, links, recovery, longest_delay, links_from }
+  Tissue {
+    cell_count: size,
+    links,
+    recovery,
+    longest_delay,
+    longest_travel: longest_delay,
+    links_from,
+  }
 }
 
 // Returns the two links that let a pulse pass either way between two cells.

@@ -56,6 +56,7 @@ spec fn Engine.is_due(
     and match arrival.cause {
       :stimulus(wave) => arrival.source == wave - stimuli.size
       :pulse(pulse) => arrival.source == pulse.sender
+        and arrival.percent == percent_for(tissue, @firings, pulse.sender)
         and @routes.get(@firings[pulse.sender].cell) is some(route)
         and arrival.place < route.size
         and route[arrival.place] == pulse.link

@@ -1,6 +1,6 @@
 import waves { Block, Cause, History, Link, Obstacle, Pulse, RecoveryTable, Row, Stimulus, Tissue }
 import ./helpers { Cell, Setup, busy_setup, one_way, poke, steady, varied_setup }
-import ./model { model_blocks }
+import ./model { arrival, model_blocks }
 
 // Returns each block's time, cell and obstacle.
 fn blocks(history: History) -> List<(Int, Int, Obstacle)> {
@@ -59,8 +59,9 @@ test "every pulse that another wave stops is a block" (setup: Setup) {
   causes = history.blocks().map(block => block.cause)
   for sender, firing in history.firings {
     for link, (from, to, delay) in setup.links {
-      time = firing.time + delay
-      if from != firing.cell or time > setup.until { continue }
+      if from != firing.cell { continue }
+      time = arrival(history, sender, one_way(from, to, delay))
+      if time > setup.until { continue }
       is_stopped = history.firings.any(other => {
         other.wave != firing.wave and other.cell == to and other.time <= time < other.recovered_at
       })

@@ -1,5 +1,6 @@
 import waves { History, Link }
-import ./helpers { Setup, one_way, poke, steady }
+import ./helpers { Setup, one_way, poke, steady, varied_setup }
+import ./model { arrival }
 
 fn front_cells(history: History, time: Int) -> List<List<Size>> {
   history.fronts_at(time).map(front => front.cells.sorted())
@@ -35,13 +36,18 @@ test "a finished run would gain nothing from more time" (setup: Setup) {
   }
 }
 
-test "fronts match a search of every firing" (setup: Setup) {
+test "fronts match a search of every firing" (setup: Setup, seed: u64) {
+  expect_fronts_to_match(setup)
+  expect_fronts_to_match(varied_setup(seed))
+}
+
+fn expect_fronts_to_match(setup: Setup) {
   history = setup.run()
   for time in 0..=setup.until {
     var expected = List<(Size, Size)>(), found = List<(Size, Size)>()
     for id, firing in history.firings {
-      is_sending = setup.links.any(((from, _, delay)) => {
-        from == firing.cell and firing.time < time < firing.time + delay
+      is_sending = setup.links.any(((from, to, delay)) => {
+        from == firing.cell and firing.time < time < arrival(history, id, one_way(from, to, delay))
       })
 
       if firing.time == time or is_sending { expected.push((firing.wave, id)) }

@@ -1,15 +1,26 @@
 // Short ways to set up a run, and small random ones.
 
 import random
-import waves { History, Link, RecoveryTable, Region, Row, Stimulus, Tissue }
+import waves {
+  History, Link, RecoveryTable, Region, Row, SlowingRow, SlowingTable, Stimulus, Tissue,
+}
 
 pub fn recovery_table(rows: [(Int, Int)]) -> RecoveryTable {
   RecoveryTable(rows.map(((rest, recovery)) => Row { rest, recovery }))
 }
 
+pub fn slowing_table(rows: [(Int, Int)]) -> SlowingTable {
+  SlowingTable(rows.map(((rest, percent)) => SlowingRow { rest, percent }))
+}
+
 // Makes a tissue whose recovery doesn't depend on the rest.
 pub fn steady(cell_count: Int, links: [Link], recovery: Int) -> Tissue {
   Tissue(cell_count, links, RecoveryTable([Row { rest: 0, recovery }]))
+}
+
+// Makes a tissue that has a steady recovery, and this slowing table.
+pub fn tiring(cell_count: Int, links: [Link], recovery: Int, slowing: [(Int, Int)]) -> Tissue {
+  Tissue.varied(cell_count, links, recovery_table([(0, recovery)]), slowing: slowing_table(slowing))
 }
 
 pub fn one_way(from: Int, to: Int, delay: Int = 1) -> Link { Link { from, to, delay } }
@@ -30,18 +41,23 @@ pub fn timeline(history: History) -> List<(Int, Int)> {
 pub type Cell = Int where 0 <= it < 6
 pub type Delay = Int where 0 <= it <= 4
 pub type Recovery = Int where 1 <= it <= 9
+pub type Slowing = Int where 100 <= it <= 500
 pub type Time = Int where 0 <= it <= 40
 
 // Which of two regions a cell is in, if any.
 pub type Place = Int where 0 <= it <= 2
 
-// Each table has its values for rests of 1, 4 and 9.
-pub data Tables { recoveries: [Recovery; 3]? }
+// The slowings are the percents after rests of 0, 2 and 7.
+pub data Tables { recoveries: [Recovery; 3]?, slowings: [Slowing; 3]? }
 
-pub data Variation { places: [Place; 6], regions: [Tables; 2] }
+pub data Variation { slowings: [Slowing; 3]?, places: [Place; 6], regions: [Tables; 2] }
 
 fn three_recoveries(values: [Recovery; 3]) -> RecoveryTable {
   recovery_table([(1, values[0]), (4, values[1]), (9, values[2])])
+}
+
+fn three_slowings(values: [Slowing; 3]) -> SlowingTable {
+  slowing_table([(0, values[0]), (2, values[1]), (7, values[2])])
 }
 
 pub data Setup {
@@ -66,9 +82,11 @@ fn Setup.tissue(self) -> Tissue {
   regions = List.filled_by(2, place => Region {
     cells: List.filled_by(6, cell => Int(cell)).filter(cell => variation.places[cell] == place),
     recovery: variation.regions[place].recoveries.map(values => three_recoveries(values)),
+    slowing: variation.regions[place].slowings.map(values => three_slowings(values)),
   })
 
-  Tissue.varied(6, links, recovery, regions: regions)
+  slowing = variation.slowings.map(values => three_slowings(values))
+  Tissue.varied(6, links, recovery, slowing, regions)
 }
 
 // A generated Setup often has few links, or stimuli that come after its end. This one is always a
@@ -96,11 +114,18 @@ pub fn varied_setup(seed: u64) -> Setup {
   var places: [Place; 6] = [0; 6]
   for edit place in places { place = rng.below(3) }
   regions = [draw_tables(edit rng), draw_tables(edit rng)]
-  Setup { ..busy_setup(seed), variation: Variation { places, regions } }
+  variation = Variation { slowings: draw_slowings(edit rng), places, regions }
+  Setup { ..busy_setup(seed), until: rng.between(20, 40), variation }
 }
 
 fn draw_tables(edit rng: random.Rng) -> Tables {
-  Tables { recoveries: if rng.chance(0.6) { draw_recoveries(edit rng) } else { none } }
+  recoveries = if rng.chance(0.6) { some(draw_recoveries(edit rng)) } else { none }
+  Tables { recoveries, slowings: draw_slowings(edit rng) }
+}
+
+fn draw_slowings(edit rng: random.Rng) -> [Slowing; 3]? {
+  if rng.chance(0.3) { return none }
+  [rng.between(100, 500), rng.between(100, 500), rng.between(100, 150)]
 }
 
 fn draw_recoveries(edit rng: random.Rng) -> [Recovery; 3] {

@@ -1,7 +1,31 @@
-// What NOTES.md says of blocks and deaths, worked out slowly. It reads only a run's links, stimuli
-// and firings, so that it shares no index or helper with the code that it checks.
+// What NOTES.md says of tables, pulses, blocks and deaths, worked out slowly. It reads only a run's
+// tissue, stimuli and firings, so that it shares no index or helper with the code that it checks.
 
-import waves { Block, Cause, Death, Ending, Firing, History, Obstacle, Pulse }
+import waves { Block, Cause, Death, Ending, Firing, History, Link, Obstacle, Pulse, Tissue }
+
+fn read_table(rows: [(Int, Int)], rest: Int?) -> Int {
+  ticks = rest else Int.max_value()
+  low = rows.last_where(row => row.0 <= ticks) else return rows[0].1
+  high = rows.first_where(row => row.0 > ticks) else return low.1
+  low.1 + ((high.1 - low.1) * (ticks - low.0)).ceil_div(high.0 - low.0)
+}
+
+pub fn model_recovery(tissue: Tissue, cell: Int, rest: Int?) -> Int {
+  region = tissue.regions.first_where(region => region.cells.has(cell))
+  recovery = region?.recovery else tissue.recovery
+  read_table(recovery.rows.map(row => (row.rest, row.recovery)), rest)
+}
+
+pub fn model_arrival(tissue: Tissue, firings: [Firing], sender: Int, link: Link) -> Int {
+  region = tissue.regions.first_where(region => region.cells.has(link.from))
+  slowing = (region?.slowing else tissue.slowing) else return firings[sender].time + link.delay
+  rows = slowing.rows.map(row => (row.rest, row.percent))
+  firings[sender].time + (link.delay * read_table(rows, model_rest(firings, sender))).ceil_div(100)
+}
+
+pub fn arrival(history: History, sender: Int, link: Link) -> Int {
+  model_arrival(history.tissue, history.firings, sender, link)
+}
 
 pub fn model_rest(firings: [Firing], id: Int) -> Int? {
   previous = try firings[..id].last_where(other => other.cell == firings[id].cell)
@@ -22,7 +46,7 @@ pub fn model_blocks(history: History) -> List<Block> {
     for sender, firing in history.firings {
       if firing.time > time { break }
       for id, link in history.tissue.links {
-        if link.from != firing.cell or firing.time + link.delay != time { continue }
+        if link.from != firing.cell or arrival(history, sender, link) != time { continue }
         if pulse_block(history, Pulse { sender, link: id }) is some(block) { blocks.push(block) }
       }
     }
@@ -38,7 +62,7 @@ pub fn model_deaths(history: History) -> List<Death> {
     for position, link in history.tissue.links {
       if link.from != firing.cell { continue }
       pulse = Pulse { sender: id, link: position }
-      if firing.time + link.delay > history.until or goes_on(history, pulse) {
+      if arrival(history, id, link) > history.until or goes_on(history, pulse) {
         is_alive = true
       } else if pulse_block(history, pulse) is some(block) {
         obstacles.push(block.obstacle)
@@ -69,11 +93,13 @@ fn pulse_block(history: History, pulse: Pulse) -> Block? {
   if goes_on(history, pulse) { return none }
   sender = history.firings[pulse.sender]
   link = history.tissue.links[pulse.link]
-  time = sender.time + link.delay
+  time = arrival(history, pulse.sender, link)
   blocker = latest_firing(history, link.to, time)
   met = history.firings[blocker]
   is_crossing = met.cell != sender.cell and history.tissue.links.any(back => {
-    back.from == met.cell and back.to == sender.cell and met.time + back.delay >= sender.time
+    back.from == met.cell
+      and back.to == sender.cell
+      and arrival(history, blocker, back) >= sender.time
   })
 
   is_new = blocker != pulse.sender and met.time >= sender.time and not follows(history, sender, met)
@@ -88,7 +114,7 @@ fn goes_on(history: History, pulse: Pulse) -> Bool {
   if history.firings.any(firing => firing.cause == :pulse(pulse)) { return true }
   sender = history.firings[pulse.sender]
   link = history.tissue.links[pulse.link]
-  met = history.firings[latest_firing(history, link.to, sender.time + link.delay)]
+  met = history.firings[latest_firing(history, link.to, arrival(history, pulse.sender, link))]
   met.wave == sender.wave and met.time > sender.time and not follows(history, sender, met)
 }
 

@@ -1,6 +1,6 @@
 import waves { Pulse }
 import ./helpers { Setup, one_way, poke, steady, varied_setup }
-import ./model { model_rest }
+import ./model { arrival, model_rest }
 
 test "a rest runs from the end of the same cell's last recovery, and a first firing has none" {
   tissue = steady(2, [one_way(0, 1, 10)], 5)
@@ -8,10 +8,15 @@ test "a rest runs from the end of the same cell's last recovery, and a first fir
   expect List.filled_by(5, id => history.rest_before(id)) == [none, none, 10, 0, 10]
 }
 
-test "rests match a search of every firing" (setup: Setup, seed: u64) {
+test "rests and arrivals match a search of every firing" (setup: Setup, seed: u64) {
   for history in [setup.run(), varied_setup(seed).run()] {
     for id in 0..history.firings.size {
       expect history.rest_before(id) == model_rest(history.firings, id)
+      for position, link in history.tissue.links {
+        if link.from != history.firings[id].cell { continue }
+        expect history.arrival_of(Pulse { sender: id, link: position })
+          == arrival(history, id, link)
+      }
     }
   }
 }

@@ -1,6 +1,7 @@
 import tasks
 import waves { Cause, Firing, History, Link, Pulse, RecoveryTable, Row, Stimulus, Tissue }
 import ./helpers { Setup, busy_setup, one_way, poke, steady, timeline, varied_setup }
+import ./model { model_arrival, model_recovery }
 
 test "a pulse travels down a line, and doesn't come back" {
   history = waves.run(steady(3, Link.sheet(3, 1, 2), 10), [poke(5, 0)], 100)
@@ -108,7 +109,7 @@ fn model_firings(tissue: Tissue, stimuli: [Stimulus], until: Int) -> List<Firing
     while sender < firings.size {
       from = firings[sender]
       for id, link in tissue.links {
-        if link.from == from.cell and from.time + link.delay == time {
+        if link.from == from.cell and model_arrival(tissue, firings, sender, link) == time {
           model_reach(
             edit firings,
             tissue,
@@ -137,14 +138,6 @@ fn model_reach(
 ) {
   rest = firings.last_where(firing => firing.cell == cell).map(firing => time - firing.recovered_at)
   if rest is some(ticks) and ticks < 0 { return }
-  region = tissue.regions.first_where(region => region.cells.has(cell))
-  recovery = region?.recovery else tissue.recovery
-  recovered_at = time + model_recovery(recovery.rows, rest else 1000)
+  recovered_at = time + model_recovery(tissue, cell, rest)
   firings.push(Firing { cell, time, recovered_at, cause, wave })
-}
-
-fn model_recovery(rows: [Row], rest: Int) -> Int {
-  low = rows.last_where(row => row.rest <= rest) else return rows[0].recovery
-  high = rows.first_where(row => row.rest > rest) else return low.recovery
-  low.recovery + ((high.recovery - low.recovery) * (rest - low.rest)).ceil_div(high.rest - low.rest)
 }
