@@ -44,7 +44,8 @@ pub fn History.blocks(self) -> List<Block> {
     every firing in @firings { firing.cell != block.cell or firing.cause != block.cause }
   }
 
-  // However slow a link is, a pulse that comes too soon after another along it is reported.
+  // However slow a link is, a pulse that comes too soon after another along it is reported,
+  // whichever of them set out first.
   claim every pulse: Pulse {
     if @comes_too_soon(pulse) {
       any block in result { block.cause == :pulse(pulse) and block.obstacle == :wake }
@@ -117,8 +118,7 @@ fn History.fate_of(self, pulse: Pulse, delays_back: [Int?]) -> Fate {
   if met.cause == :pulse(pulse) { return :went_on }
 
   // On a slow link, what's ahead of the pulse may reach the far cell after the pulse has set out.
-  is_ahead = blocker == pulse.sender
-    or (met.sender() is some(id) and id < pulse.sender and @firings[id].cell == sender.cell)
+  is_ahead = blocker == pulse.sender or (met.cause is :pulse(other) and @is_ahead_of(other, pulse))
   if is_same_wave and met.time > sender.time and not is_ahead { return :went_on }
 
   // The other firing is a front if it hadn't yet passed the sender's cell when the sender fired.
@@ -136,6 +136,13 @@ fn History.fate_of(self, pulse: Pulse, delays_back: [Int?]) -> Fate {
     blocker,
     obstacle,
   })
+}
+
+// Of two pulses that reach one cell, says whether the first to arrive is ahead of the other: it
+// left the same cell earlier, or else overtook it on the same link.
+fn History.is_ahead_of(self, first: Pulse, other: Pulse) -> Bool {
+  first.link == other.link
+    or (first.sender < other.sender and @firings[first.sender].cell == @firings[other.sender].cell)
 }
 
 // Returns the firing that an arrival caused, or else the one that stopped it.

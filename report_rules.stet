@@ -135,10 +135,14 @@ spec fn has_its_cells(firings: [Firing], front: Front) -> Bool {
     }
 }
 
-// Whether `met` was caused by a pulse that left the same cell before this one did.
+// Whether `met` was caused by a pulse that left the same cell before this one did, or that
+// overtook it on the same link.
 spec fn is_led_by(firings: [Firing], pulse: Pulse, met: Firing) -> Bool {
   met.cause is :pulse(leader)
-    and leader.sender < pulse.sender < firings.size
+    and leader.sender < firings.size
+    and pulse.sender < firings.size
+    and (leader.sender < pulse.sender
+      or (leader.sender > pulse.sender and leader.link == pulse.link))
     and firings[leader.sender].cell == firings[pulse.sender].cell
 }
 

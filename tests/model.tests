@@ -102,7 +102,7 @@ fn pulse_block(history: History, pulse: Pulse) -> Block? {
       and arrival(history, blocker, back) >= sender.time
   })
 
-  is_new = blocker != pulse.sender and met.time >= sender.time and not follows(history, sender, met)
+  is_new = blocker != pulse.sender and met.time >= sender.time and not follows(history, pulse, met)
   is_front = is_new or is_crossing
   if is_front and met.wave == sender.wave { return none }
   obstacle: Obstacle = if is_front { :collision } else { :wake }
@@ -115,13 +115,15 @@ fn goes_on(history: History, pulse: Pulse) -> Bool {
   sender = history.firings[pulse.sender]
   link = history.tissue.links[pulse.link]
   met = history.firings[latest_firing(history, link.to, arrival(history, pulse.sender, link))]
-  met.wave == sender.wave and met.time > sender.time and not follows(history, sender, met)
+  met.wave == sender.wave and met.time > sender.time and not follows(history, pulse, met)
 }
 
-// Whether `met` came straight from the sender's cell, and left it first.
-fn follows(history: History, sender: Firing, met: Firing) -> Bool {
+// Whether `met` came straight from the sender's cell, and left it first. One that came along the
+// pulse's own link is judged as if it had.
+fn follows(history: History, pulse: Pulse, met: Firing) -> Bool {
   :pulse(first) = met.cause else return false
-  leader = history.firings[first.sender]
+  if first.link == pulse.link { return true }
+  (sender, leader) = (history.firings[pulse.sender], history.firings[first.sender])
   leader.cell == sender.cell and leader.time < sender.time
 }
 
