@@ -124,7 +124,7 @@ fn History.fate_of(self, pulse: Pulse, delays_back: [Int?]) -> Fate {
   // The other firing is a front if it hadn't yet passed the sender's cell when the sender fired.
   is_crossing = link.from != link.to
     and delays_back[pulse.link] is some(delay)
-    and @arrival_after(blocker, delay) >= sender.time
+    and met.time + travel_time(delay, @percent_of(blocker)) >= sender.time
   is_front = is_crossing or (met.time >= sender.time and not is_ahead)
   if is_front and is_same_wave { return :absorbed }
   obstacle: Obstacle = if is_front { :collision } else { :wake }

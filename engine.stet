@@ -13,7 +13,6 @@ type Arrival {
   place: Size,
   cell: Size,
   cause: Cause,
-  wave: WaveId,
 
   // How much a pulse was slowed, as the rest of its sender's will be.
   percent: Percent = 100,
@@ -121,6 +120,14 @@ fn Engine.is_recovering(self, cell: Size, time: Ticks) -> Bool {
   @recovered_at[cell] is some(end) and time < end
 }
 
+// An Arrival doesn't hold its wave, since a larger one makes the queue slower.
+fn Engine.wave_of(self, cause: Cause) -> WaveId {
+  match cause {
+    :stimulus(wave) => wave
+    :pulse(pulse) => @firings[pulse.sender].wave
+  }
+}
+
 fn Engine.enqueue(edit self, arrival: Arrival) {
   claim if is_heap(old @queue.items(), comes_first) { is_heap(@queue.items(), comes_first) }
   claim @queue.size == old @queue.size + 1 and @queue.items().has(arrival)
@@ -145,7 +152,7 @@ fn Engine.queue_stimuli(edit self, tissue: Tissue, stimuli: [Stimulus], until: T
         @accounts_for(:stimulus(wave), done, stimulus.time)
       }
 
-      @enqueue(Arrival { time: stimulus.time, source, place, cell, cause: :stimulus(wave), wave })
+      @enqueue(Arrival { time: stimulus.time, source, place, cell, cause: :stimulus(wave) })
     }
   }
 }
@@ -184,11 +191,11 @@ fn Engine.fire(
     }
   }
 
-  Arrival { time, cell, cause, wave, .. } = arrival
+  Arrival { time, cell, cause, .. } = arrival
   rest = @recovered_at[cell].map(end => time - end)
   recovered_at = time + tissue.recovery_of(cell).recovery_after(rest)
   @recovered_at[cell] = recovered_at
-  firing = Firing { cell, time, recovered_at, cause, wave }
+  firing = Firing { cell, time, recovered_at, cause, wave: @wave_of(cause) }
   spec before = @firings
   @firings.push(firing)
 
@@ -239,15 +246,7 @@ fn Engine.queue_next_pulse(
     // Many pulses, such as those that go backward, are already sure to be stopped.
     if @is_recovering(link.to, time) { continue }
     cause: Cause = :pulse(Pulse { sender, link: id })
-    @enqueue(Arrival {
-      time,
-      source: sender,
-      place,
-      cell: link.to,
-      cause,
-      wave: firing.wave,
-      percent,
-    })
+    @enqueue(Arrival { time, source: sender, place, cell: link.to, cause, percent })
 
     return
   }

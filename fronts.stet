@@ -99,7 +99,12 @@ pub fn History.is_finished(self) -> Bool {
 fn History.has_pulse_after(self, sender: FiringId, time: Int) -> Bool {
   claim result == is_sending(@tissue, @firings, sender, time)
 
-  @tissue.links_from[@firings[sender].cell].any(link => @arrival_of(Pulse { sender, link }) > time)
+  firing = @firings[sender]
+  if firing.time + @tissue.longest_travel <= time { return false }
+  percent = @percent_of(sender)
+  @tissue.links_from[firing.cell].any(id => {
+    firing.time + travel_time(@tissue.links[id].delay, percent) > time
+  })
 }
 
 fn index_by_cell(firings: [Firing], cell_count: Size) -> List<List<FiringId>> {

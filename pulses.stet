@@ -29,14 +29,15 @@ pub fn History.arrival_of(self, pulse: Pulse) -> Int {
   claim result >= unslowed
   claim if @tissue.slowing_of(@firings[pulse.sender].cell) is none { result == unslowed }
 
-  Int(@arrival_after(pulse.sender, @tissue.links[pulse.link].delay))
+  travel = travel_time(@tissue.links[pulse.link].delay, @percent_of(pulse.sender))
+  @firings[pulse.sender].time + Int(travel)
 }
 
-// Returns when a firing's pulse arrives along a link that has this delay.
-fn History.arrival_after(self, sender: FiringId, delay: Ticks) -> i128 {
-  firing = @firings[sender]
+// Returns the percent for a firing's pulses.
+fn History.percent_of(self, id: FiringId) -> Percent {
+  claim result == percent_for(@tissue, @firings, id)
 
   // The rest takes a search to find, which a cell that has no table is spared.
-  table = @tissue.slowing_of(firing.cell) else return firing.time + delay
-  firing.time + travel_time(delay, table.percent_after(@rest_before(sender)))
+  table = @tissue.slowing_of(@firings[id].cell) else return 100
+  table.percent_after(@rest_before(id))
 }

@@ -50,11 +50,13 @@ spec fn Engine.is_due(
   stimuli: [Stimulus],
   until: Int,
 ) -> Bool {
-  reaches(tissue, stimuli, @firings, arrival.cause, arrival.wave, arrival.cell, arrival.time)
+  if arrival.cause is :pulse(pulse) and pulse.sender >= @firings.size { return false }
+  wave = @wave_of(arrival.cause)
+  reaches(tissue, stimuli, @firings, arrival.cause, wave, arrival.cell, arrival.time)
     and arrival.time <= until
     and (@firings.size == 0 or @firings[@firings.size - 1].time <= arrival.time)
     and match arrival.cause {
-      :stimulus(wave) => arrival.source == wave - stimuli.size
+      :stimulus(_) => arrival.source == wave - stimuli.size
       :pulse(pulse) => arrival.source == pulse.sender
         and arrival.percent == percent_for(tissue, @firings, pulse.sender)
         and @routes.get(@firings[pulse.sender].cell) is some(route)
