@@ -35,6 +35,47 @@ it goes around [0, 1, 2, 3, 4, 5, 6, 7, 8, 9, 10, 11]
 demo/main.stet starts a spiral on a sheet, draws it, and finds the loop at its core. To see it, run
 `stet build demo/main.stet -o tmp/demo && tmp/demo`.
 
+## A spiral from two stimuli at one edge
+Real spirals start where one patch recovers later than its neighbors, and last because pulses travel
+slowly through barely rested cells. `Tissue.varied` takes a slowing table and regions to say so.
+Here the second wave is blocked by the patch, goes around it, and is still turning at the end.
+Without the slowing, or without the region, it dies out.
+
+```stet
+import local/waves { Link, RecoveryTable, Region, Row, SlowingRow, SlowingTable, Stimulus, Tissue }
+
+fn heart_like(extra: Int) -> RecoveryTable {
+  RecoveryTable([
+    Row { rest: 0, recovery: 120 + extra },
+    Row { rest: 100, recovery: 230 + extra },
+    Row { rest: 400, recovery: 260 + extra },
+  ])
+}
+
+fn main() {
+  // With no rest, a cell's pulses take twice as long.
+  slowing =
+    SlowingTable([SlowingRow { rest: 0, percent: 200 }, SlowingRow { rest: 100, percent: 100 }])
+
+  // Columns 12 to 27 of rows 0 to 27 recover 60 ticks later than the other cells.
+  cells = List.filled_by(16 * 28, i => i / 16 * 40 + 12 + i % 16)
+  regions = [Region { cells, recovery: heart_like(60) }]
+  sheet = Tissue.varied(40 * 40, Link.sheet(40, 40, delay: 5), heart_like(0), slowing, regions)
+
+  edge = List.filled_by(40, y => y * 40)
+  stimuli = [Stimulus { time: 0, cells: edge }, Stimulus { time: 270, cells: edge }]
+  history = waves.run(sheet, stimuli, until: 3000)
+  Console.print("{history.firings.size} firings, and finished is {history.is_finished()}")
+  if history.reentries().first() is some(first) {
+    Console.print("wave {first.wave} first reenters at tick {first.time}, in cell {first.cell}")
+  }
+}
+```
+```text
+18150 firings, and finished is false
+wave 1 first reenters at tick 684, in cell 852
+```
+
 ## What you supply
 - **Times** are whole ticks from 0 to 10^18, in any unit that you like. Cells are numbered from 0.
 - **A `Link`** carries pulses one way, after a delay that may be 0. `Link.both_ways`, `Link.ring` and
@@ -42,17 +83,25 @@ demo/main.stet starts a spiral on a sheet, draws it, and finds the loop at its c
 - **A `RecoveryTable`** gives the length of a recovery, at least 1, for the rest before it. Rest runs
   from the end of a cell's last recovery until it fires. Between rows the table is a straight line,
   rounded up, and outside them it's flat. A cell that has never fired counts as fully rested.
+- **A `SlowingTable`** is read in the same way, and gives a percent from 100 to 1,000,000. A pulse
+  takes that percent of its link's delay, rounded up to a whole tick, for the rest that its sender
+  had before firing. With no table it takes just the delay. A pulse may overtake a slower one.
+- **A `Region`** is a list of cells with its own `recovery` table, `slowing` table or both. What it
+  leaves out comes from the tissue. A pulse is slowed by its sender's table, wherever it goes.
 - **A `Stimulus`** fires some cells at one time. All that traces back to it is one *wave*, which is
   numbered by the stimulus's position in your list.
 
 A cell can fire again at the very tick that it recovers. So if a recovery is no longer than the round
 trip along a two-way link, its two cells will echo.
 
-`RecoveryTable`, `Tissue` and `run` fail with a message if a number is out of range. A wave that
-reenters may never stop, and every firing is kept, so you can pass `max_firings` to make a run fail
-before it fills the memory. A spiral on a million cells took 7 seconds and 1.3 GB for 12 million
-firings, and finding its blocks took about as long again. That can take five times as long as the
-run if each cell fires hundreds of times, and there may be a block for every pulse.
+The tables, `Tissue` and `run` fail with a message if a number is out of range. `Tissue.varied` also
+refuses a cell that's in two regions, and a link that would take more than 10^18 ticks at the
+largest percent in its sender's table.
+
+A wave that reenters may never stop, and every firing is kept, so you can pass `max_firings` to make
+a run fail before it fills the memory. A spiral on a million cells took 7 seconds and 1.3 GB for 12
+million firings, and finding its blocks took about as long again. That can take five times as long
+as the run if each cell fires hundreds of times, and there may be a block for every pulse.
 
 ## What you get
 `waves.run` returns a `History`. A firing's id is its position in `firings`.
@@ -61,6 +110,8 @@ run if each cell fires hundreds of times, and there may be a block for every pul
 |-|-|
 | `firings`, `firings_by_cell` | Each firing in time order, with its cell, cause, wave and the end of its recovery; and each cell's ids |
 | `chain_to(id)` | The firings that led from a stimulus to this one. `cells_of` turns ids into cells |
+| `rest_before(id)` | How long the cell had rested before this firing, or none if it's the cell's first |
+| `arrival_of(pulse)` | The tick at which a `Pulse { sender, link }` arrives, even if that's after the run's end. Every report uses this time |
 | `fronts_at(time)` | For each wave, the cells that fire at that tick or still have a pulse on its way |
 | `recovering_from(cell, time)` | The firing that a cell is recovering from, or none if it's rested |
 | `blocks()` | The pulses and stimuli that were stopped by another wave's front (a collision), or by the recovering cells behind any front (a wake) |
@@ -69,10 +120,12 @@ run if each cell fires hundreds of times, and there may be a block for every pul
 | `circuits()` | Those reentries, gathered by their loop of cells. One that keeps a spiral turning has many |
 | `is_finished()` | Whether every stimulus and pulse has arrived |
 
-Asking about a time, a cell or a firing that isn't in the run is a mistake, and panics.
+Asking about a time, a cell, a firing or a pulse that isn't in the run is a mistake, and panics.
 
-`fronts_at` looks at every firing within the tissue's longest delay before that time. So one very
-slow link makes each call slow, which shows if you draw every tick of a long run.
+`fronts_at` looks at every firing within the tissue's `longest_travel` before that time. That's the
+longest that any link could take, at the largest percent in its sender's table. So one very slow
+link or very large percent makes each call slow, even if no pulse is slowed that much. If you then
+draw every tick, the time grows with the square of the run's length.
 
 ## What's proved
 The proofs are about calls that return. They assume that memory doesn't run out. They show that each

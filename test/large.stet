@@ -1,5 +1,7 @@
 // Runs large tissues, on which any step that took quadratic time would never finish.
-import waves { History, Link, RecoveryTable, Row, Stimulus, Tissue }
+import waves {
+  History, Link, RecoveryTable, Region, Row, SlowingRow, SlowingTable, Stimulus, Tissue,
+}
 
 data WrongCount { what: Text, found: Int, expected: Int }
 
@@ -55,10 +57,47 @@ fn check_crowd(cell_count: Size) {
   check("deaths", deaths.count(death => death.ending == :blocked(:collision)), cell_count)
 }
 
+// Each row of a sheet is a region with its own tables, and two flat waves run along the rows. The
+// second follows closely enough to be slowed.
+fn check_regions(side: Size) {
+  regions = List.filled_by(side, y => Region {
+    cells: List.filled_by(side, x => y * side + x),
+    recovery: RecoveryTable([Row { rest: 0, recovery: 9 + y % 2 }]),
+    slowing: SlowingTable([
+      SlowingRow { rest: 0, percent: 200 },
+      SlowingRow { rest: side + y + 9, percent: 100 },
+    ]),
+  })
+
+  unused = RecoveryTable([Row { rest: 0, recovery: 1 }])
+  sheet = Tissue.varied(side * side, Link.sheet(side, side, 1), unused, regions: regions)
+  edge = List.filled_by(side, y => y * side)
+  stimuli = [Stimulus { time: 0, cells: edge }, Stimulus { time: 10, cells: edge }]
+  history = waves.run(sheet, stimuli, until: 3 * side)
+  check("firings", history.firings.size, 2 * side * side)
+  check("the last tick", history.firings[history.firings.size - 1].time, 10 + 2 * (side - 1))
+  check("cells on the second front", history.fronts_at(side / 2)[1].cells.size, side)
+  check("blocks", history.blocks().size, 0)
+  check("deaths", history.deaths().size, 2 * side)
+}
+
+// A table has as many rows as the tissue has links, and one cell fires as often.
+fn check_long_table(size: Size) {
+  slowing = SlowingTable(List.filled_by(size, rest => SlowingRow { rest, percent: 200 }))
+  recovery = RecoveryTable([Row { rest: 0, recovery: 1 }])
+  links = List.filled_by(size, cell => Link { from: cell, to: cell, delay: 1 })
+  tissue = Tissue.varied(size, links, recovery, slowing)
+  history = waves.run(tissue, [Stimulus { time: 0, cells: [0] }], until: 2 * size - 1)
+  check("firings", history.firings.size, size)
+  check("blocks", history.blocks().size, 0)
+}
+
 fn main() {
   check_loop(cell_count: 200_000, turns: 3)
   check_loop(cell_count: 3, turns: 200_000)
   check_sheet(side: 500)
   check_star(spokes: 200_000)
   check_crowd(cell_count: 200_000)
+  check_regions(side: 1000)
+  check_long_table(size: 200_000)
 }

@@ -2,8 +2,8 @@
 
 import sim
 import tasks
-import waves { History, Link, Pulse, RecoveryTable, Reentry, Row, Tissue }
-import ./helpers { one_way_loop, poke, steady }
+import waves { History, Link, Pulse, RecoveryTable, Reentry, Region, Row, Stimulus, Tissue }
+import ./helpers { one_way_loop, poke, recovery_table, slowing_table, steady }
 
 test "the example gives what it's shown to print" {
   recovery = RecoveryTable([Row { rest: 0, recovery: 3 }, Row { rest: 1, recovery: 9 }])
@@ -13,6 +13,37 @@ test "the example gives what it's shown to print" {
   expect history.fronts_at(100).map(front => "{front.wave} at {front.cells}") == ["2 at [5]"]
   expect history.circuits().map(circuit => circuit.cells)
     == [[0, 1, 2, 3, 4, 5, 6, 7, 8, 9, 10, 11]]
+}
+
+fn run_spiral(has_slowing: Bool, has_region: Bool) -> History {
+  recovery = recovery_table([(0, 120), (100, 230), (400, 260)])
+  slowing = if has_slowing { some(slowing_table([(0, 200), (100, 100)])) } else { none }
+  patch = Region {
+    cells: List.filled_by(16 * 28, i => i / 16 * 40 + 12 + i % 16),
+    recovery: recovery_table([(0, 180), (100, 290), (400, 320)]),
+  }
+
+  regions: List<Region> = if has_region { [patch] } else { [] }
+  sheet = Tissue.varied(40 * 40, Link.sheet(40, 40, delay: 5), recovery, slowing, regions)
+  edge = List.filled_by(40, y => y * 40)
+  waves.run(sheet, [Stimulus { time: 0, cells: edge }, Stimulus { time: 270, cells: edge }], 3000)
+}
+
+test "two stimuli at the same edge start a spiral that keeps turning" {
+  history = run_spiral(has_slowing: true, has_region: true)
+  expect history.firings.size == 18_150 and not history.is_finished()
+  expect not history.circuits().is_empty()
+  first = history.reentries()[0]
+  expect (first.wave, first.time, first.cell) == (1, 684, 852)
+}
+
+test "the spiral needs both the slowing and the region" {
+  unslowed = run_spiral(has_slowing: false, has_region: true)
+  expect unslowed.firings.size == 4028 and unslowed.firings.last()?.time == 690
+
+  even = run_spiral(has_slowing: true, has_region: false)
+  expect even.firings.size == 3200 and even.firings.last()?.time == 551
+  expect even.circuits().is_empty()
 }
 
 type Mistake =
