@@ -122,9 +122,11 @@ fn History.fate_of(self, pulse: Pulse, delays_back: [Int?]) -> Fate {
   if is_same_wave and met.time > sender.time and not is_ahead { return :went_on }
 
   // The other firing is a front if it hadn't yet passed the sender's cell when the sender fired.
+  proof longer_links_take_longer(percent_for(@tissue, @firings, blocker))
   is_crossing = link.from != link.to
     and delays_back[pulse.link] is some(delay)
     and met.time + travel_time(delay, @percent_of(blocker)) >= sender.time
+  prove is_crossing == @is_oncoming(sender, blocker)
   is_front = is_crossing or (met.time >= sender.time and not is_ahead)
   if is_front and is_same_wave { return :absorbed }
   obstacle: Obstacle = if is_front { :collision } else { :wake }

@@ -31,6 +31,9 @@ pub fn History.deaths(self) -> List<Death> {
   delays_back = return_delays(@tissue.links)
   var deaths = List<Death>()
   for id, firing in @firings {
+    invariant deaths.strictly_sorted((a, b) => a.firing < b.firing)
+      and every death in deaths { death.firing < id }
+
     if is_sender[id] or @has_pulse_after(id, @until) { continue }
     ending = @ending_of(id, delays_back) else continue
     deaths.push(Death {

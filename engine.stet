@@ -93,6 +93,7 @@ fn find_firings(
     prove engine.accounts_for_pulses(tissue, until, arrival)
     prove engine.is_due(arrival, tissue, stimuli, until)
     if arrival.cause is :pulse(pulse) {
+      proof longer_links_take_longer(arrival.percent)
       engine.queue_next_pulse(
         pulse.sender,
         arrival.place + 1,

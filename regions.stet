@@ -157,6 +157,15 @@ internal fn Tissue.recovery_of(self, cell: Int) -> read RecoveryTable {
 internal fn Tissue.percent_after(self, cell: Int, rest: Int?) -> Percent {
   claim never panics
   claim result == (slowing_for(cell, @slowing, @regions)?.percent_after(rest) else 100)
+  claim every link in @links {
+    if link.from == cell { slowed(link.delay, result) <= @longest_travel }
+  } by {
+    larger_percents_take_longer(
+      link.delay,
+      result,
+      slowing_for(cell, @slowing, @regions)?.largest_percent else 100,
+    )
+  }
 
   @slowing_of(cell)?.percent_after(rest) else 100
 }

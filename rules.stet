@@ -27,8 +27,14 @@ spec fn respects_recovery(firings: [Firing]) -> Bool {
 
 // The percent that a firing's own slowing table gives for the rest that came before it.
 spec fn percent_for(tissue: Tissue, firings: [Firing], id: Int) -> Int {
+  claim 100 <= result <= 1_000_000
+
   firing = firings.get(id) else return 100
-  tissue.percent_after(firing.cell, rest_of(firings, id))
+  rest = rest_of(firings, id)
+
+  // No run has such a rest, as the result of `rest_before` shows.
+  if rest is some(ticks) and not 0 <= ticks <= max_ticks { return 100 }
+  tissue.percent_after(firing.cell, rest)
 }
 
 // When the pulse that a firing sends along this link arrives.

@@ -59,6 +59,13 @@ pub fn SlowingTable.new(rows: [SlowingRow]) -> SlowingTable fails SlowingProblem
   sorted = rows.sorted_by(row => row.rest)
   var largest_percent: Percent = 100
   for i, row in sorted {
+    invariant every done in sorted[..i] { 100 <= done.percent <= largest_percent }
+    invariant if i == 0 {
+      largest_percent == 100
+    } else {
+      any done in sorted[..i] { done.percent == largest_percent }
+    }
+
     if not 0 <= row.rest <= max_ticks { fail :bad_rest(row) }
     percent = Percent.of(row.percent) else fail :bad_percent(row)
     if i > 0 and sorted[i - 1].rest == row.rest and sorted[i - 1] != row {
@@ -95,7 +102,27 @@ pub fn SlowingTable.percent_after(self, rest: Int?) -> Percent {
 }
 
 // A percent of a delay, rounded up to a whole tick.
-pub spec fn slowed(delay: Int, percent: Int) -> Int { (delay * percent).ceil_div(100) }
+pub spec fn slowed(delay: Int, percent: Int) -> Int {
+  opaque
+
+  claim if percent == 100 { result == delay }
+  claim if delay >= 0 and percent >= 100 { result >= delay }
+
+  (delay * percent).ceil_div(100)
+}
+
+pub proof fn longer_links_take_longer(percent: Int) {
+  require percent >= 100
+  claim every short: Int {
+    every long: Int {
+      if short < long { slowed(short, percent) < slowed(long, percent) }
+    }
+  }
+}
+
+pub proof fn larger_percents_take_longer(delay: Int, small: Int, large: Int) {
+  claim if delay >= 0 and small <= large { slowed(delay, small) <= slowed(delay, large) }
+}
 
 // Returns how long a pulse takes along a link, which may be too long for an Int.
 pub fn travel_time(delay: Ticks, percent: Percent) -> i128 {

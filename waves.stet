@@ -7,7 +7,7 @@ part rules, report_rules, engine, causes, pulses, fronts, blocks, deaths, reentr
 part proofs/engine_state, proofs/block_search, proofs/cause_tree, proofs/gathering
 
 import ./recovery
-import ./slowing { slowed, travel_time }
+import ./slowing { longer_links_take_longer, slowed, travel_time }
 import ./tissue
 
 pub const max_ticks = recovery.max_ticks
