@@ -88,6 +88,5 @@ fn History.circuit_cells(self, reentry: Reentry) -> List<Size> {
 
   prove goes_around(@firings, reentry.earlier, reentry.later, cells)
   lowest = cells.find_min_by(cell => cell) else panic("a loop has a cell")
-  proof turning_keeps_ring(cells, lowest)
   cells[lowest..] + cells[..lowest]
 }

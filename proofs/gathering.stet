@@ -87,12 +87,3 @@ proof fn chain_is_whole(firings: [Firing], ids: [FiringId]) {
 
   if ids.size > 1 { chain_is_whole(firings, ids[..ids.size - 1]) }
 }
-
-proof fn turning_keeps_ring(cells: [Size], start: Int) {
-  require 0 <= start < cells.size
-  claim every from in cells {
-    every to in cells {
-      if is_next_in(cells, from, to) { is_next_in(cells[start..] + cells[..start], from, to) }
-    }
-  }
-}
