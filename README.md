@@ -102,6 +102,8 @@ A wave that reenters may never stop, and every firing is kept, so you can pass `
 a run fail before it fills the memory. A spiral on a million cells took 7 seconds and 1.3 GB for 12
 million firings, and finding its blocks took about as long again. That can take five times as long
 as the run if each cell fires hundreds of times, and there may be a block for every pulse.
+Regions and slowing add little to a run's time or memory, but slowing makes `blocks` take two or
+three times as long.
 
 ## What you get
 `waves.run` returns a `History`. A firing's id is its position in `firings`.
@@ -133,32 +135,37 @@ report and `chain_to` come to an end, but not that `run` does. Their terms are d
 and report_rules.stet, and follow the readings of the spec in NOTES.md.
 
 **What you supply**
-- `RecoveryTable`, `Tissue` and `run` refuse numbers that are out of range, and a table refuses rows
-  that conflict, or having none. All else is accepted, unless you pass `max_firings`. Then no run
-  returns more firings than that.
+- Both tables, `Tissue` and `run` refuse numbers that are out of range, and a table refuses rows
+  that conflict, or having none. `Tissue.varied` also refuses a region's cell that isn't there, a
+  cell in two regions, and a link that its sender's table could make too slow. All else is accepted,
+  unless you pass `max_firings`. Then no run returns more firings than that.
 - `recovery_after` gives a row's own recovery at its rest, the straight line rounded up between
   rows, and the nearest row outside them. A cell that has never fired gets the row with the longest
-  rest.
-- A tissue's `links_from` lists each link once, and its `longest_delay` is the longest.
+  rest. `percent_after` reads a slowing table in the same way.
+- A cell uses its region's tables, and the tissue's where it has no region or that leaves one out.
+- A tissue's `links_from` lists each link once, and its `longest_delay` is the longest. No pulse
+  takes longer than its `longest_travel`.
 - `Link.ring` and `Link.sheet` join all neighbors both ways, and no other cells, with the delay that
   you asked for. No link is repeated, except in a ring of one or two cells.
 
 **A run**
 - A cell never fires while it's recovering, and firings are in time order.
-- Each recovery is what the table gives for the rest before it.
+- Each recovery is what that cell's own table gives for the rest before it.
+- Each pulse takes its link's delay times the percent that its sender's table gives for that
+  firing's rest, rounded up. That's never less than the delay, and just the delay with no table.
 - Every firing traces back through its recorded causes to one supplied stimulus, along real links
-  with their exact delays. `chain_to` returns that chain.
-- No stimulus or pulse is lost. Each that arrives during the run finds its cell firing or
-  recovering.
+  and in exactly those times. `chain_to` returns that chain.
+- No stimulus or pulse is lost, however pulses pass one another. Each that arrives during the run
+  finds its cell firing or recovering.
 - When several reach a rested cell at once, the cause is the one that NOTES.md names.
 - However many pulses are on their way, a run's queue grows by at most one for each firing.
 
 **What it reports.** Each of these has all that it should, nothing else and nothing twice, with
-every field right:
-- `firings_by_cell`, `recovering_from`, `is_finished` and `fronts_at`.
+every field right, and all go by the same times of arrival:
+- `firings_by_cell`, `rest_before`, `arrival_of`, `recovering_from`, `is_finished` and `fronts_at`.
 - `blocks`, in time order, with the obstacle and the order within a tick that NOTES.md gives.
-  Nothing is reported as blocked at a cell that it fired. A pulse that's stopped by an earlier one
-  along the same one-way link is always reported, as a wake.
+  Nothing is reported as blocked at a cell that it fired. A pulse that's stopped by another along
+  the same one-way link is always reported, as a wake, whichever of them set out first.
 - `deaths`, in time order, with the ending that NOTES.md gives. A firing that's reported as a death
   caused no other, and has no pulse still on its way.
 - `reentries`, in time order: the chains of causes that come back to a cell with no smaller loop
@@ -166,21 +173,22 @@ every field right:
 - `circuits`, in the order that they first closed. Each reentry is in exactly one, and went around
   its cells. No two have the same cells in the same order.
 
-**Panics.** `RecoveryTable`, `Tissue` and `run` can't panic. Nor can `blocks`, `deaths` or
-`is_finished`, or `fronts_at`, `recovering_from` or `chain_to` if you ask about something that's in
-the run.
+**Panics.** The tables, `Tissue`, `Tissue.varied` and `run` can't panic. Nor can `blocks`, `deaths`
+or `is_finished`, or `fronts_at`, `recovering_from`, `rest_before`, `arrival_of` or `chain_to` if
+you ask about something that's in the run.
 
 ## What's checked at run time
 - `reentries` and `circuits` aren't proved free of panics. Their proof rests on a check, made on
   every call, that their walk comes to each firing by way of its sender. A bug there would panic,
   and not give a wrong answer.
-- Each question is checked to be about a time, a cell or a firing of the run. `loop_of` checks that
-  the reentry's earlier firing led to its later one, and is of the same cell.
+- Each question is checked to be about a time, a cell, a firing or a pulse of the run. `loop_of`
+  checks that the reentry's earlier firing led to its later one, and is of the same cell.
 
 ## What's only tested
 - That a run fails at `max_firings` only if it needs more, and which problem a refusal names.
 - The order of the firings within one tick, and of one stimulus's blocks.
-- That large runs finish quickly, in test/large.stet.
+- That `longest_travel` is no longer than it has to be.
+- That large runs finish quickly, in test/large.stet. One has a million cells in a thousand regions.
 
-Small random runs are also compared with slow models of the firings, fronts, blocks, deaths,
-reentries and circuits.
+Small random runs, with and without regions and slowing, are also compared with slow models of the
+firings, rests, arrivals, fronts, blocks, deaths, reentries and circuits.

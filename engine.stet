@@ -14,7 +14,7 @@ type Arrival {
   cell: Size,
   cause: Cause,
 
-  // How much a pulse was slowed, as the rest of its sender's will be.
+  // The percent for all of the sender's pulses, which is needed to queue the next.
   percent: Percent = 100,
 }
 

@@ -92,6 +92,15 @@ test "a link is refused if its sender's table could make it take too long" {
   expect refusal(max_ticks, no_slowing, 0, [(0, 1_000_000)]) != "accepted"
 }
 
+test "the longest travel goes by each link's own sender, and leaves the longest delay alone" {
+  regions = [Region { cells: [1], slowing: slowing_table([(0, 101), (5, 350), (9, 100)]) }]
+  slowed = one_way(1, 0, 5)
+  delay = each(7, max_ticks)
+  tissue =
+    Tissue.varied(2, [one_way(0, 1, delay), slowed], recovery_table([(0, 5)]), regions: regions)
+  expect tissue.longest_travel == max(delay, 18) and tissue.longest_delay == delay
+}
+
 test "the slowest pulses at the latest times don't overflow" {
   tissue = tiring(2, Link.both_ways(0, 1, max_ticks / 10_000), 5, [(0, 1_000_000)])
   history = waves.run(tissue, [poke(0, 0)], max_ticks)
