@@ -6,7 +6,8 @@ None.
 ## Rules that must always hold
 1. A cell never fires while it's recovering.
 2. Each recovery lasts as long as that cell's own table says for the rest that came before it.
-3. Firings come in time order, and each traces back through recorded causes to one supplied stimulus.
+3. Firings come in time order, and each traces back through recorded causes to one supplied
+   stimulus.
 4. No pulse or stimulus is lost, however pulses pass one another: one that reaches a rested cell
    fires it.
 5. A reentry is reported only when a chain of causes passes through the same cell twice, and the

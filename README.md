@@ -78,11 +78,11 @@ wave 1 first reenters at tick 684, in cell 852
 
 ## What you supply
 - **Times** are whole ticks from 0 to 10^18, in any unit that you like. Cells are numbered from 0.
-- **A `Link`** carries pulses one way, after a delay that may be 0. `Link.both_ways`, `Link.ring` and
-  `Link.sheet` make lists of them, which you can join and filter.
-- **A `RecoveryTable`** gives the length of a recovery, at least 1, for the rest before it. Rest runs
-  from the end of a cell's last recovery until it fires. Between rows the table is a straight line,
-  rounded up, and outside them it's flat. A cell that has never fired counts as fully rested.
+- **A `Link`** carries pulses one way, after a delay that may be 0. `Link.both_ways`, `Link.ring`
+  and `Link.sheet` make lists of them, which you can join and filter.
+- **A `RecoveryTable`** gives the length of a recovery, at least 1, for the rest before it. Rest
+  runs from the end of a cell's last recovery until it fires. Between rows the table is a straight
+  line, rounded up, and outside them it's flat. A cell that has never fired counts as fully rested.
 - **A `SlowingTable`** is read in the same way, and gives a percent from 100 to 1,000,000. A pulse
   takes that percent of its link's delay, rounded up to a whole tick, for the rest that its sender
   had before firing. With no table it takes just the delay. A pulse may overtake a slower one.
@@ -91,8 +91,8 @@ wave 1 first reenters at tick 684, in cell 852
 - **A `Stimulus`** fires some cells at one time. All that traces back to it is one *wave*, which is
   numbered by the stimulus's position in your list.
 
-A cell can fire again at the very tick that it recovers. So if a recovery is no longer than the round
-trip along a two-way link, its two cells will echo.
+A cell can fire again at the very tick that it recovers. So if a recovery is no longer than the
+round trip along a two-way link, its two cells will echo.
 
 The tables, `Tissue` and `run` fail with a message if a number is out of range. `Tissue.varied` also
 refuses a cell that's in two regions, and a link that would take more than 10^18 ticks at the
