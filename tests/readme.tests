@@ -33,6 +33,8 @@ test "two stimuli at the same edge start a spiral that keeps turning" {
   history = run_spiral(has_slowing: true, has_region: true)
   expect history.firings.size == 18_150 and not history.is_finished()
   expect not history.circuits().is_empty()
+  expect history.blocks()
+    .any(block => block.wave == 1 and block.cell == 12 and block.obstacle == :wake)
   first = history.reentries()[0]
   expect (first.wave, first.time, first.cell) == (1, 684, 852)
 }
