@@ -1,7 +1,9 @@
 # Notes
 
 ## Open questions about the spec
-None.
+- **Does a cut stop a pulse that's already on its way?** The ticket puts the link "out of use", but
+  speaks only of pulses that are never sent. Rules 4 and 7 say that no pulse is lost, so one that
+  set out before the cut still arrives, and is judged like any other.
 
 ## Rules that must always hold
 1. A cell never fires while it's recovering.
@@ -15,6 +17,8 @@ None.
 6. A wave isn't reported dead at a place that it went on from, or might still go on from.
 7. Every pulse takes exactly the time that its link and its sender's rest give, never less than the
    link's delay, and every report agrees on that time.
+8. A cell that fires at or after a link's cut sends no pulse along it.
+9. Before the tick of the first cut, the firings are just those of the same run with no cuts.
 
 ## Other rules
 - A cell uses its region's recovery and slowing tables. What the region leaves out comes from the
@@ -31,6 +35,12 @@ None.
 - If several things reach a rested cell at the same tick, the cause is the stimulus that's listed
   first, or else the pulse of the earliest firing, along the link that's listed first.
 - A cell may link to itself, and two cells may have several links.
+- A cut covers every link between its two cells, in both directions, or a cell's links to itself if
+  it names that cell twice. If several cuts cover a link, the earliest counts.
+- A cut is refused if its tick isn't from 0 to 10^18, if it names a cell that isn't there, or if no
+  link joins its cells either way. One that comes after the run's end doesn't leave it unfinished.
+- A pulse that's never sent isn't a block, has no time of arrival, and keeps no firing on a front. A
+  firing that has no links left dies at a dead end.
 - Another pulse is *ahead* of this one if it left the same cell earlier, or if it left later and
   overtook this one on the same link. One that left later by a parallel link isn't.
 - A blocked pulse has met a front in two cases, and otherwise a wake. Another wave's front is a
@@ -38,7 +48,8 @@ None.
   - The firing that blocked it came no earlier than the sender, and is neither the sender itself nor
     caused by a pulse that's ahead of this one.
   - That firing is of another cell, and its own pulse hadn't reached the sender's cell before the
-    sender fired, so that the two pulses crossed.
+    sender fired, so that the two pulses crossed. If a cut kept it from sending that pulse, nothing
+    crossed.
 - So a front is told from a wake when the blocked pulse sets out, and not when it arrives. On a slow
   link it's a collision even if the other front passed long before it got there. And a wave that's
   stopped by a cell that it fired at the sender's own tick, or by one whose pulse back crosses this
