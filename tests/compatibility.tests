@@ -1,5 +1,6 @@
-// What a program that was written before regions and slowing may rely on. A new case of a problem,
-// a new field of a Firing or a private field of a Tissue would keep it from building.
+// What a program that was written before regions, slowing and cuts may rely on. A new case of a
+// problem, a new field of a Firing, a private field of a Tissue or a Map in a History would keep it
+// from building.
 
 import waves { Firing, Link, RecoveryTable, Row, RunProblem, TableProblem, Tissue, TissueProblem }
 import ./helpers { poke, steady }
@@ -40,4 +41,9 @@ test "a program can take a firing apart, and compare tissues and runs" {
   ring = steady(3, Link.ring(3, 1), 5)
   expect ring == steady(3, Link.ring(3, 1), 5)
   expect waves.run(ring, [poke(0, 0)], 9) != waves.run(ring, [poke(0, 1)], 9)
+}
+
+test "a program can keep runs in a set, and pass a limit by position" {
+  ring = steady(3, Link.ring(3, 1), 5)
+  expect Set.of([waves.run(ring, [poke(0, 0)], 9), waves.run(ring, [poke(0, 0)], 9, 3)]).size == 1
 }
