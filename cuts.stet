@@ -1,0 +1,83 @@
+// The cuts that put links out of use partway through a run.
+
+import ./recovery { Ticks, max_ticks }
+import ./tissue { Link, Tissue }
+
+// From `time` on, no pulse sets out along any link between cells `a` and `b`, in either direction.
+pub data Cut { a: Int, b: Int, time: Int }
+
+// These aren't cases of RunProblem, since a run with no cuts can't have them, and its callers
+// shouldn't have to match them.
+pub type CutProblem = bad_time(Cut) | unknown_cell(Cut) | no_link(Cut)
+
+pub CutProblem is Shown {
+  fn text(self) -> Text {
+    match self {
+      :bad_time(cut) => "{describe(cut)} isn't at a time from 0 to {max_ticks}"
+      :unknown_cell(cut) => "{describe(cut)} names a cell that isn't there"
+      :no_link(cut) => "{describe(cut)} names cells that no link joins"
+    }
+  }
+}
+
+fn describe(cut: Cut) -> Text {
+  "the cut between cells {cut.a} and {cut.b} at tick {cut.time}"
+}
+
+pub spec fn covers(cut: Cut, link: Link) -> Bool {
+  (cut.a == link.from and cut.b == link.to) or (cut.a == link.to and cut.b == link.from)
+}
+
+// Whether each cut is at a time that's in range, and covers a link.
+pub spec fn can_be_made(cuts: [Cut], links: [Link]) -> Bool {
+  every cut in cuts {
+    0 <= cut.time <= max_ticks and any link in links { covers(cut, link) }
+  }
+}
+
+// Whether this is the time of the earliest cut that covers the link, or none if no cut does.
+pub spec fn is_cut_time(time: Int?, cuts: [Cut], link: Link) -> Bool {
+  (every cut in cuts {
+    if covers(cut, link) { time is some(earliest) and earliest <= cut.time }
+  }) and (time is none or any cut in cuts { covers(cut, link) and cut.time == time })
+}
+
+pub spec fn are_cut_times(cut_times: [Ticks?], cuts: [Cut], links: [Link]) -> Bool {
+  if cuts.size == 0 { return cut_times.size == 0 }
+  cut_times.size == links.size
+    and every id, link in links { is_cut_time(cut_times[id], cuts, link) }
+}
+
+// Two cells, in a form that's the same whichever is named first.
+fn pair(a: Int, b: Int) -> (Int, Int) { (min(a, b), max(a, b)) }
+
+// Returns the tick at which each link is cut. It's empty if there are no cuts.
+pub fn index_cuts(cuts: [Cut], tissue: Tissue) -> List<Ticks?> fails CutProblem {
+  claim never panics
+  claim succeeds == can_be_made(cuts, tissue.links)
+  claim if succeeds { are_cut_times(result, cuts, tissue.links) }
+
+  if cuts.is_empty() { return [] }
+  var earliest = Map<(Int, Int), Ticks>()
+  for cut in cuts {
+    time = Ticks.of(cut.time) else fail :bad_time(cut)
+    if not (0 <= cut.a < tissue.cell_count and 0 <= cut.b < tissue.cell_count) {
+      fail :unknown_cell(cut)
+    }
+
+    edit first = earliest.get_or_insert(pair(cut.a, cut.b), time)
+    first = min(first, time)
+  }
+
+  // Searching a cell's links for each cut would take quadratic time at a cell that has many.
+  var cut_times = List<Ticks?>(), joined = Set<(Int, Int)>()
+  for link in tissue.links {
+    cells = pair(link.from, link.to)
+    time = earliest.get(cells)
+    if time is not none { joined.add(cells) }
+    cut_times.push(time)
+  }
+
+  if cuts.first_where(cut => not joined.has(pair(cut.a, cut.b))) is some(cut) { fail :no_link(cut) }
+  cut_times
+}
