@@ -19,7 +19,7 @@ pub data Block {
 
 // A pulse went on if it fired its cell, or its wave fired that cell by a faster path after the
 // pulse had left. It's absorbed if it fell back or sideways onto its own wave's front.
-type Fate = on_its_way | went_on | absorbed | blocked(Block)
+type Fate = never_sent | on_its_way | went_on | absorbed | blocked(Block)
 
 // Returns the blocked stimuli and pulses, in time order. A pulse that only meets its own wave's
 // front, as those that go backward do, isn't blocked.
@@ -100,7 +100,7 @@ fn History.blocked_stimuli(self) -> List<Block> {
 }
 
 fn History.fate_of(self, pulse: Pulse, delays_back: [Int?]) -> Fate {
-  proved require are_return_delays(@tissue.links, delays_back) and @was_sent(pulse)
+  proved require are_return_delays(@tissue.links, delays_back) and @is_from_its_sender(pulse)
   claim (result is :on_its_way | :went_on) == @keeps_wave_alive(pulse)
   claim if result is :blocked(block) { @is_block(block) and block.cause == :pulse(pulse) }
   claim every block: Block {
@@ -109,6 +109,7 @@ fn History.fate_of(self, pulse: Pulse, delays_back: [Int?]) -> Fate {
 
   sender = @firings[pulse.sender]
   link = @tissue.links[pulse.link]
+  if not is_in_use(@cut_times, pulse.link, sender.time) { return :never_sent }
   time = @arrival_of(pulse)
   if time > @until { return :on_its_way }
 
@@ -122,9 +123,11 @@ fn History.fate_of(self, pulse: Pulse, delays_back: [Int?]) -> Fate {
   if is_same_wave and met.time > sender.time and not is_ahead { return :went_on }
 
   // The other firing is a front if it hadn't yet passed the sender's cell when the sender fired.
+  // The links back are cut when this one is.
   proof longer_links_take_longer(percent_for(@tissue, @firings, blocker))
   is_crossing = link.from != link.to
     and delays_back[pulse.link] is some(delay)
+    and is_in_use(@cut_times, pulse.link, met.time)
     and met.time + travel_time(delay, @percent_of(blocker)) >= sender.time
   prove is_crossing == @is_oncoming(sender, blocker)
   is_front = is_crossing or (met.time >= sender.time and not is_ahead)

@@ -48,6 +48,11 @@ pub spec fn are_cut_times(cut_times: [Ticks?], cuts: [Cut], links: [Link]) -> Bo
     and every id, link in links { is_cut_time(cut_times[id], cuts, link) }
 }
 
+// Whether a link is out of use at this time.
+pub spec fn is_cut(cuts: [Cut], link: Link, time: Int) -> Bool {
+  any cut in cuts { covers(cut, link) and cut.time <= time }
+}
+
 // Two cells, in a form that's the same whichever is named first.
 fn pair(a: Int, b: Int) -> (Int, Int) { (min(a, b), max(a, b)) }
 
@@ -80,4 +85,14 @@ pub fn index_cuts(cuts: [Cut], tissue: Tissue) -> List<Ticks?> fails CutProblem 
 
   if cuts.first_where(cut => not joined.has(pair(cut.a, cut.b))) is some(cut) { fail :no_link(cut) }
   cut_times
+}
+
+// Looks a link up in what `index_cuts` returned.
+pub fn cut_time_in(cut_times: [Ticks?], link: Size) -> Ticks? {
+  if cut_times.is_empty() { none } else { cut_times[link] }
+}
+
+// Whether a cell that fires at this time sends a pulse along this link of its own.
+pub fn is_in_use(cut_times: [Ticks?], link: Size, time: Ticks) -> Bool {
+  not (cut_time_in(cut_times, link) is some(cut_time) and cut_time <= time)
 }

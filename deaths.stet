@@ -3,7 +3,7 @@
 part of waves
 
 // At a dead end nothing blocked the wave, but there was no cell left that it hadn't just fired.
-// That happens at an edge, and where two arms of one wave meet.
+// That happens at an edge or a cut, and where two arms of one wave meet.
 pub type Ending = dead_end | blocked(Obstacle)
 
 // A firing from which its wave got no further. `time` is when it fired.
@@ -24,7 +24,8 @@ pub fn History.deaths(self) -> List<Death> {
 
   // No wave went on from a place where it's reported dead, and none still can.
   claim every death in result {
-    is_spent(@tissue, @firings, death.firing, @until) and death.cell == @firings[death.firing].cell
+    is_spent(@tissue, @cuts, @firings, death.firing, @until)
+      and death.cell == @firings[death.firing].cell
   }
 
   is_sender = @mark_senders()
@@ -90,7 +91,7 @@ fn History.ending_of(self, sender: FiringId, delays_back: [Int?]) -> Ending? {
 
     match @fate_of(Pulse { sender, link }, delays_back) {
       :on_its_way | :went_on => return none
-      :absorbed => {}
+      :never_sent | :absorbed => {}
       :blocked(block) => if ending != :blocked(:wake) { ending = :blocked(block.obstacle) }
     }
   }

@@ -39,18 +39,21 @@ type Engine {
 fn find_firings(
   tissue: Tissue,
   stimuli: [Stimulus],
+  cuts: [Cut],
+  cut_times: [Ticks?],
   until: Ticks,
   max_firings: Size?,
 ) -> List<Firing> fails RunProblem {
+  proved require are_cut_times(cut_times, cuts, tissue.links)
   proved require are_in_range(stimuli, tissue.cell_count)
   claim never panics
   claim if max_firings is some(limit) { fails or result.size <= limit } else { succeeds }
   claim if succeeds { is_in_time_order(result) and respects_recovery(result) }
   claim if succeeds { follows_tables(tissue, result) }
-  claim if succeeds { settles_ties(tissue, stimuli, result) }
-  claim if succeeds { loses_nothing(tissue, stimuli, result, until) }
+  claim if succeeds { settles_ties(tissue, stimuli, cuts, result) }
+  claim if succeeds { loses_nothing(tissue, stimuli, cuts, result, until) }
   claim if succeeds {
-    has_true_causes(tissue, stimuli, result) and senders_come_first(result)
+    has_true_causes(tissue, stimuli, cuts, result) and senders_come_first(result)
   }
 
   claim if succeeds {
@@ -59,39 +62,48 @@ fn find_firings(
 
   recovered_at = List<Int?>.filled(tissue.cell_count, none)
   var engine = Engine { recovered_at, routes: find_routes(tissue) }
-  engine.queue_stimuli(tissue, stimuli, until)
+  engine.queue_stimuli(tissue, stimuli, cuts, until)
   spec stimulus_count = engine.queue.size
   while engine.queue.pop(comes_first) is some(arrival) {
     // This is why a limit on the firings is also a limit on memory.
     invariant engine.queue.size <= stimulus_count + engine.firings.size
 
-    invariant engine.has_sound_firings(tissue, stimuli, until)
+    invariant engine.has_sound_firings(tissue, stimuli, cuts, until)
     invariant engine.has_sound_recoveries(tissue)
-    invariant engine.has_sound_queue(tissue, stimuli, until)
+    invariant engine.has_sound_queue(tissue, stimuli, cuts, until)
     invariant engine.accounts_for_stimuli(stimuli, until)
-    invariant engine.accounts_for_pulses(tissue, until, none)
-    invariant settles_ties(tissue, stimuli, engine.firings)
+    invariant engine.accounts_for_pulses(tissue, cuts, until, none)
+    invariant settles_ties(tissue, stimuli, cuts, engine.firings)
 
     prove arrival.cell < tissue.cell_count
-    prove engine.accounts_for_pulses(tissue, until, arrival)
+    prove engine.accounts_for_pulses(tissue, cuts, until, arrival)
     if not engine.is_recovering(arrival.cell, arrival.time) {
       if max_firings is some(limit) and engine.firings.size >= limit {
         fail :too_many_firings(limit)
       }
 
-      proof first_arrival_wins(engine, arrival, tissue, stimuli, until)
-      percent = engine.fire(arrival, tissue, stimuli, until)
-      engine.queue_next_pulse(engine.firings.size - 1, 0, percent, tissue, stimuli, until)
+      proof first_arrival_wins(engine, arrival, tissue, stimuli, cuts, until)
+      percent = engine.fire(arrival, tissue, stimuli, cuts, until)
+      engine.queue_next_pulse(
+        engine.firings.size - 1,
+        0,
+        percent,
+        tissue,
+        stimuli,
+        cuts,
+        cut_times,
+        until,
+      )
       prove every id, link in tissue.links {
         if link.from == arrival.cell {
-          engine.accounts_for_pulse(engine.firings.size - 1, id, tissue, until, arrival)
+          engine.accounts_for_pulse(engine.firings.size - 1, id, tissue, cuts, until, arrival)
         }
       }
     }
 
     prove is_busy(engine.firings, arrival.cell, arrival.time)
-    prove engine.accounts_for_pulses(tissue, until, arrival)
-    prove engine.is_due(arrival, tissue, stimuli, until)
+    prove engine.accounts_for_pulses(tissue, cuts, until, arrival)
+    prove engine.is_due(arrival, tissue, stimuli, cuts, until)
     if arrival.cause is :pulse(pulse) {
       proof longer_links_take_longer(arrival.percent)
       engine.queue_next_pulse(
@@ -100,11 +112,13 @@ fn find_firings(
         arrival.percent,
         tissue,
         stimuli,
+        cuts,
+        cut_times,
         until,
       )
     }
 
-    proof rest_of_route_is_enough(engine, arrival, tissue, stimuli, until)
+    proof rest_of_route_is_enough(engine, arrival, tissue, stimuli, cuts, until)
   }
 
   take engine.firings
@@ -138,11 +152,11 @@ fn Engine.enqueue(edit self, arrival: Arrival) {
   @queue.push(arrival, comes_first)
 }
 
-fn Engine.queue_stimuli(edit self, tissue: Tissue, stimuli: [Stimulus], until: Ticks) {
+fn Engine.queue_stimuli(edit self, tissue: Tissue, stimuli: [Stimulus], cuts: [Cut], until: Ticks) {
   proved require @firings.size == 0 and @queue.size == 0
   proved require are_in_range(stimuli, tissue.cell_count)
   claim never panics
-  claim @has_sound_queue(tissue, stimuli, until)
+  claim @has_sound_queue(tissue, stimuli, cuts, until)
   claim @accounts_for_stimuli(stimuli, until)
 
   for wave, stimulus in stimuli {
@@ -164,28 +178,30 @@ fn Engine.fire(
   arrival: Arrival,
   tissue: Tissue,
   stimuli: [Stimulus],
+  cuts: [Cut],
   until: Ticks,
 ) -> Percent {
-  proved require @has_sound_firings(tissue, stimuli, until)
-    and @has_sound_queue(tissue, stimuli, until)
-  proved require @is_due(arrival, tissue, stimuli, until)
+  proved require @has_sound_firings(tissue, stimuli, cuts, until)
+    and @has_sound_queue(tissue, stimuli, cuts, until)
+  proved require @is_due(arrival, tissue, stimuli, cuts, until)
   proved require arrival.cell < @recovered_at.size
     and not @is_recovering(arrival.cell, arrival.time)
   proved require every other in @queue.items() { arrival.time <= other.time }
   proved require @has_sound_recoveries(tissue)
-  proved require settles_ties(tissue, stimuli, @firings)
-    and wins_tie(tissue, stimuli, @firings, arrival.cause, arrival.cell, arrival.time)
+  proved require settles_ties(tissue, stimuli, cuts, @firings)
+    and wins_tie(tissue, stimuli, cuts, @firings, arrival.cause, arrival.cell, arrival.time)
   claim never panics
-  claim @has_sound_firings(tissue, stimuli, until) and settles_ties(tissue, stimuli, @firings)
+  claim @has_sound_firings(tissue, stimuli, cuts, until)
+    and settles_ties(tissue, stimuli, cuts, @firings)
   claim @has_sound_recoveries(tissue)
-  claim @has_sound_queue(tissue, stimuli, until)
+  claim @has_sound_queue(tissue, stimuli, cuts, until)
   claim @firings.size == old @firings.size + 1 and (old @firings).is_prefix_of(@firings)
   claim @firings[@firings.size - 1].cause == arrival.cause
     and @firings[@firings.size - 1].cell == arrival.cell
     and @firings[@firings.size - 1].time == arrival.time
   claim result == percent_for(tissue, @firings, @firings.size - 1)
   claim is_busy(@firings, arrival.cell, arrival.time)
-  claim @accounts_for_all_of(old self, tissue, until)
+  claim @accounts_for_all_of(old self, tissue, cuts, until)
   claim every cell: Int {
     every time: Int {
       if is_busy(old @firings, cell, time) { is_busy(@firings, cell, time) }
@@ -218,22 +234,25 @@ fn Engine.queue_next_pulse(
   percent: Percent,
   tissue: Tissue,
   stimuli: [Stimulus],
+  cuts: [Cut],
+  cut_times: [Ticks?],
   until: Ticks,
 ) {
-  proved require @has_sound_firings(tissue, stimuli, until) and @has_sound_recoveries(tissue)
-  proved require are_routes(@routes, tissue) and @has_sound_queue(tissue, stimuli, until)
+  proved require @has_sound_firings(tissue, stimuli, cuts, until) and @has_sound_recoveries(tissue)
+  proved require are_routes(@routes, tissue) and @has_sound_queue(tissue, stimuli, cuts, until)
   proved require sender < @firings.size and 0 <= start <= @routes[@firings[sender].cell].size
+  proved require are_cut_times(cut_times, cuts, tissue.links)
   proved require percent == percent_for(tissue, @firings, sender)
   proved require every id in @routes[@firings[sender].cell][start..] {
     @firings[@firings.size - 1].time <= arrival_time(tissue, @firings, sender, tissue.links[id])
   }
 
   claim never panics
-  claim @has_sound_queue(tissue, stimuli, until) and @queue.size <= old @queue.size + 1
+  claim @has_sound_queue(tissue, stimuli, cuts, until) and @queue.size <= old @queue.size + 1
   claim every other in old @queue.items() { @queue.items().has(other) }
-  claim @accounts_for_all_of(old self, tissue, until)
+  claim @accounts_for_all_of(old self, tissue, cuts, until)
   claim every id in @routes[@firings[sender].cell][start..] {
-    @accounts_for_pulse(sender, id, tissue, until, none)
+    @accounts_for_pulse(sender, id, tissue, cuts, until, none)
   }
 
   firing = @firings[sender]
@@ -246,6 +265,7 @@ fn Engine.queue_next_pulse(
 
     // Many pulses, such as those that go backward, are already sure to be stopped.
     if @is_recovering(link.to, time) { continue }
+    if not is_in_use(cut_times, id, firing.time) { continue }
     cause: Cause = :pulse(Pulse { sender, link: id })
     @enqueue(Arrival { time, source: sender, place, cell: link.to, cause, percent })
 

@@ -14,12 +14,12 @@ pub fn History.fronts_at(self, time: Int) -> List<Front> {
   claim terminates
   claim result.strictly_sorted((a, b) => a.wave < b.wave)
   claim every front in result {
-    are_on_front(@tissue, @firings, front.firings, front.wave, time)
+    are_on_front(@tissue, @cuts, @firings, front.firings, front.wave, time)
   }
 
   claim every front in result { has_its_cells(@firings, front) }
   claim every id in 0..@firings.size {
-    if is_on_front(@tissue, @firings, id, time) {
+    if is_on_front(@tissue, @cuts, @firings, id, time) {
       any front in result { front.firings.has(id) }
     }
   }
@@ -31,9 +31,9 @@ pub fn History.fronts_at(self, time: Int) -> List<Front> {
 
 // Returns the firings that are on each moving wave's front.
 fn History.front_firings(self, time: Ticks) -> Map<WaveId, List<FiringId>> {
-  claim every wave, ids in result { are_on_front(@tissue, @firings, ids, wave, time) }
+  claim every wave, ids in result { are_on_front(@tissue, @cuts, @firings, ids, wave, time) }
   claim every id, firing in @firings {
-    if is_on_front(@tissue, @firings, id, time) {
+    if is_on_front(@tissue, @cuts, @firings, id, time) {
       result.get(firing.wave) is some(ids) and ids.has(id)
     }
   }
@@ -43,11 +43,11 @@ fn History.front_firings(self, time: Ticks) -> Map<WaveId, List<FiringId>> {
   var by_wave = Map<WaveId, List<FiringId>>()
   for id in start..end {
     invariant every wave, ids in by_wave {
-      are_on_front(@tissue, @firings, ids, wave, time) and every done in ids { done < id }
+      are_on_front(@tissue, @cuts, @firings, ids, wave, time) and every done in ids { done < id }
     }
 
     invariant every done in start..id {
-      if is_on_front(@tissue, @firings, done, time) {
+      if is_on_front(@tissue, @cuts, @firings, done, time) {
         by_wave.get(@firings[done].wave) is some(ids) and ids.has(done)
       }
     }
@@ -86,7 +86,7 @@ pub fn History.is_finished(self) -> Bool {
   claim terminates
   claim result
     == ((every stimulus in @stimuli { stimulus.time <= @until })
-      and every id in 0..@firings.size { not is_sending(@tissue, @firings, id, @until) })
+      and every id in 0..@firings.size { not is_sending(@tissue, @cuts, @firings, id, @until) })
 
   if @stimuli.any(stimulus => stimulus.time > @until) { return false }
   for id in 0..@firings.size {
@@ -97,13 +97,14 @@ pub fn History.is_finished(self) -> Bool {
 }
 
 fn History.has_pulse_after(self, sender: FiringId, time: Int) -> Bool {
-  claim result == is_sending(@tissue, @firings, sender, time)
+  claim result == is_sending(@tissue, @cuts, @firings, sender, time)
 
   firing = @firings[sender]
   if firing.time + @tissue.longest_travel <= time { return false }
   percent = @percent_of(sender)
   @tissue.links_from[firing.cell].any(id => {
     firing.time + travel_time(@tissue.links[id].delay, percent) > time
+      and is_in_use(@cut_times, id, firing.time)
   })
 }
 

@@ -1,4 +1,4 @@
-// Says how long a cell had rested when it fired, and when its pulses arrive.
+// Says how long a cell had rested when it fired, when its pulses arrive, and when links are cut.
 
 part of waves
 
@@ -20,6 +20,7 @@ pub fn History.rest_before(self, id: FiringId) -> Ticks? {
 pub fn History.arrival_of(self, pulse: Pulse) -> Int {
   require pulse.sender < @firings.size and pulse.link < @tissue.links.size
   require @tissue.links[pulse.link].from == @firings[pulse.sender].cell
+  require is_in_use(@cut_times, pulse.link, @firings[pulse.sender].time)
   claim never panics
   claim terminates
   claim result == arrival_time(@tissue, @firings, pulse.sender, @tissue.links[pulse.link])
@@ -31,6 +32,17 @@ pub fn History.arrival_of(self, pulse: Pulse) -> Int {
 
   travel = travel_time(@tissue.links[pulse.link].delay, @percent_of(pulse.sender))
   @firings[pulse.sender].time + Int(travel)
+}
+
+// Returns the tick from which nothing is sent along a link, which may be after `until`, or none if
+// no cut covers it. `link` is a position in the tissue's `links`.
+pub fn History.cut_time(self, link: Size) -> Ticks? {
+  require link < @tissue.links.size
+  claim never panics
+  claim terminates
+  claim is_cut_time(result, @cuts, @tissue.links[link])
+
+  cut_time_in(@cut_times, link)
 }
 
 // Returns the percent for a firing's pulses.

@@ -1,6 +1,6 @@
 // The terms that the claims about chains, reentries, circuits, fronts, blocks and deaths are
-// written in. They read a run's tissue, stimuli and firings, and none of the indexes that the code
-// uses.
+// written in. They read a run's tissue, stimuli, cuts and firings, and none of the indexes that the
+// code uses.
 
 part of waves
 
@@ -100,29 +100,30 @@ spec fn are_apart_and_in_order(circuits: [Circuit]) -> Bool {
 }
 
 // Whether a firing caused no other, and has no pulse left that could.
-spec fn is_spent(tissue: Tissue, firings: [Firing], id: Int, until: Int) -> Bool {
+spec fn is_spent(tissue: Tissue, cuts: [Cut], firings: [Firing], id: Int, until: Int) -> Bool {
   0 <= id < firings.size
     and (every other in firings { not (other.cause is :pulse(pulse) and pulse.sender == id) })
     and every link in tissue.links {
-      link.from != firings[id].cell or arrival_time(tissue, firings, id, link) <= until
+      not sends(cuts, firings[id], link) or arrival_time(tissue, firings, id, link) <= until
     }
 }
 
-spec fn is_on_front(tissue: Tissue, firings: [Firing], id: Int, time: Int) -> Bool {
+spec fn is_on_front(tissue: Tissue, cuts: [Cut], firings: [Firing], id: Int, time: Int) -> Bool {
   firing = firings.get(id) else return false
-  firing.time == time or (firing.time < time and is_sending(tissue, firings, id, time))
+  firing.time == time or (firing.time < time and is_sending(tissue, cuts, firings, id, time))
 }
 
 // Whether these are some of a wave's firings, in order, that are on its front at this time.
 spec fn are_on_front(
   tissue: Tissue,
+  cuts: [Cut],
   firings: [Firing],
   ids: [FiringId],
   wave: Int,
   time: Int,
 ) -> Bool {
   ids.size > 0 and is_rising(ids) and every id in ids {
-    id < firings.size and firings[id].wave == wave and is_on_front(tissue, firings, id, time)
+    id < firings.size and firings[id].wave == wave and is_on_front(tissue, cuts, firings, id, time)
   }
 }
 
@@ -159,7 +160,7 @@ spec fn goes_on(firings: [Firing], pulse: Pulse, met: Firing) -> Bool {
 spec fn History.is_oncoming(self, sender: Firing, blocker: FiringId) -> Bool {
   met = @firings.get(blocker) else return false
   met.cell != sender.cell and any back in @tissue.links {
-    back.from == met.cell
+    sends(@cuts, met, back)
       and back.to == sender.cell
       and arrival_time(@tissue, @firings, blocker, back) >= sender.time
   }
@@ -178,7 +179,7 @@ spec fn History.obstacle_to(self, pulse: Pulse, blocker: FiringId) -> Obstacle? 
 // Whether this really happened, with every field as it's given.
 spec fn History.is_block(self, block: Block) -> Bool {
   block.time <= @until
-    and reaches(@tissue, @stimuli, @firings, block.cause, block.wave, block.cell, block.time)
+    and reaches(@tissue, @stimuli, @cuts, @firings, block.cause, block.wave, block.cell, block.time)
     and block.blocker < @firings.size
     and occupies(@firings[block.blocker], block.cell, block.time)
     and match block.cause {
@@ -193,7 +194,7 @@ spec fn History.comes_too_soon(self, pulse: Pulse) -> Bool {
   sender = @firings.get(pulse.sender) else return false
   link = @tissue.links.get(pulse.link) else return false
   time = arrival_time(@tissue, @firings, pulse.sender, link)
-  link.from == sender.cell
+  sends(@cuts, sender, link)
     and time <= @until
     and (link.from == link.to
       or every back in @tissue.links { back.from != link.to or back.to != link.from })
@@ -210,7 +211,7 @@ spec fn History.keeps_wave_alive(self, pulse: Pulse) -> Bool {
   sender = @firings.get(pulse.sender) else return false
   link = @tissue.links.get(pulse.link) else return false
   time = arrival_time(@tissue, @firings, pulse.sender, link)
-  link.from == sender.cell
+  sends(@cuts, sender, link)
     and (time > @until or any met in @firings {
       occupies(met, link.to, time) and goes_on(@firings, pulse, met)
     })

@@ -37,6 +37,11 @@ spec fn percent_for(tissue: Tissue, firings: [Firing], id: Int) -> Int {
   tissue.percent_after(firing.cell, rest)
 }
 
+// Whether a firing sends a pulse along this link.
+spec fn sends(cuts: [Cut], firing: Firing, link: Link) -> Bool {
+  link.from == firing.cell and not is_cut(cuts, link, firing.time)
+}
+
 // When the pulse that a firing sends along this link arrives.
 spec fn arrival_time(tissue: Tissue, firings: [Firing], sender: Int, link: Link) -> Int {
   firing = firings.get(sender) else return 0
@@ -47,6 +52,7 @@ spec fn arrival_time(tissue: Tissue, firings: [Firing], sender: Int, link: Link)
 spec fn reaches(
   tissue: Tissue,
   stimuli: [Stimulus],
+  cuts: [Cut],
   firings: [Firing],
   cause: Cause,
   wave: Int,
@@ -59,15 +65,20 @@ spec fn reaches(
     :pulse(pulse) => pulse.sender < firings.size
       and tissue.links.get(pulse.link) is some(link)
       and firings[pulse.sender].wave == wave
-      and firings[pulse.sender].cell == link.from
+      and sends(cuts, firings[pulse.sender], link)
       and cell == link.to
       and time == arrival_time(tissue, firings, pulse.sender, link)
   }
 }
 
-spec fn has_true_causes(tissue: Tissue, stimuli: [Stimulus], firings: [Firing]) -> Bool {
+spec fn has_true_causes(
+  tissue: Tissue,
+  stimuli: [Stimulus],
+  cuts: [Cut],
+  firings: [Firing],
+) -> Bool {
   every firing in firings {
-    reaches(tissue, stimuli, firings, firing.cause, firing.wave, firing.cell, firing.time)
+    reaches(tissue, stimuli, cuts, firings, firing.cause, firing.wave, firing.cell, firing.time)
   }
 }
 
@@ -85,6 +96,7 @@ spec fn outranks(a: Cause, b: Cause) -> Bool {
 spec fn wins_tie(
   tissue: Tissue,
   stimuli: [Stimulus],
+  cuts: [Cut],
   firings: [Firing],
   cause: Cause,
   cell: Int,
@@ -92,14 +104,16 @@ spec fn wins_tie(
 ) -> Bool {
   every rival: Cause {
     every wave: WaveId {
-      if reaches(tissue, stimuli, firings, rival, wave, cell, time) { not outranks(rival, cause) }
+      if reaches(tissue, stimuli, cuts, firings, rival, wave, cell, time) {
+        not outranks(rival, cause)
+      }
     }
   }
 }
 
-spec fn settles_ties(tissue: Tissue, stimuli: [Stimulus], firings: [Firing]) -> Bool {
+spec fn settles_ties(tissue: Tissue, stimuli: [Stimulus], cuts: [Cut], firings: [Firing]) -> Bool {
   every firing in firings {
-    wins_tie(tissue, stimuli, firings, firing.cause, firing.cell, firing.time)
+    wins_tie(tissue, stimuli, cuts, firings, firing.cause, firing.cell, firing.time)
   }
 }
 
@@ -158,9 +172,9 @@ spec fn occupies(firing: Firing, cell: Int, time: Int) -> Bool {
 }
 
 // Whether one of a firing's pulses arrives after this time.
-spec fn is_sending(tissue: Tissue, firings: [Firing], id: Int, time: Int) -> Bool {
+spec fn is_sending(tissue: Tissue, cuts: [Cut], firings: [Firing], id: Int, time: Int) -> Bool {
   firings.get(id) is some(firing) and any link in tissue.links {
-    link.from == firing.cell and arrival_time(tissue, firings, id, link) > time
+    sends(cuts, firing, link) and arrival_time(tissue, firings, id, link) > time
   }
 }
 
@@ -172,7 +186,13 @@ spec fn is_busy(firings: [Firing], cell: Int, time: Int) -> Bool {
 }
 
 // No stimulus or pulse reaches a rested cell and leaves it rested.
-spec fn loses_nothing(tissue: Tissue, stimuli: [Stimulus], firings: [Firing], until: Int) -> Bool {
+spec fn loses_nothing(
+  tissue: Tissue,
+  stimuli: [Stimulus],
+  cuts: [Cut],
+  firings: [Firing],
+  until: Int,
+) -> Bool {
   (every stimulus in stimuli {
     every cell in stimulus.cells {
       stimulus.time > until or is_busy(firings, cell, stimulus.time)
@@ -180,7 +200,7 @@ spec fn loses_nothing(tissue: Tissue, stimuli: [Stimulus], firings: [Firing], un
   })
     and every sender, firing in firings {
       every link in tissue.links {
-        link.from != firing.cell
+        not sends(cuts, firing, link)
           or arrival_time(tissue, firings, sender, link) > until
           or is_busy(firings, link.to, arrival_time(tissue, firings, sender, link))
       }

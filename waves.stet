@@ -6,6 +6,9 @@ pub module
 part rules, report_rules, engine, causes, pulses, fronts, blocks, deaths, reentry, circuits
 part proofs/engine_state, proofs/block_search, proofs/cause_tree, proofs/gathering
 
+import ./cuts {
+  are_cut_times, can_be_made, cut_time_in, index_cuts, is_cut, is_cut_time, is_in_use,
+}
 import ./recovery
 import ./slowing { longer_links_take_longer, slowed, travel_time }
 import ./tissue
@@ -29,6 +32,9 @@ pub type Region = tissue.Region
 pub type RegionCell = tissue.RegionCell
 pub type VariationProblem = tissue.VariationProblem
 
+pub type Cut = cuts.Cut
+pub type CutProblem = cuts.CutProblem
+
 // A position in the list of stimuli. A wave is all the firings that trace back to that stimulus.
 pub type WaveId = Size
 
@@ -50,21 +56,26 @@ pub data Firing { cell: Size, time: Ticks, recovered_at: Int, cause: Cause, wave
 pub type History {
   pub readonly tissue: Tissue,
   pub readonly stimuli: List<Stimulus>,
+  pub readonly cuts: List<Cut>,
   pub readonly until: Ticks,
   pub readonly firings: List<Firing>,
 
   // For each cell, its own firings in time order.
   pub readonly firings_by_cell: List<List<FiringId>>,
+
+  // For each link, the tick at which it's cut. It's empty if there are no cuts.
+  pub readonly cut_times: List<Ticks?>,
 }
   claim is_in_time_order(@firings)
   claim respects_recovery(@firings)
   claim follows_tables(@tissue, @firings)
-  claim has_true_causes(@tissue, @stimuli, @firings) and senders_come_first(@firings)
-  claim settles_ties(@tissue, @stimuli, @firings)
-  claim loses_nothing(@tissue, @stimuli, @firings, @until)
+  claim has_true_causes(@tissue, @stimuli, @cuts, @firings) and senders_come_first(@firings)
+  claim settles_ties(@tissue, @stimuli, @cuts, @firings)
+  claim loses_nothing(@tissue, @stimuli, @cuts, @firings, @until)
   claim every firing in @firings { firing.cell < @tissue.cell_count and firing.time <= @until }
   claim @firings_by_cell.size == @tissue.cell_count and is_index_by_cell(@firings_by_cell, @firings)
   claim are_in_range(@stimuli, @tissue.cell_count)
+  claim are_cut_times(@cut_times, @cuts, @tissue.links)
 
 pub data UnknownCell { wave: WaveId, cell: Int }
 
@@ -90,7 +101,10 @@ pub fn run(
 ) -> History fails RunProblem {
   claim never panics
   claim if succeeds {
-    identical(result.tissue, old tissue) and result.stimuli == old stimuli and result.until == until
+    identical(result.tissue, old tissue)
+      and result.stimuli == old stimuli
+      and result.until == until
+      and result.cuts.is_empty()
   }
 
   spec is_in_range = 0 <= until <= max_ticks and are_in_range(old stimuli, old tissue.cell_count)
@@ -100,11 +114,54 @@ pub fn run(
 
   claim if is_in_range and max_firings is none { succeeds }
 
+  make_history(tissue, stimuli, [], [], until, max_firings)
+}
+
+// Does the same as `run`, but a cell that fires at or after a link's cut sends nothing along it. A
+// pulse that's already on its way still arrives. The cuts may be in any order.
+pub fn run_with_cuts(
+  take tissue: Tissue,
+  take stimuli: List<Stimulus>,
+  take cuts: List<Cut>,
+  until: Int,
+  max_firings: Size? = none,
+) -> History fails RunProblem | CutProblem {
+  claim never panics
+  claim if succeeds {
+    identical(result.tissue, old tissue)
+      and result.stimuli == old stimuli
+      and result.until == until
+      and result.cuts == old cuts
+  }
+
+  spec is_in_range = 0 <= until <= max_ticks
+    and are_in_range(old stimuli, old tissue.cell_count)
+    and can_be_made(old cuts, old tissue.links)
+  claim if succeeds {
+    is_in_range and result.firings.size <= (max_firings else result.firings.size)
+  }
+
+  claim if is_in_range and max_firings is none { succeeds }
+
+  cut_times = index_cuts(cuts, tissue)
+  make_history(tissue, stimuli, cuts, cut_times, until, max_firings)
+}
+
+fn make_history(
+  take tissue: Tissue,
+  take stimuli: List<Stimulus>,
+  take cuts: List<Cut>,
+  take cut_times: List<Ticks?>,
+  until: Int,
+  max_firings: Size?,
+) -> History fails RunProblem {
+  proved require are_cut_times(cut_times, cuts, tissue.links)
+
   end = Ticks.of(until) else fail :bad_time(until)
   check_stimuli(stimuli, tissue.cell_count)
-  firings = find_firings(tissue, stimuli, end, max_firings)
+  firings = find_firings(tissue, stimuli, cuts, cut_times, end, max_firings)
   firings_by_cell = index_by_cell(firings, tissue.cell_count)
-  History { tissue, stimuli, until: end, firings, firings_by_cell }
+  History { tissue, stimuli, cuts, until: end, firings, firings_by_cell, cut_times }
 }
 
 fn check_stimuli(stimuli: [Stimulus], cell_count: Size) fails RunProblem {

@@ -15,7 +15,7 @@ spec fn are_return_delays(links: [Link], delays: [Int?]) -> Bool {
   }
 }
 
-spec fn History.was_sent(self, pulse: Pulse) -> Bool {
+spec fn History.is_from_its_sender(self, pulse: Pulse) -> Bool {
   pulse.sender < @firings.size
     and pulse.link < @tissue.links.size
     and @tissue.links[pulse.link].from == @firings[pulse.sender].cell

@@ -3,10 +3,16 @@
 part of waves
 
 // The firings so far keep the rules, and `recovered_at` is up to date with them.
-spec fn Engine.has_sound_firings(self, tissue: Tissue, stimuli: [Stimulus], until: Int) -> Bool {
+spec fn Engine.has_sound_firings(
+  self,
+  tissue: Tissue,
+  stimuli: [Stimulus],
+  cuts: [Cut],
+  until: Int,
+) -> Bool {
   is_in_time_order(@firings)
     and respects_recovery(@firings)
-    and has_true_causes(tissue, stimuli, @firings)
+    and has_true_causes(tissue, stimuli, cuts, @firings)
     and senders_come_first(@firings)
     and @recovered_at.size == tissue.cell_count
     and every firing in @firings {
@@ -48,11 +54,12 @@ spec fn Engine.is_due(
   arrival: Arrival,
   tissue: Tissue,
   stimuli: [Stimulus],
+  cuts: [Cut],
   until: Int,
 ) -> Bool {
   if arrival.cause is :pulse(pulse) and pulse.sender >= @firings.size { return false }
   wave = @wave_of(arrival.cause)
-  reaches(tissue, stimuli, @firings, arrival.cause, wave, arrival.cell, arrival.time)
+  reaches(tissue, stimuli, cuts, @firings, arrival.cause, wave, arrival.cell, arrival.time)
     and arrival.time <= until
     and (@firings.size == 0 or @firings[@firings.size - 1].time <= arrival.time)
     and match arrival.cause {
@@ -65,9 +72,15 @@ spec fn Engine.is_due(
     }
 }
 
-spec fn Engine.has_sound_queue(self, tissue: Tissue, stimuli: [Stimulus], until: Int) -> Bool {
+spec fn Engine.has_sound_queue(
+  self,
+  tissue: Tissue,
+  stimuli: [Stimulus],
+  cuts: [Cut],
+  until: Int,
+) -> Bool {
   is_heap(@queue.items(), comes_first)
-    and every arrival in @queue.items() { @is_due(arrival, tissue, stimuli, until) }
+    and every arrival in @queue.items() { @is_due(arrival, tissue, stimuli, cuts, until) }
 }
 
 // Whether something that reaches this cell at this time has been dealt with, or is yet to be.
@@ -98,6 +111,7 @@ spec fn Engine.accounts_for_pulse(
   sender: Int,
   id: Int,
   tissue: Tissue,
+  cuts: [Cut],
   until: Int,
   taken: Arrival?,
 ) -> Bool {
@@ -105,25 +119,38 @@ spec fn Engine.accounts_for_pulse(
   link = tissue.links.get(id) else return false
   time = arrival_time(tissue, @firings, sender, link)
   time > until
+    or is_cut(cuts, link, @firings[sender].time)
     or is_busy(@firings, link.to, time)
     or (taken is some(arrival) and stands_for(arrival, sender, id, time))
     or any arrival in @queue.items() { stands_for(arrival, sender, id, time) }
 }
 
-spec fn Engine.accounts_for_pulses(self, tissue: Tissue, until: Int, taken: Arrival?) -> Bool {
+spec fn Engine.accounts_for_pulses(
+  self,
+  tissue: Tissue,
+  cuts: [Cut],
+  until: Int,
+  taken: Arrival?,
+) -> Bool {
   every sender, firing in @firings {
     every id, link in tissue.links {
-      if link.from == firing.cell { @accounts_for_pulse(sender, id, tissue, until, taken) }
+      if link.from == firing.cell { @accounts_for_pulse(sender, id, tissue, cuts, until, taken) }
     }
   }
 }
 
-spec fn Engine.accounts_for_all_of(self, before: Engine, tissue: Tissue, until: Int) -> Bool {
+spec fn Engine.accounts_for_all_of(
+  self,
+  before: Engine,
+  tissue: Tissue,
+  cuts: [Cut],
+  until: Int,
+) -> Bool {
   every sender: Int {
     every id: Int {
       every taken: Arrival? {
-        if before.accounts_for_pulse(sender, id, tissue, until, taken) {
-          @accounts_for_pulse(sender, id, tissue, until, taken)
+        if before.accounts_for_pulse(sender, id, tissue, cuts, until, taken) {
+          @accounts_for_pulse(sender, id, tissue, cuts, until, taken)
         }
       }
     }
@@ -136,13 +163,14 @@ proof fn first_arrival_wins(
   arrival: Arrival,
   tissue: Tissue,
   stimuli: [Stimulus],
+  cuts: [Cut],
   until: Int,
 ) {
-  require are_routes(engine.routes, tissue), engine.has_sound_queue(tissue, stimuli, until)
-  require engine.is_due(arrival, tissue, stimuli, until)
+  require are_routes(engine.routes, tissue), engine.has_sound_queue(tissue, stimuli, cuts, until)
+  require engine.is_due(arrival, tissue, stimuli, cuts, until)
   require is_minimum(arrival, engine.queue.items(), comes_first)
   require not is_busy(engine.firings, arrival.cell, arrival.time)
-  require engine.accounts_for_pulses(tissue, until, arrival)
+  require engine.accounts_for_pulses(tissue, cuts, until, arrival)
   require every wave, stimulus in stimuli {
     if stimulus.time == arrival.time and stimulus.cells.has(arrival.cell) {
       arrival.cause == :stimulus(wave)
@@ -150,7 +178,7 @@ proof fn first_arrival_wins(
     }
   }
 
-  claim wins_tie(tissue, stimuli, engine.firings, arrival.cause, arrival.cell, arrival.time)
+  claim wins_tie(tissue, stimuli, cuts, engine.firings, arrival.cause, arrival.cell, arrival.time)
 }
 
 // A pulse that has been dealt with needn't stand for the rest of its route, once the queue does.
@@ -159,16 +187,17 @@ proof fn rest_of_route_is_enough(
   arrival: Arrival,
   tissue: Tissue,
   stimuli: [Stimulus],
+  cuts: [Cut],
   until: Int,
 ) {
-  require are_routes(engine.routes, tissue), engine.is_due(arrival, tissue, stimuli, until)
+  require are_routes(engine.routes, tissue), engine.is_due(arrival, tissue, stimuli, cuts, until)
   require is_busy(engine.firings, arrival.cell, arrival.time)
-  require engine.accounts_for_pulses(tissue, until, arrival)
+  require engine.accounts_for_pulses(tissue, cuts, until, arrival)
   require if arrival.cause is :pulse(pulse) {
     every id in engine.routes[engine.firings[pulse.sender].cell][arrival.place + 1..] {
-      engine.accounts_for_pulse(pulse.sender, id, tissue, until, none)
+      engine.accounts_for_pulse(pulse.sender, id, tissue, cuts, until, none)
     }
   }
 
-  claim engine.accounts_for_pulses(tissue, until, none)
+  claim engine.accounts_for_pulses(tissue, cuts, until, none)
 }

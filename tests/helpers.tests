@@ -2,7 +2,7 @@
 
 import random
 import waves {
-  History, Link, RecoveryTable, Region, Row, SlowingRow, SlowingTable, Stimulus, Tissue,
+  Cut, History, Link, RecoveryTable, Region, Row, SlowingRow, SlowingTable, Stimulus, Tissue,
 }
 
 pub fn recovery_table(rows: [(Int, Int)]) -> RecoveryTable {
@@ -26,6 +26,8 @@ pub fn tiring(cell_count: Int, links: [Link], recovery: Int, slowing: [(Int, Int
 pub fn one_way(from: Int, to: Int, delay: Int = 1) -> Link { Link { from, to, delay } }
 
 pub fn poke(time: Int, cell: Int) -> Stimulus { Stimulus { time, cells: [cell] } }
+
+pub fn cut(a: Int, b: Int, time: Int) -> Cut { Cut { a, b, time } }
 
 // Returns links that lead through these cells, and from the last back to the first.
 pub fn one_way_loop(cells: [Int]) -> List<Link> {

@@ -3,7 +3,7 @@
 import sim
 import tasks
 import waves { History, Link, Pulse, RecoveryTable, Reentry, Region, Row, Stimulus, Tissue }
-import ./helpers { one_way_loop, poke, recovery_table, slowing_table, steady }
+import ./helpers { cut, one_way_loop, poke, recovery_table, slowing_table, steady }
 
 test "the example gives what it's shown to print" {
   recovery = RecoveryTable([Row { rest: 0, recovery: 3 }, Row { rest: 1, recovery: 9 }])
@@ -60,6 +60,8 @@ type Mistake =
   | no_sender
   | no_link
   | unsent_pulse
+  | cut_pulse
+  | no_link_to_cut
 
 fn make_mistake(history: History, mistake: Mistake) {
   match mistake {
@@ -76,6 +78,10 @@ fn make_mistake(history: History, mistake: Mistake) {
     // Link 1 leaves another cell.
     :unsent_pulse => _ = history.arrival_of(Pulse { sender: 0, link: 1 })
 
+    // Firing 6 is cell 1's, at the tick that its link is cut.
+    :cut_pulse => _ = history.arrival_of(Pulse { sender: 6, link: 1 })
+    :no_link_to_cut => _ = history.cut_time(history.tissue.links.size)
+
     // Firing 1 is of another wave, so it led to nothing on the loop.
     :no_loop => _ = history.loop_of(Reentry { ..history.reentries()[0], earlier: 1 })
   }
@@ -84,7 +90,14 @@ fn make_mistake(history: History, mistake: Mistake) {
 test "asking about something that isn't in the run panics, and gives no answer" {
   sim.allow_panics(1)
   mistake = each(Mistake.all)
-  history = waves.run(steady(3, one_way_loop([0, 1]), 2), [poke(0, 0), poke(0, 2)], 5)
+  (tissue, stimuli) = (steady(3, one_way_loop([0, 1]), 2), [poke(0, 0), poke(0, 2)])
+  history = if mistake == :cut_pulse {
+    waves.run_with_cuts(tissue, stimuli, [cut(0, 1, 5)], 5)
+  } else {
+    waves.run(tissue, stimuli, 5)
+  }
+
+  expect (history.firings[6].cell, history.firings[6].time) == (1, 5)
   expect history.reentries().size == 4
   expect tasks.isolated(() => make_mistake(history, mistake)) fails tasks.StopReport { .. }
 }
