@@ -1,5 +1,5 @@
 import waves { Block, Cause, History, Link, Obstacle, Pulse, RecoveryTable, Row, Stimulus, Tissue }
-import ./helpers { Cell, Setup, busy_setup, one_way, poke, steady, varied_setup }
+import ./helpers { Cell, Setup, busy_setup, one_way, poke, random_runs, steady }
 import ./model { arrival, model_blocks }
 
 // Returns each block's time, cell and obstacle.
@@ -161,7 +161,5 @@ test "a link's delay changes when pulses are stopped beyond it, and not whether"
 }
 
 test "blocks match a model of the notes" (setup: Setup, seed: u64) {
-  for history in [setup.run(), busy_setup(seed).run(), varied_setup(seed).run()] {
-    expect history.blocks() == model_blocks(history)
-  }
+  for history in random_runs(setup, seed) { expect history.blocks() == model_blocks(history) }
 }

@@ -1,5 +1,5 @@
 import waves { Circuit, History, Link, RecoveryTable, Row, Tissue }
-import ./helpers { Setup, busy_setup, one_way, one_way_loop, poke, steady, varied_setup }
+import ./helpers { Setup, one_way, one_way_loop, poke, random_runs, steady }
 
 fn circuit_cells(history: History) -> List<List<Size>> {
   history.circuits().map(circuit => circuit.cells)
@@ -66,7 +66,7 @@ test "each reentry is in one circuit, whose cells are those of its loop" (setup:
 }
 
 test "circuits match a walk around every reentry's loop" (setup: Setup, seed: u64) {
-  for history in [setup.run(), busy_setup(seed).run(), varied_setup(seed).run()] {
+  for history in random_runs(setup, seed) {
     var expected = List<Circuit>()
     for reentry in history.reentries() {
       var cells = history.cells_of(history.loop_of(reentry)[1..])

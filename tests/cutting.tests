@@ -3,7 +3,8 @@
 import waves {
   Cut, CutProblem, Ending, History, Link, Obstacle, Pulse, Region, RunProblem, Tissue, max_ticks,
 }
-import ./helpers { cut, one_way, poke, recovery_table, steady, timeline }
+import ./helpers { Setup, cut, one_way, poke, random_runs, recovery_table, steady, timeline }
+import ./model { arrival, model_cut_time, model_sends }
 
 // Returns each death's wave, time, cell and ending.
 fn deaths(history: History) -> List<(Int, Int, Int, Ending)> {
@@ -112,4 +113,41 @@ test "a pulse can't cross one that a cut kept from being sent" {
   expect blocks(waves.run_with_cuts(tissue, stimuli, [cut(0, 1, 21)], 25))
     == [(1, 25, 1, :collision)]
   expect blocks(waves.run_with_cuts(tissue, stimuli, [cut(0, 1, 20)], 25)) == [(1, 25, 1, :wake)]
+}
+
+test "cut times, and whether a run is finished, match a search" (setup: Setup, seed: u64) {
+  for history in random_runs(setup, seed) {
+    History { tissue, stimuli, cuts, until, firings, .. } = history
+    var is_finished = stimuli.all(stimulus => stimulus.time <= until)
+    for position, link in tissue.links {
+      expect history.cut_time(position) == model_cut_time(cuts, link)
+      for id, firing in firings {
+        if model_sends(cuts, firing, link) and arrival(history, id, link) > until {
+          is_finished = false
+        }
+      }
+    }
+
+    expect history.is_finished() == is_finished
+  }
+}
+
+test "before the first cut, a run has the firings of one with no cuts" (setup: Setup, seed: u64) {
+  for history in random_runs(setup, seed) {
+    first = history.cuts.map(cut => cut.time).min() else continue
+    uncut = waves.run(history.tissue, history.stimuli, history.until)
+    expect history.firings.filter(firing => firing.time < first)
+      == uncut.firings.filter(firing => firing.time < first)
+    expect waves.run_with_cuts(history.tissue, history.stimuli, [], history.until) == uncut
+  }
+}
+
+test "cutting at tick 0 is like leaving the links out" (setup: Setup, seed: u64) {
+  history = setup.run_with_cuts(seed)
+  History { tissue, stimuli, cuts, until, .. } = history
+  cut_early = waves.run_with_cuts(tissue, stimuli, cuts.map(cut => Cut { ..cut, time: 0 }), until)
+  links = setup.links.filter(((from, to, _)) => model_cut_time(cuts, one_way(from, to)) is none)
+  left_out = Setup { ..setup, links }.run()
+  expect timeline(cut_early) == timeline(left_out)
+  expect blocks(cut_early) == blocks(left_out) and cut_early.deaths() == left_out.deaths()
 }

@@ -1,5 +1,5 @@
 import waves { Death, Ending, History, Link, Stimulus }
-import ./helpers { Setup, busy_setup, one_way, poke, steady, varied_setup }
+import ./helpers { Setup, one_way, poke, random_runs, steady }
 import ./model { model_deaths }
 
 // Returns each death's cell and ending.
@@ -83,7 +83,5 @@ test "a branch that was overtaken still dies if another wave has since fired the
 }
 
 test "deaths and their endings match a model of the notes" (setup: Setup, seed: u64) {
-  for history in [setup.run(), busy_setup(seed).run(), varied_setup(seed).run()] {
-    expect history.deaths() == model_deaths(history)
-  }
+  for history in random_runs(setup, seed) { expect history.deaths() == model_deaths(history) }
 }

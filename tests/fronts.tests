@@ -1,6 +1,6 @@
 import waves { History, Link }
-import ./helpers { Setup, one_way, poke, steady, varied_setup }
-import ./model { arrival }
+import ./helpers { Setup, one_way, poke, random_runs, steady }
+import ./model { arrival, model_sends }
 
 fn front_cells(history: History, time: Int) -> List<List<Size>> {
   history.fronts_at(time).map(front => front.cells.sorted())
@@ -37,17 +37,15 @@ test "a finished run would gain nothing from more time" (setup: Setup) {
 }
 
 test "fronts match a search of every firing" (setup: Setup, seed: u64) {
-  expect_fronts_to_match(setup)
-  expect_fronts_to_match(varied_setup(seed))
+  for history in random_runs(setup, seed) { expect_fronts_to_match(history) }
 }
 
-fn expect_fronts_to_match(setup: Setup) {
-  history = setup.run()
-  for time in 0..=setup.until {
+fn expect_fronts_to_match(history: History) {
+  for time in 0..=history.until {
     var expected = List<(Size, Size)>(), found = List<(Size, Size)>()
     for id, firing in history.firings {
-      is_sending = setup.links.any(((from, to, delay)) => {
-        from == firing.cell and firing.time < time < arrival(history, id, one_way(from, to, delay))
+      is_sending = history.tissue.links.any(link => {
+        model_sends(history.cuts, firing, link) and firing.time < time < arrival(history, id, link)
       })
 
       if firing.time == time or is_sending { expected.push((firing.wave, id)) }

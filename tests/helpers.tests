@@ -72,9 +72,33 @@ pub data Setup {
   variation: Variation? = none,
 }
 
-pub fn Setup.run(self) -> History {
-  stimuli = @stimuli.map(((time, cells)) => Stimulus { time, cells: cells.map(cell => Int(cell)) })
-  waves.run(@tissue(), stimuli, @until)
+pub fn Setup.run(self) -> History { waves.run(@tissue(), @timed_stimuli(), @until) }
+
+// Runs a setup with a few of its links cut, mostly while the waves are moving. A pair of cells may
+// be named in either order, or more than once.
+pub fn Setup.run_with_cuts(self, seed: u64) -> History {
+  var rng = random.new(seed +% 1), cuts = List<Cut>()
+  for _ in 0..rng.between(1, 5) {
+    (from, to, _) = rng.choice(@links) else break
+    time = rng.below(25)
+    cuts.push(if rng.chance(0.5) { cut(from, to, time) } else { cut(to, from, time) })
+  }
+
+  waves.run_with_cuts(@tissue(), @timed_stimuli(), cuts, @until)
+}
+
+// A generated run, a busy one and a varied one, each without cuts and with them.
+pub fn random_runs(setup: Setup, seed: u64) -> List<History> {
+  var runs = List<History>()
+  for one in [setup, busy_setup(seed), varied_setup(seed)] {
+    runs += [one.run(), one.run_with_cuts(seed)]
+  }
+
+  runs
+}
+
+fn Setup.timed_stimuli(self) -> List<Stimulus> {
+  @stimuli.map(((time, cells)) => Stimulus { time, cells: cells.map(cell => Int(cell)) })
 }
 
 fn Setup.tissue(self) -> Tissue {

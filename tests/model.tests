@@ -1,7 +1,8 @@
-// What NOTES.md says of tables, pulses, blocks and deaths, worked out slowly. It reads only a run's
-// tissue, stimuli and firings, so that it shares no index or helper with the code that it checks.
+// What NOTES.md says of tables, cuts, pulses, blocks and deaths, worked out slowly. It reads only a
+// run's tissue, stimuli, cuts and firings, so that it shares no index or helper with the code that
+// it checks.
 
-import waves { Block, Cause, Death, Ending, Firing, History, Link, Obstacle, Pulse, Tissue }
+import waves { Block, Cause, Cut, Death, Ending, Firing, History, Link, Obstacle, Pulse, Tissue }
 
 fn read_table(rows: [(Int, Int)], rest: Int?) -> Int {
   ticks = rest else Int.max_value()
@@ -14,6 +15,17 @@ pub fn model_recovery(tissue: Tissue, cell: Int, rest: Int?) -> Int {
   region = tissue.regions.first_where(region => region.cells.has(cell))
   recovery = region?.recovery else tissue.recovery
   read_table(recovery.rows.map(row => (row.rest, row.recovery)), rest)
+}
+
+pub fn model_cut_time(cuts: [Cut], link: Link) -> Int? {
+  cuts
+    .filter(cut => Set.of([cut.a, cut.b]) == Set.of([link.from, link.to]))
+    .map(cut => cut.time)
+    .min()
+}
+
+pub fn model_sends(cuts: [Cut], firing: Firing, link: Link) -> Bool {
+  link.from == firing.cell and firing.time < (model_cut_time(cuts, link) else Int.max_value())
 }
 
 pub fn model_arrival(tissue: Tissue, firings: [Firing], sender: Int, link: Link) -> Int {
@@ -46,7 +58,8 @@ pub fn model_blocks(history: History) -> List<Block> {
     for sender, firing in history.firings {
       if firing.time > time { break }
       for id, link in history.tissue.links {
-        if link.from != firing.cell or arrival(history, sender, link) != time { continue }
+        if not model_sends(history.cuts, firing, link) { continue }
+        if arrival(history, sender, link) != time { continue }
         if pulse_block(history, Pulse { sender, link: id }) is some(block) { blocks.push(block) }
       }
     }
@@ -60,7 +73,7 @@ pub fn model_deaths(history: History) -> List<Death> {
   for id, firing in history.firings {
     var obstacles = List<Obstacle>(), is_alive = false
     for position, link in history.tissue.links {
-      if link.from != firing.cell { continue }
+      if not model_sends(history.cuts, firing, link) { continue }
       pulse = Pulse { sender: id, link: position }
       if arrival(history, id, link) > history.until or goes_on(history, pulse) {
         is_alive = true
@@ -97,7 +110,7 @@ fn pulse_block(history: History, pulse: Pulse) -> Block? {
   blocker = latest_firing(history, link.to, time)
   met = history.firings[blocker]
   is_crossing = met.cell != sender.cell and history.tissue.links.any(back => {
-    back.from == met.cell
+    model_sends(history.cuts, met, back)
       and back.to == sender.cell
       and arrival(history, blocker, back) >= sender.time
   })

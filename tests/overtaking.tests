@@ -64,14 +64,20 @@ test "a later pulse that takes a faster parallel link is a front, and not ahead"
 }
 
 // A random run whose links are long and whose cells tire sharply, so that overtaking is common.
-fn run_racing(seed: u64) -> History {
-  base = varied_setup(seed).run()
+fn run_racing(seed: u64, has_cuts: Bool) -> History {
+  base = varied_setup(seed).run_with_cuts(seed)
   links = base.tissue.links.map(link => Link { ..link, delay: 2 * link.delay })
-  waves.run(tiring(6, links, 3, [(0, 500), (3, 100)]), base.stimuli, 50)
+  tissue = tiring(6, links, 3, [(0, 500), (3, 100)])
+  if has_cuts {
+    waves.run_with_cuts(tissue, base.stimuli, base.cuts, 50)
+  } else {
+    waves.run(tissue, base.stimuli, 50)
+  }
 }
 
 test "where pulses often overtake, blocks and deaths match a model of the notes" (seed: u64) {
-  history = run_racing(seed)
-  expect history.blocks() == model_blocks(history)
-  expect history.deaths() == model_deaths(history)
+  for history in [run_racing(seed, has_cuts: false), run_racing(seed, has_cuts: true)] {
+    expect history.blocks() == model_blocks(history)
+    expect history.deaths() == model_deaths(history)
+  }
 }

@@ -1,6 +1,6 @@
 import waves { Pulse }
-import ./helpers { Setup, one_way, poke, steady, varied_setup }
-import ./model { arrival, model_rest }
+import ./helpers { Setup, one_way, poke, random_runs, steady }
+import ./model { arrival, model_rest, model_sends }
 
 test "a rest runs from the end of the same cell's last recovery, and a first firing has none" {
   tissue = steady(2, [one_way(0, 1, 10)], 5)
@@ -9,11 +9,11 @@ test "a rest runs from the end of the same cell's last recovery, and a first fir
 }
 
 test "rests and arrivals match a search of every firing" (setup: Setup, seed: u64) {
-  for history in [setup.run(), varied_setup(seed).run()] {
+  for history in random_runs(setup, seed) {
     for id in 0..history.firings.size {
       expect history.rest_before(id) == model_rest(history.firings, id)
       for position, link in history.tissue.links {
-        if link.from != history.firings[id].cell { continue }
+        if not model_sends(history.cuts, history.firings[id], link) { continue }
         expect history.arrival_of(Pulse { sender: id, link: position })
           == arrival(history, id, link)
       }

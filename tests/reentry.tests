@@ -1,7 +1,7 @@
 import sim
 import tasks
 import waves { Firing, History, Link, Reentry }
-import ./helpers { Setup, busy_setup, one_way, one_way_loop, poke, steady, varied_setup }
+import ./helpers { Setup, one_way, one_way_loop, poke, random_runs, steady }
 
 fn loops(history: History) -> List<List<Size>> {
   history.reentries().map(reentry => history.cells_of(history.loop_of(reentry)))
@@ -55,7 +55,7 @@ test "a reentry from another run isn't given a loop that doesn't close" {
 }
 
 test "reentries match a search of every chain" (setup: Setup, seed: u64) {
-  for history in [setup.run(), busy_setup(seed).run(), varied_setup(seed).run()] {
+  for history in random_runs(setup, seed) {
     expected = search_for_loops(history)
     expect history.reentries().map(reentry => history.loop_of(reentry)) == expected
     expect history.reentries() == expected.map(ids => reentry_around(history, ids))

@@ -1,7 +1,7 @@
 import tasks
-import waves { Cause, Firing, History, Link, Pulse, RecoveryTable, Row, Stimulus, Tissue }
-import ./helpers { Setup, busy_setup, one_way, poke, steady, timeline, varied_setup }
-import ./model { model_arrival, model_recovery }
+import waves { Cause, Cut, Firing, History, Link, Pulse, RecoveryTable, Row, Stimulus, Tissue }
+import ./helpers { Setup, busy_setup, one_way, poke, random_runs, steady, timeline }
+import ./model { model_arrival, model_recovery, model_sends }
 
 test "a pulse travels down a line, and doesn't come back" {
   history = waves.run(steady(3, Link.sheet(3, 1, 2), 10), [poke(5, 0)], 100)
@@ -90,12 +90,13 @@ test "a refusal says what was wrong" {
 }
 
 test "a run matches a model that steps through every tick" (setup: Setup, seed: u64) {
-  for history in [setup.run(), busy_setup(seed).run(), varied_setup(seed).run()] {
-    expect history.firings == model_firings(history.tissue, history.stimuli, history.until)
+  for history in random_runs(setup, seed) {
+    expect history.firings
+      == model_firings(history.tissue, history.stimuli, history.cuts, history.until)
   }
 }
 
-fn model_firings(tissue: Tissue, stimuli: [Stimulus], until: Int) -> List<Firing> {
+fn model_firings(tissue: Tissue, stimuli: [Stimulus], cuts: [Cut], until: Int) -> List<Firing> {
   var firings = List<Firing>()
   for time in 0..=until {
     for wave, stimulus in stimuli {
@@ -109,7 +110,7 @@ fn model_firings(tissue: Tissue, stimuli: [Stimulus], until: Int) -> List<Firing
     while sender < firings.size {
       from = firings[sender]
       for id, link in tissue.links {
-        if link.from == from.cell and model_arrival(tissue, firings, sender, link) == time {
+        if model_sends(cuts, from, link) and model_arrival(tissue, firings, sender, link) == time {
           model_reach(
             edit firings,
             tissue,
