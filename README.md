@@ -76,6 +76,29 @@ fn main() {
 wave 1 first reenters at tick 684, in cell 852
 ```
 
+## Trying a cut on that spiral
+To see whether a cut stops a spiral, let the spiral form first, and give `run_with_cuts` the same
+tissue and stimuli. Add `Cut` to the import above, and this to the end of `main`. It cuts each cell
+of one row from the cell below it.
+
+```stet
+  for (row, time) in [(22, 1500), (19, 1500), (19, 0)] {
+    cuts = List.filled_by(40, x => Cut { a: row * 40 + x, b: (row + 1) * 40 + x, time })
+    trial = waves.run_with_cuts(sheet, stimuli, cuts, until: 3000)
+    outcome = if trial.is_finished() { "it stops" } else { "it goes on" }
+    Console.print("below row {row} at tick {time}: {trial.firings.size} firings, and {outcome}")
+  }
+```
+```text
+below row 22 at tick 1500: 10820 firings, and it stops
+below row 19 at tick 1500: 13551 firings, and it goes on
+below row 19 at tick 0: 2640 firings, and it stops
+```
+
+Only the first is a cure. The last looks like one, but it just keeps the spiral from forming. Use
+`circuits()` on the uncut run to see where and when to cut, and `is_finished()` to judge the cut,
+since the circuits that turned before it are still reported.
+
 ## What you supply
 - **Times** are whole ticks from 0 to 10^18, in any unit that you like. Cells are numbered from 0.
 - **A `Link`** carries pulses one way, after a delay that may be 0. `Link.both_ways`, `Link.ring`
@@ -90,13 +113,17 @@ wave 1 first reenters at tick 684, in cell 852
   leaves out comes from the tissue. A pulse is slowed by its sender's table, wherever it goes.
 - **A `Stimulus`** fires some cells at one time. All that traces back to it is one *wave*, which is
   numbered by the stimulus's position in your list.
+- **A `Cut`** names two cells and a time, and covers every link between them, both ways. A cell that
+  fires at or after that time sends nothing along those links, but a pulse that's already on its way
+  still arrives. `run_with_cuts` takes a list of them in any order, and a link's earliest counts.
 
 A cell can fire again at the very tick that it recovers. So if a recovery is no longer than the
 round trip along a two-way link, its two cells will echo.
 
 The tables, `Tissue` and `run` fail with a message if a number is out of range. `Tissue.varied` also
 refuses a cell that's in two regions, and a link that would take more than 10^18 ticks at the
-largest percent in its sender's table.
+largest percent in its sender's table. `run_with_cuts` also refuses a cut whose time is out of range,
+or whose cells aren't there or have no link between them.
 
 A wave that reenters may never stop, and every firing is kept, so you can pass `max_firings` to make
 a run fail before it fills the memory. A spiral on a million cells took 7 seconds and 1.3 GB for 12
@@ -106,7 +133,7 @@ Regions and slowing add little to a run's time or memory, but slowing makes `blo
 three times as long.
 
 ## What you get
-`waves.run` returns a `History`. A firing's id is its position in `firings`.
+`waves.run` and `waves.run_with_cuts` return a `History`. A firing's id is its position in `firings`.
 
 | Ask for | To get |
 |-|-|
@@ -114,6 +141,7 @@ three times as long.
 | `chain_to(id)` | The firings that led from a stimulus to this one. `cells_of` turns ids into cells |
 | `rest_before(id)` | How long the cell had rested before this firing, or none if it's the cell's first |
 | `arrival_of(pulse)` | The tick at which a `Pulse { sender, link }` arrives, even if that's after the run's end. Every report uses this time |
+| `cut_time(link)` | The tick at which the link at this position in `tissue.links` is cut, or none if no cut covers it |
 | `fronts_at(time)` | For each wave, the cells that fire at that tick or still have a pulse on its way |
 | `recovering_from(cell, time)` | The firing that a cell is recovering from, or none if it's rested |
 | `blocks()` | The pulses and stimuli that were stopped by another wave's front (a collision), or by the recovering cells behind any front (a wake) |
@@ -122,7 +150,8 @@ three times as long.
 | `circuits()` | Those reentries, gathered by their loop of cells. One that keeps a spiral turning has many |
 | `is_finished()` | Whether every stimulus and pulse has arrived |
 
-Asking about a time, a cell, a firing or a pulse that isn't in the run is a mistake, and panics.
+Asking about a time, a cell, a link, a firing or a pulse that isn't in the run is a mistake, and
+panics. That includes a pulse that a cut kept from being sent.
 
 `fronts_at` looks at every firing within the tissue's `longest_travel` before that time. That's the
 longest that any link could take, at the largest percent in its sender's table. So one very slow

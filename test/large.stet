@@ -1,6 +1,6 @@
 // Runs large tissues, on which any step that took quadratic time would never finish.
 import waves {
-  History, Link, RecoveryTable, Region, Row, SlowingRow, SlowingTable, Stimulus, Tissue,
+  Cut, History, Link, RecoveryTable, Region, Row, SlowingRow, SlowingTable, Stimulus, Tissue,
 }
 
 data WrongCount { what: Text, found: Int, expected: Int }
@@ -92,6 +92,37 @@ fn check_long_table(size: Size) {
   check("blocks", history.blocks().size, 0)
 }
 
+// Two flat waves run along the rows of a sheet. Between them, every row is cut at each of the last
+// few columns.
+fn check_cuts(side: Size, columns: Size) {
+  sheet =
+    Tissue(side * side, Link.sheet(side, side, 1), RecoveryTable([Row { rest: 0, recovery: 9 }]))
+  edge = List.filled_by(side, y => y * side)
+  stimuli = [Stimulus { time: 0, cells: edge }, Stimulus { time: side, cells: edge }]
+  cuts = List.filled_by(side * columns, i => {
+    cell = i / columns * side + side - 1 - i % columns
+    Cut { a: cell, b: cell - 1, time: side }
+  })
+
+  history = waves.run_with_cuts(sheet, stimuli, cuts, until: 2 * side)
+  check("firings", history.firings.size, side * (2 * side - columns))
+  check("blocks", history.blocks().size, 0)
+  deaths = history.deaths()
+  check("deaths", deaths.size, 2 * side)
+  check("deaths at a cut", deaths.count(death => death.cell % side == side - 1 - columns), side)
+}
+
+// Every spoke of a star is cut from its hub, half of them before the hub fires.
+fn check_cut_star(spokes: Size) {
+  var links = List<Link>()
+  for cell in 1..=spokes { links += Link.both_ways(0, cell, delay: 1) }
+  star = Tissue(spokes + 1, links, RecoveryTable([Row { rest: 0, recovery: 9 }]))
+  cuts = List.filled_by(spokes, i => Cut { a: 0, b: i + 1, time: i % 2 })
+  history = waves.run_with_cuts(star, [Stimulus { time: 0, cells: [0] }], cuts, until: 5)
+  check("firings", history.firings.size, 1 + spokes / 2)
+  check("deaths", history.deaths().size, spokes / 2)
+}
+
 fn main() {
   check_loop(cell_count: 200_000, turns: 3)
   check_loop(cell_count: 3, turns: 200_000)
@@ -100,4 +131,6 @@ fn main() {
   check_crowd(cell_count: 200_000)
   check_regions(side: 1000)
   check_long_table(size: 200_000)
+  check_cuts(side: 1000, columns: 10)
+  check_cut_star(spokes: 200_000)
 }

@@ -39,6 +39,29 @@ test "two stimuli at the same edge start a spiral that keeps turning" {
   expect (first.wave, first.time, first.cell) == (1, 684, 852)
 }
 
+// Cuts each cell of a row from the one below it.
+fn cut_spiral(row: Int, time: Int) -> History {
+  uncut = run_spiral(has_slowing: true, has_region: true)
+  cuts = List.filled_by(40, x => cut(row * 40 + x, (row + 1) * 40 + x, time))
+  waves.run_with_cuts(uncut.tissue, uncut.stimuli, cuts, 3000)
+}
+
+test "once the spiral has formed, a cut below row 22 stops it, and one below row 19 doesn't" {
+  cure = cut_spiral(22, 1500)
+  expect cure.firings.size == 10_820 and cure.firings.last()?.time == 2340 and cure.is_finished()
+  expect not cure.circuits().is_empty()
+
+  useless = cut_spiral(19, 1500)
+  expect useless.firings.size == 13_551 and not useless.is_finished()
+}
+
+test "either cut keeps the spiral from forming if it's there from the start" {
+  (row, count, last) = each((22, 2556, 568), (19, 2640, 583))
+  history = cut_spiral(row, 0)
+  expect history.firings.size == count and history.firings.last()?.time == last
+  expect history.circuits().is_empty() and history.is_finished()
+}
+
 test "the spiral needs both the slowing and the region" {
   unslowed = run_spiral(has_slowing: false, has_region: true)
   expect unslowed.firings.size == 4028 and unslowed.firings.last()?.time == 690
