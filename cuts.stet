@@ -63,20 +63,17 @@ pub fn index_cuts(cuts: [Cut], tissue: Tissue) -> List<Ticks?> fails CutProblem 
   claim if succeeds { are_cut_times(result, cuts, tissue.links) }
 
   if cuts.is_empty() { return [] }
-  var earliest = Map<(Int, Int), Ticks>()
-  for cut in cuts {
-    time = Ticks.of(cut.time) else fail :bad_time(cut)
-    if not (0 <= cut.a < tissue.cell_count and 0 <= cut.b < tissue.cell_count) {
-      fail :unknown_cell(cut)
-    }
-
-    edit first = earliest.get_or_insert(pair(cut.a, cut.b), time)
-    first = min(first, time)
-  }
+  earliest = earliest_by_pair(cuts, tissue.cell_count)
 
   // Searching a cell's links for each cut would take quadratic time at a cell that has many.
   var cut_times = List<Ticks?>(), joined = Set<(Int, Int)>()
-  for link in tissue.links {
+  for id, link in tissue.links {
+    invariant cut_times.size == id
+      and every done, time in cut_times { is_cut_time(time, cuts, tissue.links[done]) }
+    invariant every cut in cuts {
+      joined.has(pair(cut.a, cut.b)) == any done in tissue.links[..id] { covers(cut, done) }
+    }
+
     cells = pair(link.from, link.to)
     time = earliest.get(cells)
     if time is not none { joined.add(cells) }
@@ -85,6 +82,38 @@ pub fn index_cuts(cuts: [Cut], tissue: Tissue) -> List<Ticks?> fails CutProblem 
 
   if cuts.first_where(cut => not joined.has(pair(cut.a, cut.b))) is some(cut) { fail :no_link(cut) }
   cut_times
+}
+
+// Returns the earliest time at which each pair of cells is cut.
+fn earliest_by_pair(cuts: [Cut], cell_count: Size) -> Map<(Int, Int), Ticks> fails CutProblem {
+  claim succeeds == every cut in cuts { is_in_range(cut, cell_count) }
+  claim if succeeds { are_earliest(result, cuts) }
+
+  var earliest = Map<(Int, Int), Ticks>()
+  for at, cut in cuts {
+    invariant every done in cuts[..at] { is_in_range(done, cell_count) }
+    invariant are_earliest(earliest, cuts[..at])
+
+    time = Ticks.of(cut.time) else fail :bad_time(cut)
+    if not (0 <= cut.a < cell_count and 0 <= cut.b < cell_count) { fail :unknown_cell(cut) }
+    edit first = earliest.get_or_insert(pair(cut.a, cut.b), time)
+    first = min(first, time)
+  }
+
+  earliest
+}
+
+spec fn is_in_range(cut: Cut, cell_count: Int) -> Bool {
+  0 <= cut.time <= max_ticks and 0 <= cut.a < cell_count and 0 <= cut.b < cell_count
+}
+
+spec fn are_earliest(earliest: Map<(Int, Int), Ticks>, cuts: [Cut]) -> Bool {
+  (every cut in cuts {
+    earliest.get(pair(cut.a, cut.b)) is some(time) and time <= cut.time
+  })
+    and every cells, time in earliest {
+      any cut in cuts { pair(cut.a, cut.b) == cells and cut.time == time }
+    }
 }
 
 // Looks a link up in what `index_cuts` returned.

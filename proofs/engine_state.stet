@@ -179,6 +179,24 @@ proof fn first_arrival_wins(
   }
 
   claim wins_tie(tissue, stimuli, cuts, engine.firings, arrival.cause, arrival.cell, arrival.time)
+
+  prove every pulse: Pulse {
+    every wave: WaveId {
+      if reaches(
+        tissue,
+        stimuli,
+        cuts,
+        engine.firings,
+        :pulse(pulse),
+        wave,
+        arrival.cell,
+        arrival.time,
+      ) {
+        engine.accounts_for_pulse(pulse.sender, pulse.link, tissue, cuts, until, arrival)
+          and not outranks(:pulse(pulse), arrival.cause)
+      }
+    }
+  }
 }
 
 // A pulse that has been dealt with needn't stand for the rest of its route, once the queue does.
