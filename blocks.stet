@@ -44,6 +44,9 @@ pub fn History.blocks(self) -> List<Block> {
     every firing in @firings { firing.cell != block.cell or firing.cause != block.cause }
   }
 
+  // Nor is a pulse that a cut kept from being sent.
+  claim every block in result { not defies_a_cut(@cuts, @firings, block.cause, block.cell) }
+
   // However slow a link is, a pulse that comes too soon after another along it is reported,
   // whichever of them set out first.
   claim every pulse: Pulse {

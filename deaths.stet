@@ -28,6 +28,13 @@ pub fn History.deaths(self) -> List<Death> {
       and death.cell == @firings[death.firing].cell
   }
 
+  // A firing that has no links left dies at a dead end.
+  claim every id, firing in @firings {
+    if every link in @tissue.links { not sends(@cuts, firing, link) } {
+      any death in result { death.firing == id and death.ending == :dead_end }
+    }
+  }
+
   is_sender = @mark_senders()
   delays_back = return_delays(@tissue.links)
   var deaths = List<Death>()

@@ -82,6 +82,14 @@ spec fn has_true_causes(
   }
 }
 
+// Whether this cause is a pulse that set out for this cell after the two cells were cut apart.
+spec fn defies_a_cut(cuts: [Cut], firings: [Firing], cause: Cause, cell: Int) -> Bool {
+  cause is :pulse(pulse) and firings.get(pulse.sender) is some(sender) and any cut in cuts {
+    cut.time <= sender.time
+      and ((cut.a == sender.cell and cut.b == cell) or (cut.b == sender.cell and cut.a == cell))
+  }
+}
+
 // Whether `a` wins a tie with `b`.
 spec fn outranks(a: Cause, b: Cause) -> Bool {
   match (a, b) {

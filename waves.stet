@@ -70,6 +70,7 @@ pub type History {
   claim respects_recovery(@firings)
   claim follows_tables(@tissue, @firings)
   claim has_true_causes(@tissue, @stimuli, @cuts, @firings) and senders_come_first(@firings)
+  claim every firing in @firings { not defies_a_cut(@cuts, @firings, firing.cause, firing.cell) }
   claim settles_ties(@tissue, @stimuli, @cuts, @firings)
   claim loses_nothing(@tissue, @stimuli, @cuts, @firings, @until)
   claim every firing in @firings { firing.cell < @tissue.cell_count and firing.time <= @until }
