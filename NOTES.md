@@ -34,6 +34,7 @@
   that a flat front is one wave.
 - If several things reach a rested cell at the same tick, the cause is the stimulus that's listed
   first, or else the pulse of the earliest firing, along the link that's listed first.
+- Firings at the same tick come in that order too, and one stimulus's in the order of its cells.
 - A cell may link to itself, and two cells may have several links.
 - A cut covers every link between its two cells, in both directions, or a cell's links to itself if
   it names that cell twice. If several cuts cover a link, the earliest counts.

@@ -51,6 +51,7 @@ fn find_firings(
   claim if succeeds { is_in_time_order(result) and respects_recovery(result) }
   claim if succeeds { follows_tables(tissue, result) }
   claim if succeeds { settles_ties(tissue, stimuli, cuts, result) }
+  claim if succeeds { takes_turns(tissue, stimuli, cuts, result) }
   claim if succeeds { loses_nothing(tissue, stimuli, cuts, result, until) }
   claim if succeeds {
     has_true_causes(tissue, stimuli, cuts, result) and senders_come_first(result)
@@ -74,6 +75,7 @@ fn find_firings(
     invariant engine.accounts_for_stimuli(stimuli, until)
     invariant engine.accounts_for_pulses(tissue, cuts, until, none)
     invariant settles_ties(tissue, stimuli, cuts, engine.firings)
+    invariant takes_turns(tissue, stimuli, cuts, engine.firings)
 
     prove arrival.cell < tissue.cell_count
     prove engine.accounts_for_pulses(tissue, cuts, until, arrival)
@@ -83,6 +85,7 @@ fn find_firings(
       }
 
       proof first_arrival_wins(engine, arrival, tissue, stimuli, cuts, until)
+      proof first_arrival_is_next(engine, arrival, tissue, stimuli, cuts, until)
       percent = engine.fire(arrival, tissue, stimuli, cuts, until)
       engine.queue_next_pulse(
         engine.firings.size - 1,
@@ -163,8 +166,8 @@ fn Engine.queue_stimuli(edit self, tissue: Tissue, stimuli: [Stimulus], cuts: [C
     if stimulus.time > until { continue }
     source = wave - stimuli.size
     for place, cell in stimulus.cells {
-      invariant every done in stimulus.cells[..place] {
-        @accounts_for(:stimulus(wave), done, stimulus.time)
+      invariant every done in 0..place {
+        @accounts_for(:stimulus(wave), done, stimulus.cells[done], stimulus.time)
       }
 
       @enqueue(Arrival { time: stimulus.time, source, place, cell, cause: :stimulus(wave) })
@@ -190,7 +193,10 @@ fn Engine.fire(
   proved require @has_sound_recoveries(tissue)
   proved require settles_ties(tissue, stimuli, cuts, @firings)
     and wins_tie(tissue, stimuli, cuts, @firings, arrival.cause, arrival.cell, arrival.time)
+  proved require takes_turns(tissue, stimuli, cuts, @firings)
+    and @is_next(arrival, tissue, stimuli, cuts)
   claim never panics
+  claim takes_turns(tissue, stimuli, cuts, @firings)
   claim @has_sound_firings(tissue, stimuli, cuts, until)
     and settles_ties(tissue, stimuli, cuts, @firings)
   claim @has_sound_recoveries(tissue)
@@ -215,6 +221,8 @@ fn Engine.fire(
   firing = Firing { cell, time, recovered_at, cause, wave: @wave_of(cause) }
   spec before = @firings
   @firings.push(firing)
+
+  prove every count in 0..=before.size { @firings[..count] == before[..count] }
 
   // The new firing doesn't change the rest that came before any earlier one.
   prove every count in 0..=before.size {

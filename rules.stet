@@ -125,6 +125,71 @@ spec fn settles_ties(tissue: Tissue, stimuli: [Stimulus], cuts: [Cut], firings: 
   }
 }
 
+// Whether this firing could be the next after `earlier`. It's of a rested cell, and whatever
+// arrives sooner, outranks it or is listed before it in its stimulus finds its own cell busy.
+spec fn is_next(
+  tissue: Tissue,
+  stimuli: [Stimulus],
+  cuts: [Cut],
+  earlier: [Firing],
+  cause: Cause,
+  wave: Int,
+  cell: Int,
+  time: Int,
+) -> Bool {
+  opaque
+
+  reaches(tissue, stimuli, cuts, earlier, cause, wave, cell, time)
+    and not is_busy(earlier, cell, time)
+    and passes_nothing_over(tissue, stimuli, cuts, earlier, cause, time)
+    and if cause is :stimulus(id) { is_first_rested(stimuli[id].cells, earlier, cell, time) }
+}
+
+spec fn passes_nothing_over(
+  tissue: Tissue,
+  stimuli: [Stimulus],
+  cuts: [Cut],
+  earlier: [Firing],
+  cause: Cause,
+  time: Int,
+) -> Bool {
+  every rival: Cause {
+    every wave: WaveId {
+      every cell: Int {
+        every rival_time: Int {
+          if reaches(tissue, stimuli, cuts, earlier, rival, wave, cell, rival_time)
+              and (rival_time < time or (rival_time == time and outranks(rival, cause))) {
+            is_busy(earlier, cell, rival_time)
+          }
+        }
+      }
+    }
+  }
+}
+
+// Whether all that's listed before this cell is busy.
+spec fn is_first_rested(cells: [Int], firings: [Firing], cell: Int, time: Int) -> Bool {
+  any place in 0..cells.size {
+    cells[place] == cell and every ahead in 0..place { is_busy(firings, cells[ahead], time) }
+  }
+}
+
+// This settles the order of the firings, even within one tick.
+spec fn takes_turns(tissue: Tissue, stimuli: [Stimulus], cuts: [Cut], firings: [Firing]) -> Bool {
+  every id, firing in firings {
+    is_next(
+      tissue,
+      stimuli,
+      cuts,
+      firings[..id],
+      firing.cause,
+      firing.wave,
+      firing.cell,
+      firing.time,
+    )
+  }
+}
+
 // This is why every chain of causes ends, and it can only end at a stimulus.
 spec fn senders_come_first(firings: [Firing]) -> Bool {
   every id, firing in firings {

@@ -4,7 +4,11 @@
 pub module
 
 part rules, report_rules, engine, causes, pulses, fronts, blocks, deaths, reentry, circuits
-part proofs/engine_state, proofs/block_search, proofs/cause_tree, proofs/gathering
+part proofs/engine_state
+part proofs/block_search
+part proofs/cause_tree
+part proofs/gathering
+part proofs/same_start
 
 import ./cuts {
   are_cut_times, can_be_made, cut_time_in, index_cuts, is_cut, is_cut_time, is_in_use,
@@ -72,6 +76,7 @@ pub type History {
   claim has_true_causes(@tissue, @stimuli, @cuts, @firings) and senders_come_first(@firings)
   claim every firing in @firings { not defies_a_cut(@cuts, @firings, firing.cause, firing.cell) }
   claim settles_ties(@tissue, @stimuli, @cuts, @firings)
+  claim takes_turns(@tissue, @stimuli, @cuts, @firings)
   claim loses_nothing(@tissue, @stimuli, @cuts, @firings, @until)
   claim every firing in @firings { firing.cell < @tissue.cell_count and firing.time <= @until }
   claim @firings_by_cell.size == @tissue.cell_count and is_index_by_cell(@firings_by_cell, @firings)
@@ -146,6 +151,32 @@ pub fn run_with_cuts(
 
   cut_times = index_cuts(cuts, tissue)
   make_history(tissue, stimuli, cuts, cut_times, until, max_firings)
+}
+
+// Before the tick of the first cut, the firings are just those of the same run with no cuts.
+pub proof fn cuts_change_nothing_sooner(cut_run: History, uncut: History, first: Int) {
+  require identical(cut_run.tissue, uncut.tissue), cut_run.stimuli == uncut.stimuli
+  require cut_run.until == uncut.until, uncut.cuts.size == 0
+  require every cut in cut_run.cuts { first <= cut.time }
+  claim every id, firing in cut_run.firings {
+    if firing.time < first { uncut.firings.get(id) == firing }
+  }
+
+  claim every id, firing in uncut.firings {
+    if firing.time < first { cut_run.firings.get(id) == firing }
+  }
+
+  prove every id, firing in cut_run.firings {
+    if firing.time < first { uncut.firings.get(id) == firing }
+  } by {
+    start_alike(cut_run, uncut, first, id + 1)
+  }
+
+  prove every id, firing in uncut.firings {
+    if firing.time < first { cut_run.firings.get(id) == firing }
+  } by {
+    start_alike(uncut, cut_run, first, id + 1)
+  }
 }
 
 fn make_history(

@@ -64,6 +64,7 @@ spec fn Engine.is_due(
     and (@firings.size == 0 or @firings[@firings.size - 1].time <= arrival.time)
     and match arrival.cause {
       :stimulus(_) => arrival.source == wave - stimuli.size
+        and stimuli[wave].cells.get(arrival.place) == arrival.cell
       :pulse(pulse) => arrival.source == pulse.sender
         and arrival.percent == percent_for(tissue, @firings, pulse.sender)
         and @routes.get(@firings[pulse.sender].cell) is some(route)
@@ -84,16 +85,35 @@ spec fn Engine.has_sound_queue(
 }
 
 // Whether something that reaches this cell at this time has been dealt with, or is yet to be.
-spec fn Engine.accounts_for(self, cause: Cause, cell: Int, time: Int) -> Bool {
+spec fn Engine.accounts_for(self, cause: Cause, place: Int, cell: Int, time: Int) -> Bool {
   is_busy(@firings, cell, time) or any arrival in @queue.items() {
-    arrival.cause == cause and arrival.cell == cell and arrival.time == time
+    arrival.cause == cause
+      and arrival.place == place
+      and arrival.cell == cell
+      and arrival.time == time
   }
 }
 
 spec fn Engine.accounts_for_stimuli(self, stimuli: [Stimulus], until: Int) -> Bool {
   every wave, stimulus in stimuli {
-    every cell in stimulus.cells {
-      stimulus.time > until or @accounts_for(:stimulus(wave), cell, stimulus.time)
+    every place, cell in stimulus.cells {
+      stimulus.time > until or @accounts_for(:stimulus(wave), place, cell, stimulus.time)
+    }
+  }
+}
+
+// The same, just after `taken` has left the queue.
+spec fn Engine.accounts_for_other_stimuli(
+  self,
+  stimuli: [Stimulus],
+  until: Int,
+  taken: Arrival,
+) -> Bool {
+  every wave, stimulus in stimuli {
+    every place, cell in stimulus.cells {
+      stimulus.time > until
+        or (taken.cause == :stimulus(wave) and taken.place == place)
+        or @accounts_for(:stimulus(wave), place, cell, stimulus.time)
     }
   }
 }
@@ -171,12 +191,7 @@ proof fn first_arrival_wins(
   require is_minimum(arrival, engine.queue.items(), comes_first)
   require not is_busy(engine.firings, arrival.cell, arrival.time)
   require engine.accounts_for_pulses(tissue, cuts, until, arrival)
-  require every wave, stimulus in stimuli {
-    if stimulus.time == arrival.time and stimulus.cells.has(arrival.cell) {
-      arrival.cause == :stimulus(wave)
-        or engine.accounts_for(:stimulus(wave), arrival.cell, arrival.time)
-    }
-  }
+  require engine.accounts_for_other_stimuli(stimuli, until, arrival)
 
   claim wins_tie(tissue, stimuli, cuts, engine.firings, arrival.cause, arrival.cell, arrival.time)
 
@@ -196,6 +211,66 @@ proof fn first_arrival_wins(
           and not outranks(:pulse(pulse), arrival.cause)
       }
     }
+  }
+}
+
+spec fn Engine.is_next(
+  self,
+  arrival: Arrival,
+  tissue: Tissue,
+  stimuli: [Stimulus],
+  cuts: [Cut],
+) -> Bool {
+  if arrival.cause is :pulse(pulse) and pulse.sender >= @firings.size { return false }
+  wave = @wave_of(arrival.cause)
+  is_next(tissue, stimuli, cuts, @firings, arrival.cause, wave, arrival.cell, arrival.time)
+}
+
+// Whatever should come before this arrival has already left the queue.
+proof fn first_arrival_is_next(
+  engine: Engine,
+  arrival: Arrival,
+  tissue: Tissue,
+  stimuli: [Stimulus],
+  cuts: [Cut],
+  until: Int,
+) {
+  require are_routes(engine.routes, tissue), engine.has_sound_queue(tissue, stimuli, cuts, until)
+  require engine.is_due(arrival, tissue, stimuli, cuts, until)
+  require is_minimum(arrival, engine.queue.items(), comes_first)
+  require not is_busy(engine.firings, arrival.cell, arrival.time)
+  require engine.accounts_for_pulses(tissue, cuts, until, arrival)
+  require engine.accounts_for_other_stimuli(stimuli, until, arrival)
+  claim engine.is_next(arrival, tissue, stimuli, cuts)
+
+  prove every sender, firing in engine.firings {
+    every id, link in tissue.links {
+      time = arrival_time(tissue, engine.firings, sender, link)
+      if sends(cuts, firing, link)
+          and (time < arrival.time
+            or (time == arrival.time
+              and arrival.cause is :pulse(pulse)
+              and (sender < pulse.sender or (sender == pulse.sender and id < pulse.link)))) {
+        engine.accounts_for_pulse(sender, id, tissue, cuts, until, arrival)
+          and is_busy(engine.firings, link.to, time)
+      }
+    }
+  }
+
+  prove every wave, stimulus in stimuli {
+    every place, cell in stimulus.cells {
+      if stimulus.time < arrival.time
+          or (stimulus.time == arrival.time
+            and (outranks(:stimulus(wave), arrival.cause)
+              or (arrival.cause == :stimulus(wave) and place < arrival.place))) {
+        is_busy(engine.firings, cell, stimulus.time)
+      }
+    }
+  }
+
+  prove passes_nothing_over(tissue, stimuli, cuts, engine.firings, arrival.cause, arrival.time)
+  prove if arrival.cause is :stimulus(wave) {
+    is_first_rested(stimuli[wave].cells, engine.firings, arrival.cell, arrival.time)
   }
 }
 

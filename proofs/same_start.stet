@@ -1,0 +1,99 @@
+// Why two runs that differ only in their cuts have the same firings until one of those is made. The
+// firings so far leave only one choice for the next.
+
+part of waves
+
+// Whether two runs were given the same things, apart from cuts that come no sooner than `first`.
+spec fn are_alike_before(a: History, b: History, first: Int) -> Bool {
+  identical(a.tissue, b.tissue)
+    and a.stimuli == b.stimuli
+    and a.until == b.until
+    and (every cut in a.cuts { first <= cut.time })
+    and every cut in b.cuts { first <= cut.time }
+}
+
+proof fn start_alike(a: History, b: History, first: Int, count: Int) {
+  decreases count
+  require are_alike_before(a, b, first), 0 <= count <= a.firings.size
+  claim if count == 0 or a.firings[count - 1].time < first {
+    count <= b.firings.size and a.firings[..count] == b.firings[..count]
+  }
+
+  if count > 0 and a.firings[count - 1].time < first {
+    start_alike(a, b, first, count - 1)
+    go_on_alike(a, b, first, count - 1)
+  }
+}
+
+proof fn go_on_alike(a: History, b: History, first: Int, id: Int) {
+  require are_alike_before(a, b, first), 0 <= id < a.firings.size, id <= b.firings.size
+  require a.firings[..id] == b.firings[..id], a.firings[id].time < first
+  claim id < b.firings.size and a.firings[id] == b.firings[id]
+
+  earlier = a.firings[..id]
+  x = a.firings[id]
+  prove is_next(a.tissue, a.stimuli, a.cuts, earlier, x.cause, x.wave, x.cell, x.time)
+  prove reaches(a.tissue, a.stimuli, a.cuts, earlier, x.cause, x.wave, x.cell, x.time)
+  reaches_either_way(a.tissue, a.stimuli, a.cuts, b.cuts, earlier, x, first)
+  prove not is_busy(earlier, x.cell, x.time)
+  if id == b.firings.size {
+    prove earlier == b.firings
+    prove reaches(b.tissue, b.stimuli, b.cuts, b.firings, x.cause, x.wave, x.cell, x.time)
+    prove is_busy(b.firings, x.cell, x.time)
+  } else {
+    y = b.firings[id]
+    prove is_next(a.tissue, a.stimuli, b.cuts, earlier, y.cause, y.wave, y.cell, y.time)
+    only_one_is_next(a.tissue, a.stimuli, a.cuts, b.cuts, earlier, x, y, first)
+    same_recovery_end(a.firings, b.firings, id, x.cell)
+  }
+}
+
+proof fn only_one_is_next(
+  tissue: Tissue,
+  stimuli: [Stimulus],
+  x_cuts: [Cut],
+  y_cuts: [Cut],
+  earlier: [Firing],
+  x: Firing,
+  y: Firing,
+  first: Int,
+) {
+  require every cut in x_cuts { first <= cut.time }
+  require every cut in y_cuts { first <= cut.time }
+  require every firing in earlier { firing.time < first }
+  require is_next(tissue, stimuli, x_cuts, earlier, x.cause, x.wave, x.cell, x.time)
+  require is_next(tissue, stimuli, y_cuts, earlier, y.cause, y.wave, y.cell, y.time)
+  claim x.time == y.time and x.cause == y.cause and x.wave == y.wave and x.cell == y.cell
+
+  prove reaches(tissue, stimuli, x_cuts, earlier, x.cause, x.wave, x.cell, x.time)
+  prove reaches(tissue, stimuli, y_cuts, earlier, y.cause, y.wave, y.cell, y.time)
+
+  reaches_either_way(tissue, stimuli, x_cuts, y_cuts, earlier, x, first)
+  reaches_either_way(tissue, stimuli, y_cuts, x_cuts, earlier, y, first)
+  prove passes_nothing_over(tissue, stimuli, x_cuts, earlier, x.cause, x.time)
+  prove passes_nothing_over(tissue, stimuli, y_cuts, earlier, y.cause, y.time)
+  prove not is_busy(earlier, x.cell, x.time) and not is_busy(earlier, y.cell, y.time)
+  prove x.time == y.time and not outranks(x.cause, y.cause) and not outranks(y.cause, x.cause)
+  prove x.cause == y.cause
+}
+
+// A cut that comes after all of these firings stops none of their pulses.
+proof fn reaches_either_way(
+  tissue: Tissue,
+  stimuli: [Stimulus],
+  cuts: [Cut],
+  later_cuts: [Cut],
+  earlier: [Firing],
+  next: Firing,
+  first: Int,
+) {
+  require every cut in later_cuts { first <= cut.time }
+  require every firing in earlier { firing.time < first }
+  require reaches(tissue, stimuli, cuts, earlier, next.cause, next.wave, next.cell, next.time)
+  claim reaches(tissue, stimuli, later_cuts, earlier, next.cause, next.wave, next.cell, next.time)
+}
+
+proof fn same_recovery_end(a: [Firing], b: [Firing], count: Int, cell: Int) {
+  require 0 <= count <= a.size, count <= b.size, every id in 0..count { a[id] == b[id] }
+  claim last_recovery_end(a, count, cell) == last_recovery_end(b, count, cell)
+}
