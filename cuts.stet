@@ -91,7 +91,6 @@ fn earliest_by_pair(cuts: [Cut], cell_count: Size) -> Map<(Int, Int), Ticks> fai
 
   var earliest = Map<(Int, Int), Ticks>()
   for at, cut in cuts {
-    invariant every done in cuts[..at] { is_in_range(done, cell_count) }
     invariant are_earliest(earliest, cuts[..at])
 
     time = Ticks.of(cut.time) else fail :bad_time(cut)

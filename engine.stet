@@ -222,8 +222,6 @@ fn Engine.fire(
   spec before = @firings
   @firings.push(firing)
 
-  prove every count in 0..=before.size { @firings[..count] == before[..count] }
-
   // The new firing doesn't change the rest that came before any earlier one.
   prove every count in 0..=before.size {
     every other: Int {

@@ -256,22 +256,6 @@ proof fn first_arrival_is_next(
       }
     }
   }
-
-  prove every wave, stimulus in stimuli {
-    every place, cell in stimulus.cells {
-      if stimulus.time < arrival.time
-          or (stimulus.time == arrival.time
-            and (outranks(:stimulus(wave), arrival.cause)
-              or (arrival.cause == :stimulus(wave) and place < arrival.place))) {
-        is_busy(engine.firings, cell, stimulus.time)
-      }
-    }
-  }
-
-  prove passes_nothing_over(tissue, stimuli, cuts, engine.firings, arrival.cause, arrival.time)
-  prove if arrival.cause is :stimulus(wave) {
-    is_first_rested(stimuli[wave].cells, engine.firings, arrival.cell, arrival.time)
-  }
 }
 
 // A pulse that has been dealt with needn't stand for the rest of its route, once the queue does.

@@ -32,20 +32,13 @@ proof fn go_on_alike(a: History, b: History, first: Int, id: Int) {
 
   earlier = a.firings[..id]
   x = a.firings[id]
-  prove is_next(a.tissue, a.stimuli, a.cuts, earlier, x.cause, x.wave, x.cell, x.time)
   prove reaches(a.tissue, a.stimuli, a.cuts, earlier, x.cause, x.wave, x.cell, x.time)
-  reaches_either_way(a.tissue, a.stimuli, a.cuts, b.cuts, earlier, x, first)
-  prove not is_busy(earlier, x.cell, x.time)
-  if id == b.firings.size {
-    prove earlier == b.firings
-    prove reaches(b.tissue, b.stimuli, b.cuts, b.firings, x.cause, x.wave, x.cell, x.time)
-    prove is_busy(b.firings, x.cell, x.time)
-  } else {
-    y = b.firings[id]
-    prove is_next(a.tissue, a.stimuli, b.cuts, earlier, y.cause, y.wave, y.cell, y.time)
-    only_one_is_next(a.tissue, a.stimuli, a.cuts, b.cuts, earlier, x, y, first)
-    same_recovery_end(a.firings, b.firings, id, x.cell)
-  }
+
+  // What fires `x` arrives in `b` too, and `b` loses nothing, so it can't have ended here.
+  prove id < b.firings.size
+  y = b.firings[id]
+  only_one_is_next(a.tissue, a.stimuli, a.cuts, b.cuts, earlier, x, y, first)
+  same_recovery_end(a.firings, b.firings, id, x.cell)
 }
 
 proof fn only_one_is_next(
@@ -65,16 +58,8 @@ proof fn only_one_is_next(
   require is_next(tissue, stimuli, y_cuts, earlier, y.cause, y.wave, y.cell, y.time)
   claim x.time == y.time and x.cause == y.cause and x.wave == y.wave and x.cell == y.cell
 
-  prove reaches(tissue, stimuli, x_cuts, earlier, x.cause, x.wave, x.cell, x.time)
-  prove reaches(tissue, stimuli, y_cuts, earlier, y.cause, y.wave, y.cell, y.time)
-
   reaches_either_way(tissue, stimuli, x_cuts, y_cuts, earlier, x, first)
   reaches_either_way(tissue, stimuli, y_cuts, x_cuts, earlier, y, first)
-  prove passes_nothing_over(tissue, stimuli, x_cuts, earlier, x.cause, x.time)
-  prove passes_nothing_over(tissue, stimuli, y_cuts, earlier, y.cause, y.time)
-  prove not is_busy(earlier, x.cell, x.time) and not is_busy(earlier, y.cell, y.time)
-  prove x.time == y.time and not outranks(x.cause, y.cause) and not outranks(y.cause, x.cause)
-  prove x.cause == y.cause
 }
 
 // A cut that comes after all of these firings stops none of their pulses.
