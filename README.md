@@ -122,15 +122,16 @@ round trip along a two-way link, its two cells will echo.
 
 The tables, `Tissue` and `run` fail with a message if a number is out of range. `Tissue.varied` also
 refuses a cell that's in two regions, and a link that would take more than 10^18 ticks at the
-largest percent in its sender's table. `run_with_cuts` also refuses a cut whose time is out of range,
-or whose cells aren't there or have no link between them.
+largest percent in its sender's table. `run_with_cuts` also refuses a cut whose time is out of
+range, or whose cells aren't there or have no link between them.
 
 A wave that reenters may never stop, and every firing is kept, so you can pass `max_firings` to make
 a run fail before it fills the memory. A spiral on a million cells took 7 seconds and 1.3 GB for 12
 million firings, and finding its blocks took about as long again. That can take five times as long
 as the run if each cell fires hundreds of times, and there may be a block for every pulse.
 Regions and slowing add little to a run's time or memory, but slowing makes `blocks` take two or
-three times as long.
+three times as long. Ten thousand cuts in a million cells add about a fifth to the time of a run of
+6 million firings, and 36 MB.
 
 ## What you get
 `waves.run` and `waves.run_with_cuts` return a `History`. A firing's id is its position in `firings`.
@@ -160,14 +161,16 @@ draw every tick, the time grows with the square of the run's length.
 
 ## What's proved
 The proofs are about calls that return. They assume that memory doesn't run out. They show that each
-report and `chain_to` come to an end, but not that `run` does. Their terms are defined in rules.stet
-and report_rules.stet, and follow the readings of the spec in NOTES.md.
+report and `chain_to` come to an end, but not that `run` does. Their terms are defined in
+rules.stet, report_rules.stet and cuts.stet, and follow the readings of the spec in NOTES.md. What's
+said of `run` holds for `run_with_cuts` too.
 
 **What you supply**
 - Both tables, `Tissue` and `run` refuse numbers that are out of range, and a table refuses rows
   that conflict, or having none. `Tissue.varied` also refuses a region's cell that isn't there, a
-  cell in two regions, and a link that its sender's table could make too slow. All else is accepted,
-  unless you pass `max_firings`. Then no run returns more firings than that.
+  cell in two regions, and a link that its sender's table could make too slow. `run_with_cuts` also
+  refuses a cut whose time is out of range, or that covers no link. All else is accepted, unless you
+  pass `max_firings`. Then no run returns more firings than that.
 - `recovery_after` gives a row's own recovery at its rest, the straight line rounded up between
   rows, and the nearest row outside them. A cell that has never fired gets the row with the longest
   rest. `percent_after` reads a slowing table in the same way.
@@ -186,38 +189,46 @@ and report_rules.stet, and follow the readings of the spec in NOTES.md.
   and in exactly those times. `chain_to` returns that chain.
 - No stimulus or pulse is lost, however pulses pass one another. Each that arrives during the run
   finds its cell firing or recovering.
-- When several reach a rested cell at once, the cause is the one that NOTES.md names.
+- When several reach a rested cell at once, the cause is the one that NOTES.md names. The firings
+  within one tick are in the order that it gives.
+- A cell that fires at or after a link's cut sends no pulse along it, so nothing is fired or blocked
+  that way. Every other pulse is sent, and arrives even if its link is cut meanwhile.
+- Before the tick of the first cut, the firings are just those of the same run with no cuts, in the
+  same order and with the same causes.
 - However many pulses are on their way, a run's queue grows by at most one for each firing.
 
 **What it reports.** Each of these has all that it should, nothing else and nothing twice, with
-every field right, and all go by the same times of arrival:
-- `firings_by_cell`, `rest_before`, `arrival_of`, `recovering_from`, `is_finished` and `fronts_at`.
+every field right, and all go by the same times of arrival and count only the pulses that were
+sent:
+- `firings_by_cell`, `rest_before`, `arrival_of`, `cut_time`, `recovering_from`, `is_finished` and
+  `fronts_at`.
 - `blocks`, in time order, with the obstacle and the order within a tick that NOTES.md gives.
   Nothing is reported as blocked at a cell that it fired. A pulse that's stopped by another along
   the same one-way link is always reported, as a wake, whichever of them set out first.
 - `deaths`, in time order, with the ending that NOTES.md gives. A firing that's reported as a death
-  caused no other, and has no pulse still on its way.
+  caused no other, and has no pulse still on its way. One that has no links left is a dead end.
 - `reentries`, in time order: the chains of causes that come back to a cell with no smaller loop
   inside. `loop_of` returns that chain.
 - `circuits`, in the order that they first closed. Each reentry is in exactly one, and went around
   its cells. No two have the same cells in the same order.
 
 **Panics.** The tables, `Tissue`, `Tissue.varied` and `run` can't panic. Nor can `blocks`, `deaths`
-or `is_finished`, or `fronts_at`, `recovering_from`, `rest_before`, `arrival_of` or `chain_to` if
-you ask about something that's in the run.
+or `is_finished`, or `fronts_at`, `recovering_from`, `rest_before`, `arrival_of`, `cut_time` or
+`chain_to` if you ask about something that's in the run.
 
 ## What's checked at run time
 - `reentries` and `circuits` aren't proved free of panics. Their proof rests on a check, made on
   every call, that their walk comes to each firing by way of its sender. A bug there would panic,
   and not give a wrong answer.
-- Each question is checked to be about a time, a cell, a firing or a pulse of the run. `loop_of`
-  checks that the reentry's earlier firing led to its later one, and is of the same cell.
+- Each question is checked to be about a time, a cell, a link, a firing or a pulse of the run.
+  `loop_of` checks that the reentry's earlier firing led to its later one, and is of the same cell.
 
 ## What's only tested
 - That a run fails at `max_firings` only if it needs more, and which problem a refusal names.
-- The order of the firings within one tick, and of one stimulus's blocks.
+- The order of one stimulus's blocks.
 - That `longest_travel` is no longer than it has to be.
-- That large runs finish quickly, in test/large.stet. One has a million cells in a thousand regions.
+- That large runs finish quickly, in test/large.stet. One has a million cells in a thousand regions,
+  and one has ten thousand cuts.
 
-Small random runs, with and without regions and slowing, are also compared with slow models of the
-firings, rests, arrivals, fronts, blocks, deaths, reentries and circuits.
+Small random runs, with and without regions, slowing and cuts, are also compared with slow models of
+the firings, rests, arrivals, cut times, fronts, blocks, deaths, reentries and circuits.
