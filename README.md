@@ -134,7 +134,8 @@ three times as long. Ten thousand cuts in a million cells add about a fifth to t
 6 million firings, and 36 MB.
 
 ## What you get
-`waves.run` and `waves.run_with_cuts` return a `History`. A firing's id is its position in `firings`.
+`waves.run` and `waves.run_with_cuts` return a `History`. A firing's id is its position in
+`firings`.
 
 | Ask for | To get |
 |-|-|
