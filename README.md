@@ -161,10 +161,10 @@ link or very large percent makes each call slow, even if no pulse is slowed that
 draw every tick, the time grows with the square of the run's length.
 
 ## What's proved
-The proofs are about calls that return. They assume that memory doesn't run out. They show that each
-report and `chain_to` come to an end, but not that `run` does. Their terms are defined in
-rules.stet, report_rules.stet and cuts.stet, and follow the readings of the spec in NOTES.md. What's
-said of `run` holds for `run_with_cuts` too.
+The proofs assume that memory doesn't run out. Each report and `chain_to` is proved to come to an
+end. `run` isn't, so its rules are about the runs that return. What's said of `run` holds for
+`run_with_cuts` too. Words such as block, wake and death mean just what NOTES.md says, and are
+defined for the proofs in rules.stet, report_rules.stet and cuts.stet.
 
 **What you supply**
 - Both tables, `Tissue` and `run` refuse numbers that are out of range, and a table refuses rows
@@ -196,18 +196,21 @@ said of `run` holds for `run_with_cuts` too.
   that way. Every other pulse is sent, and arrives even if its link is cut meanwhile.
 - Before the tick of the first cut, the firings are just those of the same run with no cuts, in the
   same order and with the same causes.
-- However many pulses are on their way, a run's queue grows by at most one for each firing.
+- A run's queue of waiting pulses grows by at most one for each firing, so `max_firings` limits that
+  too. It doesn't limit the size of a report.
 
 **What it reports.** Each of these has all that it should, nothing else and nothing twice, with
-every field right, and all go by the same times of arrival and count only the pulses that were
-sent:
-- `firings_by_cell`, `rest_before`, `arrival_of`, `cut_time`, `recovering_from`, `is_finished` and
-  `fronts_at`.
+every field right. They all use the same times of arrival, and count only the pulses that were sent.
+- `firings_by_cell`, `rest_before`, `arrival_of`, `cut_time`, `recovering_from` and `fronts_at`.
+- `is_finished`: whether every stimulus and pulse has arrived by the run's end. If it's false, the
+  waves may still die out soon after.
 - `blocks`, in time order, with the obstacle and the order within a tick that NOTES.md gives.
-  Nothing is reported as blocked at a cell that it fired. A pulse that's stopped by another along
-  the same one-way link is always reported, as a wake, whichever of them set out first.
+  Nothing is reported as blocked at a cell that it fired. If a link has no link back, a pulse that's
+  stopped by another along it is always reported, as a wake, whichever of them set out first. With a
+  link back, as in a ring or a sheet, it may instead be a collision, or not be reported.
 - `deaths`, in time order, with the ending that NOTES.md gives. A firing that's reported as a death
-  caused no other, and has no pulse still on its way. One that has no links left is a dead end.
+  caused no other, and has no pulse still on its way. A firing that sends no pulse, as when its
+  links have all been cut, is always reported, as a dead end.
 - `reentries`, in time order: the chains of causes that come back to a cell with no smaller loop
   inside. `loop_of` returns that chain.
 - `circuits`, in the order that they first closed. Each reentry is in exactly one, and went around
