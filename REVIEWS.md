@@ -52,3 +52,64 @@ All but the first are named in README.md or NOTES.md, at least in part.
 6. **One slow link makes `fronts_at` slow, even if it's cut at tick 0.** Asking at each of 50,000
    ticks, on a one-way loop of 100 cells, takes 6 ms. With a side link of delay 1,000,000, cut or
    not, it takes over 5 s. The owner has accepted this for links that are in use.
+
+## 2027-01-09, a second look (b040061)
+No wrong answer was found, but `circuits()` can take minutes where seconds would do. The bug above,
+in the README's example of a cut, is still there.
+
+### What was tried
+All of it was from a separate project that imports the package.
+- 7,008 random runs against another new Python model, with hundreds of cells and up to 60,000
+  firings and 85,000 blocks, so that long lists were sorted. They had cylinders, hubs, fully linked
+  and random tissues, shuffled links, tables of 40 rows, regions, cuts, and times that pass 2^31 or
+  2^53 or come near 10^18. Firings, blocks, deaths, circuits and fronts all agreed, in order.
+  `is_finished` differed only as in item 5 below.
+- Times for runs that have no cuts: loops whose path changes from turn to turn, a region for each of
+  a million cells, 500,000 stimuli, and a thousand cells that are all linked. Also a hub that keeps
+  firing after it's cut off, and cells whose numbers are all multiples of 1,024.
+- The README's advice on using `circuits()` to choose a cut, and a loop with smaller loops inside.
+- Changing or forging a table, a `Tissue` or a `History` from outside, which doesn't build. And
+  `stet release` on a copy of the package, which passes.
+
+### Bug: `circuits()` takes quadratic time on a loop where some cells skip turns
+- **Input:** a strip two cells wide, closed into a loop. One cell in every fourth row recovers too
+  slowly to fire on every turn, so the wave sometimes has to step around it. There are no cuts.
+  ```stet
+  n = 10_000
+  var links = Link.sheet(2, n, 1)
+  for x in 0..2 { links.push(Link { from: (n - 1) * 2 + x, to: x, delay: 1 }) }
+  var cells = List<Int>()
+  for y in 4..n by 4 { cells.push(y * 2 + y / 4 % 2) }
+  slow = Region { cells, recovery: RecoveryTable([Row { rest: 0, recovery: n * 3 / 2 }]) }
+  usual = RecoveryTable([Row { rest: 0, recovery: n / 2 }])
+  strip = Tissue.varied(2 * n, links, usual, regions: [slow])
+  circuits = waves.run(strip, [Stimulus { time: 0, cells: [0] }], until: 500 * n).circuits()
+  ```
+- **Right answer:** the same circuits, in a few seconds. The run has 8.3 million firings and takes
+  0.4 s, and `reentries()` takes 0.7 s. The answer's size doesn't explain the time, since a run until
+  `5 * n` already has all 3,748 circuits, and finds them in 1 s. With no slow cells, the whole run
+  has 10 million firings, and `circuits()` takes 4 s.
+- **What it does:** `circuits()` takes 93 s. It takes 22 s with `n = 5_000`, and 6 s with
+  `n = 2_500`, so twice the firings take four times as long. The README gives no warning. This isn't
+  item 1 above, where the cost is that of the answer itself.
+
+### For the owner to decide
+1. **On the README's spiral, the number of reentries doesn't say where to cut.** The README says that
+   a circuit that keeps a spiral turning has many, and the demo takes the one with the most as the
+   core. But this spiral wanders. Until 3,000 it has 139 circuits, 89 of them with one reentry, and
+   none reenters at the same cell twice. The one with the most has 18, all from tick 753 to 895.
+   Cut each of its 46 steps at 1,500, and the activity lasts until 7,824.
+2. **A loop that never stops can be reported just once.** One-way links 0→1, 1→2, 2→3 and 3→0 have
+   delay 10, and 0→0 and 2→2 have delay 5. Recovery is (0, 20), (1, 5), but (0, 50), (100, 45) for
+   cell 1 and 50 for cell 3. Stimulate cell 0 at 0, and run until 5,000. The wave goes around 100
+   times, but circuit 0, 1, 2, 3 has one reentry, at tick 40. The two links from a cell to itself have
+   101 and 100. That follows from NOTES.md's rule on a loop with a smaller loop inside it.
+3. **`blocks()` can be slower than the README says.** It gives five times as long as the run, with no
+   slowing. On the strip above with no slow cells, the run takes 0.6 to 1.1 s, and `blocks()` takes 7
+   to 11 s to find that there are none. That was about 15 times the run in three of four tries.
+4. **A cut link still costs time at every firing.** One cell has one-way links of delay 1 to 100,000
+   others, all cut at tick 5. Recovery is 5, and it's stimulated every 10 ticks from 0, 20,000 times.
+   There are only 120,000 firings, but the run, `blocks()` and `deaths()` take 6 to 8 s each. With
+   the links left out, each takes a few milliseconds.
+5. **A stimulus that has no cells can leave a run unfinished.** With just `Stimulus { time: 9,
+   cells: [] }` and `until: 0`, `is_finished()` is false, though nothing can ever fire.
