@@ -40,10 +40,10 @@ test "two stimuli at the same edge start a spiral that keeps turning" {
 }
 
 // Cuts each cell of a row from the one below it.
-fn cut_spiral(row: Int, time: Int) -> History {
+fn cut_spiral(row: Int, time: Int, until: Int = 3000) -> History {
   uncut = run_spiral(has_slowing: true, has_region: true)
   cuts = List.filled_by(40, x => cut(row * 40 + x, (row + 1) * 40 + x, time))
-  waves.run_with_cuts(uncut.tissue, uncut.stimuli, cuts, 3000)
+  waves.run_with_cuts(uncut.tissue, uncut.stimuli, cuts, until)
 }
 
 test "once the spiral has formed, a cut below row 22 stops it, and one below row 19 doesn't" {
@@ -53,6 +53,11 @@ test "once the spiral has formed, a cut below row 22 stops it, and one below row
 
   useless = cut_spiral(19, 1500)
   expect useless.firings.size == 13_551 and not useless.is_finished()
+}
+
+test "the cut that the README throws out does little good, however long the run" {
+  useless = cut_spiral(19, 1500, until: 20_000)
+  expect (useless.firings.last()?.time else 0) > 10_000
 }
 
 test "either cut keeps the spiral from forming if it's there from the start" {
