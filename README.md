@@ -38,8 +38,8 @@ demo/main.stet starts a spiral on a sheet, draws it, and finds the loop at its c
 ## A spiral from two stimuli at one edge
 Real spirals start where one patch recovers later than its neighbors, and last because pulses travel
 slowly through barely rested cells. `Tissue.varied` takes a slowing table and regions to say so.
-Here the second wave is blocked by the patch, goes around it, and is still turning at the end.
-Without the slowing, or without the region, it dies out.
+Here the second wave is blocked by the patch, goes around it, and is still turning at tick 3,000.
+Without the slowing, or without the region, it has died out by tick 690.
 
 ```stet
 import local/waves { Link, RecoveryTable, Region, Row, SlowingRow, SlowingTable, Stimulus, Tissue }
@@ -77,27 +77,43 @@ wave 1 first reenters at tick 684, in cell 852
 ```
 
 ## Trying a cut on that spiral
-To see whether a cut stops a spiral, let the spiral form first, and give `run_with_cuts` the same
-tissue and stimuli. Add `Cut` to the import above, and this to the end of `main`. It cuts each cell
-of one row from the cell below it.
+To try a cut, let the spiral form first, and give `run_with_cuts` the same tissue and stimuli. This
+spiral stops by itself at tick 17,831, so in a long enough run any cut would pass for a cure. Judge
+each by when activity ends, beside the uncut run. Add `Cut` to the import above, and this to the end
+of `main`. It cuts each cell of one row from the cell below it.
 
 ```stet
-  for (row, time) in [(22, 1500), (19, 1500), (19, 0)] {
+  var trials: List<(Text, List<Cut>)> = [("no cut", [])]
+  for (row, time) in [(22, 1500), (19, 1500), (38, 1500), (19, 0)] {
     cuts = List.filled_by(40, x => Cut { a: row * 40 + x, b: (row + 1) * 40 + x, time })
-    trial = waves.run_with_cuts(sheet, stimuli, cuts, until: 3000)
-    outcome = if trial.is_finished() { "it stops" } else { "it goes on" }
-    Console.print("below row {row} at tick {time}: {trial.firings.size} firings, and {outcome}")
+    trials.push(("below row {row} at tick {time}", cuts))
+  }
+
+  for (name, cuts) in trials {
+    trial = waves.run_with_cuts(sheet, stimuli, cuts, until: 20_000)
+    if trial.is_finished() and trial.firings.last() is some(last) {
+      Console.print("{name}: {trial.firings.size} firings, the last at tick {last.time}")
+    } else {
+      Console.print("{name}: too soon to say")
+    }
   }
 ```
 ```text
-below row 22 at tick 1500: 10820 firings, and it stops
-below row 19 at tick 1500: 13551 firings, and it goes on
-below row 19 at tick 0: 2640 firings, and it stops
+no cut: 109852 firings, the last at tick 17831
+below row 22 at tick 1500: 10820 firings, the last at tick 2340
+below row 19 at tick 1500: 14359 firings, the last at tick 3255
+below row 38 at tick 1500: 86371 firings, the last at tick 14364
+below row 19 at tick 0: 2640 firings, the last at tick 583
 ```
 
-Only the first is a cure. The last looks like one, but it just keeps the spiral from forming. Use
-`circuits()` on the uncut run to see where and when to cut, and `is_finished()` to judge the cut,
-since the circuits that turned before it are still reported.
+At tick 1,500, the cuts below rows 22 and 19 both work, and the one below row 38 does little good.
+The cut at tick 0 looks best of all, but it just keeps the spiral from forming.
+
+An unfinished run doesn't show that a cut has failed. At tick 3,000 the run that's cut below row 19
+at 1,500 is unfinished, though it has only 255 ticks to go. Nor does `circuits()` show it, since the
+circuits that turned before the cut are still reported.
+
+Use `circuits()` on the uncut run to see where and when to cut.
 
 ## What you supply
 - **Times** are whole ticks from 0 to 10^18, in any unit that you like. Cells are numbered from 0.
@@ -150,7 +166,7 @@ three times as long. Ten thousand cuts in a million cells add about a fifth to t
 | `deaths()` | The firings from which a wave got no further, because of a collision, a wake or a dead end. The wave may live on elsewhere |
 | `reentries()`, `loop_of(reentry)` | Each time that a chain of causes came back to a cell, with no smaller loop in between; and the firings around that loop |
 | `circuits()` | Those reentries, gathered by their loop of cells. One that keeps a spiral turning has many |
-| `is_finished()` | Whether every stimulus and pulse has arrived |
+| `is_finished()` | Whether every stimulus and pulse has arrived. If not, the waves may still die out soon after |
 
 Asking about a time, a cell, a link, a firing or a pulse that isn't in the run is a mistake, and
 panics. That includes a pulse that a cut kept from being sent.
@@ -230,6 +246,7 @@ or `is_finished`, or `fronts_at`, `recovering_from`, `rest_before`, `arrival_of`
 ## What's only tested
 - That a run fails at `max_firings` only if it needs more, and which problem a refusal names.
 - The order of one stimulus's blocks.
+- That the examples above print what they show, in test/readme.py.
 - That `longest_travel` is no longer than it has to be.
 - That large runs finish quickly, in test/large.stet. One has a million cells in a thousand regions,
   and one has ten thousand cuts.

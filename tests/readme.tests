@@ -46,18 +46,28 @@ fn cut_spiral(row: Int, time: Int, until: Int = 3000) -> History {
   waves.run_with_cuts(uncut.tissue, uncut.stimuli, cuts, until)
 }
 
-test "once the spiral has formed, a cut below row 22 stops it, and one below row 19 doesn't" {
-  cure = cut_spiral(22, 1500)
-  expect cure.firings.size == 10_820 and cure.firings.last()?.time == 2340 and cure.is_finished()
-  expect not cure.circuits().is_empty()
-
-  useless = cut_spiral(19, 1500)
-  expect useless.firings.size == 13_551 and not useless.is_finished()
+// Returns the number of firings and the tick of the last, or none if the run is unfinished.
+fn outcome(history: History) -> (Int, Int)? {
+  if not history.is_finished() { return none }
+  (history.firings.size, try history.firings.last()?.time)
 }
 
-test "the cut that the README throws out does little good, however long the run" {
-  useless = cut_spiral(19, 1500, until: 20_000)
-  expect (useless.firings.last()?.time else 0) > 10_000
+test "the spiral stops by itself" {
+  spiral = run_spiral(has_slowing: true, has_region: true)
+  expect outcome(waves.run(spiral.tissue, spiral.stimuli, 20_000)) == (109_852, 17_831)
+}
+
+test "once the spiral has formed, cuts below rows 22 and 19 end it far sooner than one below 38" {
+  (row, count, last) = each((22, 10_820, 2340), (19, 14_359, 3255), (38, 86_371, 14_364))
+  expect outcome(cut_spiral(row, 1500, until: 20_000)) == (count, last)
+}
+
+test "neither an unfinished run nor its circuits show that a cut has failed" {
+  cure = cut_spiral(22, 1500)
+  expect outcome(cure) == (10_820, 2340) and not cure.circuits().is_empty()
+
+  slower_cure = cut_spiral(19, 1500)
+  expect slower_cure.firings.size == 13_551 and not slower_cure.is_finished()
 }
 
 test "either cut keeps the spiral from forming if it's there from the start" {
