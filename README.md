@@ -176,6 +176,13 @@ longest that any link could take, at the largest percent in its sender's table. 
 link or very large percent makes each call slow, even if no pulse is slowed that much. If you then
 draw every tick, the time grows with the square of the run's length.
 
+`circuits` takes time about in step with the firings and with the cells that its answer lists, even
+if the wave keeps changing its path. On a closed strip where some cells skip turns, 8 million
+firings gave 3,748 circuits with 42 million cells in 3 seconds. There's one limit. A circuit's loop
+may be walked again for each different cell at which a wave first closes it. That matters if waves
+start at many places and each closes many long circuits. With 200 starting places and 200 circuits
+of 20,000 cells, 12 million firings took 8 seconds.
+
 ## What's proved
 The proofs assume that memory doesn't run out. Each report and `chain_to` is proved to come to an
 end. `run` isn't, so its rules are about the runs that return. What's said of `run` holds for
@@ -249,7 +256,7 @@ or `is_finished`, or `fronts_at`, `recovering_from`, `rest_before`, `arrival_of`
 - That the examples above print what they show, in test/readme.py.
 - That `longest_travel` is no longer than it has to be.
 - That large runs finish quickly, in test/large.stet. One has a million cells in a thousand regions,
-  and one has ten thousand cuts.
+  and one has ten thousand cuts. test/circuit_speed.stet times `circuits`.
 
 Small random runs, with and without regions, slowing and cuts, are also compared with slow models of
 the firings, rests, arrivals, cut times, fronts, blocks, deaths, reentries and circuits.

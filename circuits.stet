@@ -6,6 +6,10 @@ part of waves
 // the first. `reentries` are in time order.
 pub data Circuit { cells: List<Size>, reentries: List<Reentry> }
 
+// Naming a step costs as much as walking several. So loops are only named once walking them has
+// taken more steps than this for each firing so far.
+const max_steps_per_firing = 16
+
 // Returns the circuits in the order that they first closed. Every reentry is in exactly one.
 pub fn History.circuits(self) -> List<Circuit> {
   claim terminates
@@ -30,37 +34,62 @@ fn History.gather(self, reentries: [Reentry]) -> List<Circuit> {
 
   var circuits = List<Circuit>(), positions = Map<List<Size>, Size>()
 
-  // For each reentry's earlier and later firings, the position of its circuit.
-  var placed = Map<(FiringId?, FiringId?), Size>()
+  // For each reentry so far, the position of its circuit.
+  var placed = List<Size>()
+  var loop_names = LoopNames {}, is_naming = false, steps_walked = 0
   for at, reentry in reentries {
-    // The circuits are right for the reentries so far, and both maps agree with them.
+    // The circuits are right for the reentries so far, and all the indexes agree with them.
     invariant every circuit in circuits { is_circuit(@firings, circuit) }
     invariant are_apart_and_in_order(circuits) and are_gathered(reentries[..at], circuits)
-    invariant are_positions_of(positions, circuits) and are_placed_in(@firings, placed, circuits)
+    invariant are_positions_of(positions, circuits)
+    invariant are_placed_in(@firings, reentries[..at], placed, circuits)
+    invariant loop_names.is_right_for(@firings, reentries)
 
     spec before = circuits
     prove every circuit in circuits {
       every done in circuit.reentries { done.later < reentry.later }
     }
 
-    // If both ends have moved one step from another reentry's, this is the same circuit. So a wave
-    // that keeps to one loop needs that loop walked only once.
-    step_before = (@firings[reentry.earlier].sender(), @firings[reentry.later].sender())
-    proof step_keeps_circuit(@firings, reentry.earlier, reentry.later)
-    position = placed.get(step_before) else {
+    // A loop is only walked if it has no twin: an earlier reentry around the same cells.
+    var twin = @step_before(reentries, at)
+    if twin is none and is_naming { twin = loop_names.find_twin(@firings, reentries, at) }
+    position = twin.map(other => placed[other]) else {
       cells = @circuit_cells(reentry)
-      if not positions.has(cells) { circuits.push(Circuit { cells, reentries: [] }) }
-      positions.get_or_insert(cells, circuits.size - 1)
+      steps_walked += cells.size
+      if steps_walked > max_steps_per_firing * reentry.later { is_naming = true }
+      found = positions.get_or_insert(cells, circuits.size)
+      if found == circuits.size { circuits.push(Circuit { cells, reentries: [] }) }
+      found
     }
 
     prove position < circuits.size
       and goes_around(@firings, reentry.earlier, reentry.later, circuits[position].cells)
-    placed[(reentry.earlier, reentry.later)] = position
+    placed.push(position)
     circuits[position].reentries.push(reentry)
     proof adding_keeps_circuits(@firings, before, circuits, position, reentry)
   }
 
   circuits
+}
+
+// Finds the reentry whose ends are each one step before this one's. Every reentry but the first has
+// one while a wave keeps to the same loop.
+fn History.step_before(self, reentries: [Reentry], at: Size) -> Size? {
+  proved require at < reentries.size and reentries.strictly_sorted((a, b) => a.later < b.later)
+  proved require every reentry in reentries { is_reentry(@firings, reentry) }
+  claim if result is some(twin) {
+    twin < at and are_twins(@firings, reentries[twin], reentries[at])
+  }
+
+  reentry = reentries[at]
+  earlier = try @firings[reentry.earlier].sender()
+  later = try @firings[reentry.later].sender()
+
+  // A firing ends at most one reentry, so this one can't be any further back.
+  start = max(0, at - (reentry.later - later))
+  twin = start + reentries[start..at].partition_point(other => other.later < later)
+  proof step_keeps_circuit(@firings, reentry.earlier, reentry.later)
+  if reentries[twin].earlier == earlier and reentries[twin].later == later { twin } else { none }
 }
 
 fn History.circuit_cells(self, reentry: Reentry) -> List<Size> {

@@ -4,12 +4,15 @@
 pub module
 
 part rules, report_rules, engine, causes, pulses, fronts, blocks, deaths, reentry, circuits
+part loop_names
 part proofs/engine_state
 part proofs/block_search
 part proofs/cause_tree
 part proofs/gathering
+part proofs/naming
 part proofs/same_start
 
+import random
 import ./cuts {
   are_cut_times, can_be_made, cut_time_in, index_cuts, is_cut, is_cut_time, is_in_use,
 }

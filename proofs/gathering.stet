@@ -19,15 +19,22 @@ spec fn are_positions_of(positions: Map<List<Size>, Size>, circuits: [Circuit]) 
 
 spec fn are_placed_in(
   firings: [Firing],
-  placed: Map<(FiringId?, FiringId?), Size>,
+  reentries: [Reentry],
+  placed: [Size],
   circuits: [Circuit],
 ) -> Bool {
-  every ends, i in placed {
+  placed.size == reentries.size and every at, i in placed {
     i < circuits.size
-      and ends.0 is some(earlier)
-      and ends.1 is some(later)
-      and is_revisit(firings, earlier, later)
-      and goes_around(firings, earlier, later, circuits[i].cells)
+      and goes_around(firings, reentries[at].earlier, reentries[at].later, circuits[i].cells)
+  }
+}
+
+// Whether the second goes around any cells that the first does.
+spec fn are_twins(firings: [Firing], first: Reentry, second: Reentry) -> Bool {
+  every cells: List<Size> {
+    if goes_around(firings, first.earlier, first.later, cells) {
+      goes_around(firings, second.earlier, second.later, cells)
+    }
   }
 }
 

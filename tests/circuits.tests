@@ -1,5 +1,6 @@
-import waves { Circuit, History, Link, RecoveryTable, Row, Tissue }
-import ./helpers { Setup, one_way, one_way_loop, poke, random_runs, steady }
+import random
+import waves { Circuit, History, Link, RecoveryTable, Region, Row, Tissue }
+import ./helpers { Setup, one_way, one_way_loop, poke, random_runs, recovery_table, steady }
 
 fn circuit_cells(history: History) -> List<List<Size>> {
   history.circuits().map(circuit => circuit.cells)
@@ -65,18 +66,36 @@ test "each reentry is in one circuit, whose cells are those of its loop" (setup:
   }
 }
 
-test "circuits match a walk around every reentry's loop" (setup: Setup, seed: u64) {
-  for history in random_runs(setup, seed) {
-    var expected = List<Circuit>()
-    for reentry in history.reentries() {
-      var cells = history.cells_of(history.loop_of(reentry)[1..])
-      while cells.first() != cells.min() { cells = cells[1..] + cells[..1] }
-      match expected.find_where(circuit => circuit.cells == cells) {
-        some(at) => expected[at].reentries.push(reentry)
-        none => expected.push(Circuit { cells, reentries: [reentry] })
-      }
+// Gathers the reentries by walking around every one's loop.
+fn walk_circuits(history: History) -> List<Circuit> {
+  var circuits = List<Circuit>()
+  for reentry in history.reentries() {
+    walked = history.cells_of(history.loop_of(reentry)[1..])
+    lowest = walked.find_min_by(cell => cell) else panic("a loop has a cell")
+    cells = walked[lowest..] + walked[..lowest]
+    match circuits.find_where(circuit => circuit.cells == cells) {
+      some(at) => circuits[at].reentries.push(reentry)
+      none => circuits.push(Circuit { cells, reentries: [reentry] })
     }
-
-    expect history.circuits() == expected
   }
+
+  circuits
+}
+
+test "circuits match a walk around every reentry's loop" (setup: Setup, seed: u64) {
+  for history in random_runs(setup, seed) { expect history.circuits() == walk_circuits(history) }
+}
+
+test "circuits match that walk where a long loop keeps changing, so that loops are named" {
+  var rng = random.new(each(0..4))
+  slow = Region {
+    cells: List.filled_by(199, i => (i + 1) * 8 + rng.below(2)),
+    recovery: recovery_table([(0, 1400)]),
+  }
+
+  links = Link.sheet(2, 800, 1) + [one_way(1598, 0), one_way(1599, 1)]
+  strip = Tissue.varied(1600, links, recovery_table([(0, 400)]), regions: [slow])
+  history = waves.run(strip, [poke(0, 0)], 6000)
+  circuits = history.circuits()
+  expect circuits.size > 100 and circuits == walk_circuits(history)
 }
