@@ -1,5 +1,5 @@
-import waves { Death, Ending, History, Link, Stimulus }
-import ./helpers { Setup, one_way, poke, random_runs, steady }
+import waves { Death, Ending, History, Link, Stimulus, Tissue }
+import ./helpers { Setup, one_way, poke, random_runs, recovery_table, steady, timeline }
 import ./model { model_deaths }
 
 // Returns each death's cell and ending.
@@ -37,6 +37,50 @@ test "a wave that meets both a wake and a front dies of the wake" {
 test "a branch that its own wave overtakes hasn't died" {
   links = [one_way(0, 1), one_way(1, 2, 4), one_way(0, 2, 3)]
   expect deaths(waves.run(steady(3, links, 9), [poke(0, 0)], 99)) == [(2, :dead_end)]
+}
+
+test "with delays of 0, a wave hasn't died where its pulse arrives just as the next cell fires" {
+  links = [one_way(0, 1, 0), one_way(0, 2, 0), one_way(1, 3, 0), one_way(2, 3, 0), one_way(3, 4)]
+  history = waves.run(steady(5, links, 5), [poke(0, 0)], 200)
+  expect history.blocks().is_empty()
+  expect history.deaths() == [Death { firing: 4, cell: 4, time: 1, wave: 0, ending: :dead_end }]
+}
+
+test "with delays of 0, a wave from a sheet's corner dies only in the far corner" {
+  history = waves.run(steady(900, Link.sheet(30, 30, 0), 9), [poke(0, 0)], 200)
+  expect history.blocks().is_empty() and deaths(history) == [(899, :dead_end)]
+}
+
+test "a pulse doesn't go on by reaching an earlier firing, or one that a stimulus caused" {
+  pair = steady(2, Link.both_ways(0, 1, 0), 5)
+  expect deaths(waves.run(pair, [poke(0, 0)], 200)) == [(1, :dead_end)]
+  expect deaths(waves.run(pair, [Stimulus { time: 0, cells: [0, 1] }], 200))
+    == [(0, :dead_end), (1, :dead_end)]
+}
+
+test "a pulse that arrives just as another wave fires its cell dies of the collision" {
+  tissue = steady(3, [one_way(0, 2, 0), one_way(1, 2, 0)], 5)
+  history = waves.run(tissue, [poke(0, 0), poke(0, 1)], 200)
+  expect history.blocks().map(block => (block.wave, block.cell, block.obstacle))
+    == [(1, 2, :collision)]
+  expect deaths(history) == [(1, :blocked(:collision)), (2, :dead_end)]
+  expect history.deaths().map(death => death.wave) == [1, 0]
+}
+
+test "a pulse that arrives a tick after a firing at its sender's own tick hasn't gone on" {
+  links = [one_way(0, 1, 0), one_way(0, 2, 0), one_way(1, 2)]
+  history = waves.run(steady(3, links, 5), [poke(0, 0)], 200)
+  expect history.blocks().is_empty() and deaths(history) == [(1, :dead_end), (2, :dead_end)]
+}
+
+test "a pulse that arrives together with one that's ahead of it hasn't gone on" {
+  // Cell 1 fires at ticks 0 and 5. Its first pulse along the slow link fires cell 2 at tick 5, just
+  // as its second along the fast link gets there.
+  links = [one_way(0, 1, 0), one_way(0, 1, 5), one_way(1, 2, 5), one_way(1, 2, 0)]
+  recovery = recovery_table([(0, 9), (1, 5)])
+  history = waves.run(Tissue(3, links, recovery), [poke(0, 0)], 200)
+  expect timeline(history) == [(0, 0), (0, 1), (0, 2), (5, 1), (5, 2)]
+  expect history.deaths().map(death => death.firing) == [2, 3, 4]
 }
 
 test "a wave isn't dead while a pulse is on its way" {
