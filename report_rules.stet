@@ -206,13 +206,28 @@ spec fn History.comes_too_soon(self, pulse: Pulse) -> Bool {
     }
 }
 
+// Whether a pulse arrives at the very tick that another of its wave fires the cell, in a firing
+// that's listed after its sender. One that's ahead of it doesn't count.
+spec fn History.joins_its_wave(self, pulse: Pulse) -> Bool {
+  sender = @firings.get(pulse.sender) else return false
+  link = @tissue.links.get(pulse.link) else return false
+  any id, met in @firings {
+    id > pulse.sender
+      and met.cell == link.to
+      and met.time == arrival_time(@tissue, @firings, pulse.sender, link)
+      and met.wave == sender.wave
+      and met.cause is :pulse(_)
+      and not is_led_by(@firings, pulse, met)
+  }
+}
+
 // Whether this pulse was sent, and either went on or hasn't yet arrived.
 spec fn History.keeps_wave_alive(self, pulse: Pulse) -> Bool {
   sender = @firings.get(pulse.sender) else return false
   link = @tissue.links.get(pulse.link) else return false
   time = arrival_time(@tissue, @firings, pulse.sender, link)
   sends(@cuts, sender, link)
-    and (time > @until or any met in @firings {
+    and (time > @until or @joins_its_wave(pulse) or any met in @firings {
       occupies(met, link.to, time) and goes_on(@firings, pulse, met)
     })
 }

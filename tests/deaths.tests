@@ -1,3 +1,4 @@
+import random
 import waves { Death, Ending, History, Link, Stimulus, Tissue }
 import ./helpers { Setup, one_way, poke, random_runs, recovery_table, steady, timeline }
 import ./model { model_deaths }
@@ -128,4 +129,23 @@ test "a branch that was overtaken still dies if another wave has since fired the
 
 test "deaths and their endings match a model of the notes" (setup: Setup, seed: u64) {
   for history in random_runs(setup, seed) { expect history.deaths() == model_deaths(history) }
+}
+
+test "on a sheet with gaps, a wave dies at the same cells whether its delays are 0 or 1" (
+  seed: u64,
+) {
+  var rng = random.new(seed), links = List<Link>()
+  (width, height) = (rng.between(1, 8), rng.between(1, 8))
+  for link in Link.sheet(width, height, 1) {
+    if rng.chance(0.85) { links.push(link) }
+  }
+
+  stimuli = [poke(0, rng.below(width * height))]
+  slow = waves.run(steady(width * height, links, 99), stimuli, 200)
+  at_once = waves.run(
+    steady(width * height, links.map(link => Link { ..link, delay: 0 }), 99),
+    stimuli,
+    200,
+  )
+  expect at_once.deaths().map(death => death.cell) == slow.deaths().map(death => death.cell)
 }

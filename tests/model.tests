@@ -75,7 +75,9 @@ pub fn model_deaths(history: History) -> List<Death> {
     for position, link in history.tissue.links {
       if not model_sends(history.cuts, firing, link) { continue }
       pulse = Pulse { sender: id, link: position }
-      if arrival(history, id, link) > history.until or goes_on(history, pulse) {
+      if arrival(history, id, link) > history.until
+          or goes_on(history, pulse)
+          or ties(history, pulse) {
         is_alive = true
       } else if pulse_block(history, pulse) is some(block) {
         obstacles.push(block.obstacle)
@@ -129,6 +131,17 @@ fn goes_on(history: History, pulse: Pulse) -> Bool {
   link = history.tissue.links[pulse.link]
   met = history.firings[latest_firing(history, link.to, arrival(history, pulse.sender, link))]
   met.wave == sender.wave and met.time > sender.time and not follows(history, pulse, met)
+}
+
+// Whether a later firing of the pulse's own wave is caused by another that arrives just as it does.
+fn ties(history: History, pulse: Pulse) -> Bool {
+  link = history.tissue.links[pulse.link]
+  history.firings[pulse.sender + 1..].any(met => {
+    (met.cell, met.wave) == (link.to, history.firings[pulse.sender].wave)
+      and met.time == arrival(history, pulse.sender, link)
+      and met.cause is :pulse(_)
+      and not follows(history, pulse, met)
+  })
 }
 
 // Whether `met` came straight from the sender's cell, and left it first. One that came along the
