@@ -19,7 +19,8 @@
    fires it.
 5. A reentry is reported only when a chain of causes passes through the same cell twice, and the
    loop is given.
-6. A wave isn't reported dead at a place that it went on from, or might still go on from.
+6. A wave isn't reported dead at a place that it went on from, or might still go on from, even with
+   delays of 0.
 7. Every pulse takes exactly the time that its link and its sender's rest give, never less than the
    link's delay, and every report agrees on that time.
 8. A cell that fires at or after a link's cut sends no pulse along it.
@@ -68,6 +69,9 @@
   that's still recovering from a later firing of the same wave, which came by a faster path. A
   pulse that's ahead of it doesn't count as one. Such an overtaken branch dies only if another wave
   has fired the cell in between.
+- Nor has a wave died at a firing whose pulse reaches a cell at the very tick that another pulse of
+  the same wave fires it, if that firing is listed after the sender. Here too, a pulse that's ahead
+  of this one doesn't count.
 - A stimulus that fires no cell has blocks, but no death.
 - A firing that's stopped by both a wake and a collision dies of the wake.
 - A loop with a smaller loop inside it isn't a reentry. Only the smaller one is reported.

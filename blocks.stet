@@ -17,8 +17,8 @@ pub data Block {
   obstacle: Obstacle,
 }
 
-// A pulse went on if it fired its cell, or its wave fired that cell by a faster path after the
-// pulse had left. It's absorbed if it fell back or sideways onto its own wave's front.
+// A pulse went on if it fired its cell, or its wave fired that cell by a path at least as fast
+// after the pulse had left. It's absorbed if it fell back or sideways onto its own wave's front.
 type Fate = never_sent | on_its_way | went_on | absorbed | blocked(Block)
 
 // Returns the blocked stimuli and pulses, in time order. A pulse that only meets its own wave's
@@ -123,7 +123,10 @@ fn History.fate_of(self, pulse: Pulse, delays_back: [Int?]) -> Fate {
 
   // On a slow link, what's ahead of the pulse may reach the far cell after the pulse has set out.
   is_ahead = blocker == pulse.sender or (met.cause is :pulse(other) and @is_ahead_of(other, pulse))
-  if is_same_wave and met.time > sender.time and not is_ahead { return :went_on }
+
+  // With a delay of 0, only the order of the firings tells going forward from going back.
+  is_tie = met.time == time and blocker > pulse.sender and met.cause is :pulse(_)
+  if is_same_wave and (met.time > sender.time or is_tie) and not is_ahead { return :went_on }
 
   // The other firing is a front if it hadn't yet passed the sender's cell when the sender fired.
   // The links back are cut when this one is.

@@ -34,6 +34,12 @@ fn check_sheet(side: Size) {
   check("circuits", history.circuits().size, 0)
 }
 
+fn check_instant_sheet(side: Size) {
+  history = run_from_cell_0(side * side, Link.sheet(side, side, 0), recovery: 9, until: 0)
+  check("blocks", history.blocks().size, 0)
+  check("deaths", history.deaths().size, 1)
+}
+
 fn check_star(spokes: Size) {
   var links = List<Link>()
   for cell in 1..=spokes { links += Link.both_ways(0, cell, delay: 1) }
@@ -127,6 +133,7 @@ fn main() {
   check_loop(cell_count: 200_000, turns: 3)
   check_loop(cell_count: 3, turns: 200_000)
   check_sheet(side: 500)
+  check_instant_sheet(side: 1000)
   check_star(spokes: 200_000)
   check_crowd(cell_count: 200_000)
   check_regions(side: 1000)
