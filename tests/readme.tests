@@ -70,6 +70,12 @@ test "neither an unfinished run nor its circuits show that a cut has failed" {
   expect slower_cure.firings.size == 13_551 and not slower_cure.is_finished()
 }
 
+test "the spiral's circuit with the most reentries is the one that keeps it turning" {
+  circuits = run_spiral(has_slowing: true, has_region: true).circuits()
+  busiest = circuits.max_by(circuit => circuit.reentries.size) else panic("there's a spiral")
+  expect (busiest.reentries.last()?.time else 0) >= 1500
+}
+
 test "either cut keeps the spiral from forming if it's there from the start" {
   (row, count, last) = each((22, 2556, 568), (19, 2640, 583))
   history = cut_spiral(row, 0)
