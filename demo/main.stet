@@ -1,5 +1,5 @@
 // Starts a spiral on a sheet of cells, draws it, and finds the loop that keeps it turning.
-import waves { History, Link, RecoveryTable, Row, Stimulus, Tissue }
+import waves { Circuit, History, Link, RecoveryTable, Row, Stimulus, Tissue }
 
 const width = 36
 const height = 18
@@ -44,12 +44,22 @@ fn draw(history: History, time: Int, marked: [Size]) {
 
 fn place(cell: Size) -> Text { "({cell % width}, {cell / width})" }
 
+// Returns the tick of a circuit's latest reentry, or -1 if it has none.
+fn last_turn(circuit: Circuit) -> Int { circuit.reentries.last()?.time else -1 }
+
+// Other loops close as a spiral forms or wanders. Its core is the one that's still turning.
+fn find_core(circuits: [Circuit]) -> Circuit? {
+  claim (result is none) == circuits.is_empty()
+  claim if result is some(core) {
+    circuits.has(core) and every other in circuits { last_turn(other) <= last_turn(core) }
+  }
+
+  circuits.max_by(circuit => circuit.reentries.size)
+}
+
 fn main() {
   history = make_spiral()
-  circuits = history.circuits()
-
-  // Other loops close once as the spiral forms, but only one keeps on turning.
-  core = circuits.max_by(circuit => circuit.reentries.size) else panic("the stimuli start a spiral")
+  core = find_core(history.circuits()) else panic("the stimuli start a spiral")
   Console.print("# is a front, + has just fired, . is still recovering, and O is the circuit.")
   for time in [90, 100] { draw(history, time, marked: []) }
   draw(history, 200, marked: core.cells)
