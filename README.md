@@ -113,7 +113,12 @@ An unfinished run doesn't show that a cut has failed. At tick 3,000 the run that
 at 1,500 is unfinished, though it has only 255 ticks to go. Nor does `circuits()` show it, since the
 circuits that turned before the cut are still reported.
 
-Use `circuits()` on the uncut run to see where and when to cut.
+`circuits()` on the uncut run suggests cuts to try, but the number of a circuit's reentries can't
+settle where to cut. Look at when they happen, which is the `time` of each of its `reentries`. This
+spiral wanders, so until tick 3,000 it has 139 circuits, 89 of them with one reentry. The one with
+the most has all 18 from tick 753 to 895. If all 46 of its steps are cut at 1,500, activity lasts
+until 7,824. Start from the circuits that have reentries near the tick of your cut, and then try
+each cut as above.
 
 ## What you supply
 - **Times** are whole ticks from 0 to 10^18, in any unit that you like. Cells are numbered from 0.
@@ -165,7 +170,7 @@ three times as long. Ten thousand cuts in a million cells add about a fifth to t
 | `blocks()` | The pulses and stimuli that were stopped by another wave's front (a collision), or by the recovering cells behind any front (a wake) |
 | `deaths()` | The firings from which a wave got no further, because of a collision, a wake or a dead end. The wave may live on elsewhere |
 | `reentries()`, `loop_of(reentry)` | Each time that a chain of causes came back to a cell, with no smaller loop in between; and the firings around that loop |
-| `circuits()` | Those reentries, gathered by their loop of cells. One that keeps a spiral turning has many |
+| `circuits()` | Those reentries, gathered by their loop of cells. Their times say when the wave was on that loop, and a spiral that wanders has many circuits |
 | `is_finished()` | Whether every stimulus and pulse has arrived. If not, the waves may still die out soon after |
 
 Asking about a time, a cell, a link, a firing or a pulse that isn't in the run is a mistake, and

@@ -47,14 +47,15 @@ fn place(cell: Size) -> Text { "({cell % width}, {cell / width})" }
 // Returns the tick of a circuit's latest reentry, or -1 if it has none.
 fn last_turn(circuit: Circuit) -> Int { circuit.reentries.last()?.time else -1 }
 
-// Other loops close as a spiral forms or wanders. Its core is the one that's still turning.
+// Other loops close as a spiral forms or wanders. Its core is the one that's still turning,
+// which may not be the one that has turned most.
 fn find_core(circuits: [Circuit]) -> Circuit? {
   claim (result is none) == circuits.is_empty()
   claim if result is some(core) {
     circuits.has(core) and every other in circuits { last_turn(other) <= last_turn(core) }
   }
 
-  circuits.max_by(circuit => circuit.reentries.size)
+  circuits.max_by(circuit => last_turn(circuit))
 }
 
 fn main() {

@@ -70,10 +70,19 @@ test "neither an unfinished run nor its circuits show that a cut has failed" {
   expect slower_cure.firings.size == 13_551 and not slower_cure.is_finished()
 }
 
-test "the spiral's circuit with the most reentries is the one that keeps it turning" {
-  circuits = run_spiral(has_slowing: true, has_region: true).circuits()
+test "the spiral wanders, so cutting its circuit with the most reentries doesn't stop it soon" {
+  spiral = run_spiral(has_slowing: true, has_region: true)
+  circuits = spiral.circuits()
+  expect circuits.size == 139 and circuits.count(circuit => circuit.reentries.size == 1) == 89
+
   busiest = circuits.max_by(circuit => circuit.reentries.size) else panic("there's a spiral")
-  expect (busiest.reentries.last()?.time else 0) >= 1500
+  times = busiest.reentries.map(reentry => reentry.time)
+  expect times.size == 18 and times.first() == 753 and times.last() == 895
+
+  cells = busiest.cells
+  cuts = List.filled_by(cells.size, i => cut(cells[i], cells[(i + 1) % cells.size], 1500))
+  trial = waves.run_with_cuts(spiral.tissue, spiral.stimuli, cuts, 20_000)
+  expect cuts.size == 46 and outcome(trial)?.1 == 7824
 }
 
 test "either cut keeps the spiral from forming if it's there from the start" {
