@@ -25,6 +25,16 @@ fn check_loop(cell_count: Size, turns: Int) {
   check("links in the chain", history.chain_to(history.firings.size - 1).size, cell_count * turns)
 }
 
+// A wave goes around a closed strip that's two cells wide.
+fn check_strip(rows: Size, turns: Int) {
+  ends = List.filled_by(2, x => Link { from: (rows - 1) * 2 + x, to: x, delay: 1 })
+  links = Link.sheet(2, rows, 1) + ends
+  history = run_from_cell_0(2 * rows, links, recovery: rows / 2, until: rows * turns)
+  check("firings", history.firings.size, 2 * rows * turns + 1)
+  check("circuits", history.circuits().size, 2)
+  check("blocks", history.blocks().size, 0)
+}
+
 fn check_sheet(side: Size) {
   history = run_from_cell_0(side * side, Link.sheet(side, side, 1), recovery: 9, until: 2 * side)
   check("firings", history.firings.size, side * side)
@@ -132,6 +142,7 @@ fn check_cut_star(spokes: Size) {
 fn main() {
   check_loop(cell_count: 200_000, turns: 3)
   check_loop(cell_count: 3, turns: 200_000)
+  check_strip(rows: 10_000, turns: 500)
   check_sheet(side: 500)
   check_instant_sheet(side: 1000)
   check_star(spokes: 200_000)

@@ -1,0 +1,30 @@
+// Measures what README.md says of the time that `blocks()` takes. It needs a quiet machine:
+//   stet build slow/blocks_speed.stet -o tmp/blocks_speed && tmp/blocks_speed
+import waves { Link, RecoveryTable, Row, Stimulus, Tissue }
+
+fn steady(recovery: Int) -> RecoveryTable { RecoveryTable([Row { rest: 0, recovery }]) }
+
+// Prints the times for waves that start at cell 0, one every 20 ticks, and returns whether they're
+// within the README's figure.
+fn measure(what: Str, take tissue: Tissue, wave_count: Size, until: Int) -> Bool {
+  stimuli = List.filled_by(wave_count, wave => Stimulus { time: 20 * wave, cells: [0] })
+  start = Clock.monotonic()
+  history = waves.run(tissue, stimuli, until)
+  middle = Clock.monotonic()
+  block_count = history.blocks().size
+  (run_time, blocks_time) = (middle - start, Clock.monotonic() - middle)
+  pulses = history.firings.sum(firing => history.tissue.links_from[firing.cell].size)
+  Console.print("{what}: {pulses} pulses in {run_time}, and {block_count} blocks in {blocks_time}")
+  blocks_time <= run_time * 5
+}
+
+fn closed_strip(rows: Size) -> Tissue {
+  ends = List.filled_by(2, x => Link { from: (rows - 1) * 2 + x, to: x, delay: 1 })
+  Tissue(2 * rows, Link.sheet(2, rows, 1) + ends, steady(rows / 2))
+}
+
+fn main() -> u8 {
+  are_in_time = [measure("strip", closed_strip(10_000), 1, until: 5_000_000)]
+
+  if are_in_time.has(false) { 1 } else { 0 }
+}
