@@ -1,6 +1,6 @@
 // Measures what README.md says of the time that `blocks()` takes. It needs a quiet machine:
 //   stet build slow/blocks_speed.stet -o tmp/blocks_speed && tmp/blocks_speed
-import waves { Link, RecoveryTable, Row, Stimulus, Tissue }
+import waves { Link, RecoveryTable, Row, SlowingRow, SlowingTable, Stimulus, Tissue }
 
 fn steady(recovery: Int) -> RecoveryTable { RecoveryTable([Row { rest: 0, recovery }]) }
 
@@ -23,8 +23,26 @@ fn closed_strip(rows: Size) -> Tissue {
   Tissue(2 * rows, Link.sheet(2, rows, 1) + ends, steady(rows / 2))
 }
 
+fn sheet(side: Size, take slowing: SlowingTable? = none) -> Tissue {
+  Tissue.varied(side * side, Link.sheet(side, side, 1), steady(9), slowing)
+}
+
+// Every cell is linked to every cell, so the waves never stop.
+fn tangle(size: Size) -> Tissue {
+  links = List.filled_by(size * size, i => Link { from: i / size, to: i % size, delay: 1 + i % 7 })
+  Tissue(size, links, steady(5))
+}
+
 fn main() -> u8 {
-  are_in_time = [measure("strip", closed_strip(10_000), 1, until: 5_000_000)]
+  slowing =
+    SlowingTable([SlowingRow { rest: 0, percent: 200 }, SlowingRow { rest: 9, percent: 100 }])
+  are_in_time = [
+    measure("large sheet", sheet(1000), 5, until: 3000),
+    measure("small sheet", sheet(100), 1000, until: 30_000),
+    measure("slowed sheet", sheet(100, slowing), 1000, until: 30_000),
+    measure("tangle", tangle(100), 1, until: 5000),
+    measure("strip", closed_strip(10_000), 1, until: 5_000_000),
+  ]
 
   if are_in_time.has(false) { 1 } else { 0 }
 }
