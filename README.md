@@ -148,11 +148,8 @@ range, or whose cells aren't there or have no link between them.
 
 A wave that reenters may never stop, and every firing is kept, so you can pass `max_firings` to make
 a run fail before it fills the memory. A spiral on a million cells took 7 seconds and 1.3 GB for 12
-million firings, and finding its blocks took about as long again. That can take five times as long
-as the run if each cell fires hundreds of times, and there may be a block for every pulse.
-Regions and slowing add little to a run's time or memory, but slowing makes `blocks` take two or
-three times as long. Ten thousand cuts in a million cells add about a fifth to the time of a run of
-6 million firings, and 36 MB.
+million firings. Regions and slowing add little to a run's time or memory. Ten thousand cuts in a
+million cells add about a fifth to the time of a run of 6 million firings, and 36 MB.
 
 ## What you get
 `waves.run` and `waves.run_with_cuts` return a `History`. A firing's id is its position in
@@ -180,6 +177,22 @@ panics. That includes a pulse that a cut kept from being sent.
 longest that any link could take, at the largest percent in its sender's table. So one very slow
 link or very large percent makes each call slow, even if no pulse is slowed that much. If you then
 draw every tick, the time grows with the square of the run's length.
+
+`blocks` has taken from about as long as the run to 25 times as long, so plan by the number of
+pulses instead, which is one for each link of each firing. It searches a cell's firings for every
+pulse, even if none is blocked, and that's slowest where many cells each fire hundreds of times.
+There may also be a block to store for every pulse. slow/blocks_speed.stet measured these:
+
+| Tissue | Firings of each cell | Pulses | Run | `blocks` |
+|-|-:|-:|-:|-:|
+| A sheet of 1,000 by 1,000 | 5 | 20 million | 2 s | 2 s |
+| A sheet of 100 by 100 | 1,000 | 40 million | 2 s | 9 s |
+| The same, with slowing | 1,000 | 40 million | 2 s | 11 s |
+| 100 cells that are all linked | 1,000 | 10 million | 0.05 s | 0.5 s |
+| A closed strip of 2 by 10,000 | 500 | 30 million | 0.5 s | 9 s |
+
+The slowest rate seen was on a spiral of 90,000 cells with slowing, whose 30 million pulses took
+37 seconds. So on a machine like that one, allow 2 seconds for each million pulses.
 
 `circuits` takes time about in step with the firings and with the cells that its answer lists, even
 if the wave keeps changing its path. On a closed strip where some cells skip turns, 8 million

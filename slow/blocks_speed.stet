@@ -15,7 +15,7 @@ fn measure(what: Str, take tissue: Tissue, wave_count: Size, until: Int) -> Bool
   (run_time, blocks_time) = (middle - start, Clock.monotonic() - middle)
   pulses = history.firings.sum(firing => history.tissue.links_from[firing.cell].size)
   Console.print("{what}: {pulses} pulses in {run_time}, and {block_count} blocks in {blocks_time}")
-  blocks_time <= run_time * 5
+  blocks_time <= 2us * pulses
 }
 
 fn closed_strip(rows: Size) -> Tissue {
