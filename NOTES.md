@@ -1,14 +1,7 @@
 # Notes
 
 ## Open questions about the spec
-- **Does a cut stop a pulse that's already on its way?** The ticket puts the link "out of use", but
-  speaks only of pulses that are never sent. Rules 4 and 7 say that no pulse is lost, so one that
-  set out before the cut still arrives, and is judged like any other. The ticket's cases give
-  the same answers either way.
-- **May a `History` gain fields?** Programs that make no cuts have to still build, but a run has to
-  keep its cuts somewhere, so it has `cuts` and `cut_times`. A program that takes a History apart by
-  naming every field, with no `..`, has to add that. A second type of history would avoid it, but
-  users' own functions couldn't then take both.
+None.
 
 ## Rules that must always hold
 1. A cell never fires while it's recovering.
@@ -77,3 +70,4 @@
 - A loop with a smaller loop inside it isn't a reentry. Only the smaller one is reported.
 - Circuits are told apart by their cells and direction, and not by which of two parallel links
   they use.
+- A `History` may gain fields, so a program that takes one apart should end its pattern with `..`.
