@@ -41,6 +41,11 @@ pub fn History.deaths(self) -> List<Death> {
   for id, firing in @firings {
     invariant deaths.strictly_sorted((a, b) => a.firing < b.firing)
       and every death in deaths { death.firing < id }
+    invariant every done in 0..id {
+      if @has_died_at(done) {
+        any death in deaths { death.firing == done }
+      }
+    }
 
     if is_sender[id] or @has_pulse_after(id, @until) { continue }
     ending = @ending_of(id, delays_back) else continue
