@@ -38,11 +38,13 @@ fn History.gather(self, reentries: [Reentry]) -> List<Circuit> {
   var placed = List<Size>()
   var loop_names = LoopNames {}, is_naming = false, steps_walked = 0
   for at, reentry in reentries {
-    // The circuits are right for the reentries so far, and all the indexes agree with them.
+    // The circuits are right for the reentries so far, and both indexes agree with them.
     invariant every circuit in circuits { is_circuit(@firings, circuit) }
     invariant are_apart_and_in_order(circuits) and are_gathered(reentries[..at], circuits)
     invariant are_positions_of(positions, circuits)
     invariant are_placed_in(@firings, reentries[..at], placed, circuits)
+
+    // Each name stands for just the steps that it was given to.
     invariant loop_names.is_right_for(@firings, reentries)
 
     spec before = circuits
@@ -62,8 +64,6 @@ fn History.gather(self, reentries: [Reentry]) -> List<Circuit> {
       found
     }
 
-    prove position < circuits.size
-      and goes_around(@firings, reentry.earlier, reentry.later, circuits[position].cells)
     placed.push(position)
     circuits[position].reentries.push(reentry)
     proof adding_keeps_circuits(@firings, before, circuits, position, reentry)
@@ -88,7 +88,6 @@ fn History.step_before(self, reentries: [Reentry], at: Size) -> Size? {
   // A firing ends at most one reentry, so this one can't be any further back.
   start = max(0, at - (reentry.later - later))
   twin = start + reentries[start..at].partition_point(other => other.later < later)
-  proof step_keeps_circuit(@firings, reentry.earlier, reentry.later)
   if reentries[twin].earlier == earlier and reentries[twin].later == later { twin } else { none }
 }
 

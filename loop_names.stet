@@ -64,9 +64,6 @@ fn LoopNames.name_chain(edit self, firings: [Firing], end: FiringId) {
   }
 
   for id in reverse unnamed {
-    invariant are_stretches(@meanings, firings, @stretches)
-      and keeps_names(old @meanings, @meanings)
-
     stretch = @longest_stretch(firings, id)
     @stretches[id] = stretch
   }

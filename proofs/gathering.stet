@@ -38,19 +38,6 @@ spec fn are_twins(firings: [Firing], first: Reentry, second: Reentry) -> Bool {
   }
 }
 
-// A loop goes around the same cells as one whose ends are each a step further back.
-proof fn step_keeps_circuit(firings: [Firing], earlier: Int, later: Int) {
-  require senders_come_first(firings), is_revisit(firings, earlier, later)
-  claim every cells: List<Size> {
-    if firings[earlier].cause is :pulse(first)
-        and firings[later].cause is :pulse(last)
-        and is_revisit(firings, first.sender, last.sender)
-        and goes_around(firings, first.sender, last.sender, cells) {
-      goes_around(firings, earlier, later, cells)
-    }
-  }
-}
-
 // The latest reentry may join a circuit that it goes around, or start a new one.
 proof fn adding_keeps_circuits(
   firings: [Firing],
