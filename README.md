@@ -110,8 +110,8 @@ At tick 1,500, the cuts below rows 22 and 19 both work, and the one below row 38
 The cut at tick 0 looks best of all, but it just keeps the spiral from forming.
 
 An unfinished run doesn't show that a cut has failed. At tick 3,000 the run that's cut below row 19
-at 1,500 is unfinished, though it has only 255 ticks to go. Nor does having circuits show that it has
-failed, since those that turned before the cut are still reported.
+at 1,500 is unfinished, though it has only 255 ticks to go. Nor does having circuits show that it
+has failed, since those that turned before the cut are still reported.
 
 `circuits()` on the uncut run suggests cuts to try, but the number of a circuit's reentries can't
 settle where to cut. Look at when they happen, which is the `time` of each of its `reentries`. This
@@ -191,8 +191,8 @@ There may also be a block to store for every pulse. slow/blocks_speed.stet measu
 | 100 cells that are all linked | 1,000 | 10 million | 0.05 s | 0.5 s |
 | A closed strip of 2 by 10,000 | 500 | 30 million | 0.5 s | 9 s |
 
-The slowest rate seen was on a spiral of 90,000 cells with slowing, whose 30 million pulses took
-37 seconds. So on a machine like that one, allow 2 seconds for each million pulses. However short the
+The slowest rate seen was on a spiral of 90,000 cells with slowing, whose 30 million pulses took 37
+seconds. So on a machine like that one, allow 2 seconds for each million pulses. However short the
 run, `blocks` also goes through all the tissue's links, in about a second for every 4 million.
 
 `circuits` takes time about in step with the firings and with the cells that its answer lists, even
