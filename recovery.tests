@@ -54,3 +54,9 @@ test "a refusal says which row was wrong" {
   expect refusal([(1, 2), (3, 0)]) == "a recovery of 0 isn't from 1 to {max_ticks}"
   expect refusal([(1, 2), (1, 4)]) == "a rest of 1 has two recoveries, 2 and 4"
 }
+
+test "of several bad rows, the refusal is for the one with the shortest rest" {
+  expect refusal([(9, 0), (4, 7), (4, 8)]) == "a rest of 4 has two recoveries, 7 and 8"
+  expect table_of([(4, 7), (4, 0)]) fails :bad_recovery(Row { rest: 4, recovery: 0 })
+  expect table_of([(9, 0), (-1, 0)]) fails :bad_rest(Row { rest: -1, recovery: 0 })
+}

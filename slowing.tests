@@ -39,3 +39,10 @@ test "a repeated row of a slowing table is accepted, unless the two disagree" {
   expect refusal([(3, 100), (3, 100)]) == "accepted"
   expect refusal([(3, 100), (3, 120)]) == "a rest of 3 has two slowings, 100 and 120 percent"
 }
+
+test "of several bad slowing rows, the refusal is for the one with the shortest rest" {
+  expect refusal([(9, 50), (4, 170), (4, 180)])
+    == "a rest of 4 has two slowings, 170 and 180 percent"
+  expect table_of([(4, 170), (4, 50)]) fails :bad_percent(SlowingRow { rest: 4, percent: 50 })
+  expect table_of([(9, 50), (-1, 50)]) fails :bad_rest(SlowingRow { rest: -1, percent: 50 })
+}

@@ -49,6 +49,24 @@ test "a stimulus that's blocked on one side starts a wave around a ring" {
   expect waves.run(ring, stimuli[..2], 200).circuits().is_empty()
 }
 
+test "a loop that keeps turning has just one reentry if smaller loops then turn inside it" {
+  links = List.filled_by(4, cell => one_way(cell, (cell + 1) % 4, 10))
+    + [one_way(0, 0, 5), one_way(2, 2, 5)]
+  regions = [
+    Region { cells: [1], recovery: recovery_table([(0, 50), (100, 45)]) },
+    Region { cells: [3], recovery: recovery_table([(0, 50)]) },
+  ]
+
+  tissue = Tissue.varied(4, links, recovery_table([(0, 20), (1, 5)]), regions: regions)
+  history = waves.run(tissue, [poke(0, 0)], 5000)
+  expect history.firings.size == 602 and history.firings_by_cell[3].size == 100
+  expect circuit_cells(history) == [[0], [2], [0, 1, 2, 3]]
+
+  circuits = history.circuits()
+  expect circuits.map(circuit => circuit.reentries.size) == [101, 100, 1]
+  expect circuits[2].reentries[0].time == 40
+}
+
 test "each reentry is in one circuit, whose cells are those of its loop" (setup: Setup) {
   history = setup.run()
   circuits = history.circuits()

@@ -3,7 +3,9 @@
 import waves {
   Cut, CutProblem, Ending, History, Link, Obstacle, Pulse, Region, RunProblem, Tissue, max_ticks,
 }
-import ./helpers { Setup, cut, one_way, poke, random_runs, recovery_table, steady, timeline }
+import ./helpers {
+  Setup, cut, one_way, poke, random_runs, recovery_table, steady, timeline, tiring,
+}
 import ./model { arrival, model_cut_time, model_sends }
 
 // Returns each death's wave, time, cell and ending.
@@ -113,6 +115,50 @@ test "a pulse can't cross one that a cut kept from being sent" {
   expect blocks(waves.run_with_cuts(tissue, stimuli, [cut(0, 1, 21)], 25))
     == [(1, 25, 1, :collision)]
   expect blocks(waves.run_with_cuts(tissue, stimuli, [cut(0, 1, 20)], 25)) == [(1, 25, 1, :wake)]
+}
+
+// Cell 0 fires at ticks 0 and 5. Its first pulse to cell 1 fires it, and its second comes too soon.
+fn run_double_beat(links_back: [Link]) -> History {
+  links = [one_way(0, 1, 20), one_way(0, 0, 5)] + links_back
+  regions = [Region { cells: [1], recovery: recovery_table([(0, 9)]) }]
+  tissue = Tissue.varied(2, links, recovery_table([(0, 5)]), regions: regions)
+  waves.run_with_cuts(tissue, [poke(0, 0)], [cut(0, 0, 5)], 25)
+}
+
+test "with no link back, a pulse dies in the wake of the one ahead of it" {
+  history = run_double_beat(links_back: [])
+  expect timeline(history) == [(0, 0), (5, 0), (20, 1)]
+  expect blocks(history) == [(0, 25, 1, :wake)]
+  expect deaths(history) == [(0, 5, 0, :blocked(:wake)), (0, 20, 1, :dead_end)]
+  expect history.is_finished()
+}
+
+test "with a link back, that pulse crosses one of its own wave, and isn't blocked" {
+  history = run_double_beat(links_back: [one_way(1, 0, 20)])
+  expect timeline(history) == [(0, 0), (5, 0), (20, 1)]
+  expect history.blocks().is_empty() and deaths(history) == [(0, 5, 0, :dead_end)]
+  expect not history.is_finished()
+}
+
+test "with delays of 0, a cut leaves a dead end where a pulse had gone on in a tie" {
+  links = [one_way(0, 1, 0), one_way(0, 2, 0), one_way(1, 3, 0), one_way(2, 3, 0), one_way(3, 4)]
+  tissue = tiring(5, links, 5, [(0, 300), (9, 100)])
+  history = waves.run_with_cuts(tissue, [poke(0, 0), poke(10, 0)], [cut(3, 2, 10)], 200)
+  expect history.firings.size == 10 and history.blocks().is_empty()
+  expect deaths(history) == [(0, 1, 4, :dead_end), (1, 10, 2, :dead_end), (1, 12, 4, :dead_end)]
+}
+
+test "a run is refused for a cut's time, then a cut's link, then its end, and then a stimulus" {
+  (tissue, stimuli) = (steady(2, [one_way(0, 1)], 5), [poke(0, 7)])
+  (unlinked, early) = (cut(0, 0, 5), cut(0, 1, -2))
+  expect waves.run_with_cuts(tissue, stimuli, [unlinked, early], -1) fails CutProblem.bad_time(
+    early
+  )
+  expect waves.run_with_cuts(tissue, stimuli, [unlinked], -1) fails CutProblem.no_link(unlinked)
+  expect waves.run_with_cuts(tissue, stimuli, [], -1) fails RunProblem.bad_time(-1)
+  expect waves.run_with_cuts(tissue, stimuli, [], 9) fails RunProblem.unknown_cell(
+    waves.UnknownCell { wave: 0, cell: 7 }
+  )
 }
 
 test "cut times, and whether a run is finished, match a search" (setup: Setup, seed: u64) {

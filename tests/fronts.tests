@@ -1,4 +1,4 @@
-import waves { History, Link }
+import waves { History, Link, Stimulus }
 import ./helpers { Setup, one_way, poke, random_runs, steady }
 import ./model { arrival, model_sends }
 
@@ -27,6 +27,12 @@ test "a run is finished once the last stimulus and pulse have arrived" {
   tissue = steady(2, [one_way(0, 1, 3)], 1)
   expect not waves.run(tissue, [poke(5, 0)], each(4, 5, 7)).is_finished()
   expect waves.run(tissue, [poke(5, 0)], 8).is_finished()
+}
+
+test "a run waits even for a stimulus that names no cells" {
+  until = each(0, 8, 9)
+  history = waves.run(steady(1, [], 5), [Stimulus { time: 9, cells: [] }], until)
+  expect history.firings.is_empty() and history.is_finished() == (until == 9)
 }
 
 test "a finished run would gain nothing from more time" (setup: Setup) {
