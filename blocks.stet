@@ -17,10 +17,6 @@ pub data Block {
   obstacle: Obstacle,
 }
 
-// A pulse went on if it fired its cell, or its wave fired that cell by a path at least as fast
-// after the pulse had left. It's absorbed if it fell back or sideways onto its own wave's front.
-type Fate = never_sent | on_its_way | went_on | absorbed | blocked(Block)
-
 // Returns the blocked stimuli and pulses, in time order. A pulse that only meets its own wave's
 // front, as those that go backward do, isn't blocked.
 pub fn History.blocks(self) -> List<Block> {
@@ -100,87 +96,4 @@ fn History.blocked_stimuli(self) -> List<Block> {
   }
 
   blocks
-}
-
-fn History.fate_of(self, pulse: Pulse, delays_back: [Int?]) -> Fate {
-  proved require are_return_delays(@tissue.links, delays_back) and @is_from_its_sender(pulse)
-  claim (result is :on_its_way | :went_on) == @keeps_wave_alive(pulse)
-  claim if result is :blocked(block) { @is_block(block) and block.cause == :pulse(pulse) }
-  claim every block: Block {
-    if @is_block(block) and block.cause == :pulse(pulse) { result == :blocked(block) }
-  }
-
-  sender = @firings[pulse.sender]
-  link = @tissue.links[pulse.link]
-  if not is_in_use(@cut_times, pulse.link, sender.time) { return :never_sent }
-  time = @arrival_of(pulse)
-  if time > @until { return :on_its_way }
-
-  blocker = @firing_met(link.to, time)
-  met = @firings[blocker]
-  is_same_wave = met.wave == sender.wave
-  if met.cause == :pulse(pulse) { return :went_on }
-
-  // On a slow link, what's ahead of the pulse may reach the far cell after the pulse has set out.
-  is_ahead = blocker == pulse.sender or (met.cause is :pulse(other) and @is_ahead_of(other, pulse))
-
-  // With a delay of 0, only the order of the firings tells going forward from going back.
-  is_tie = met.time == time and blocker > pulse.sender and met.cause is :pulse(_)
-  if is_same_wave and (met.time > sender.time or is_tie) and not is_ahead { return :went_on }
-
-  // The other firing is a front if it hadn't yet passed the sender's cell when the sender fired.
-  // The links back are cut when this one is.
-  proof longer_links_take_longer(percent_for(@tissue, @firings, blocker))
-  is_crossing = link.from != link.to
-    and delays_back[pulse.link] is some(delay)
-    and is_in_use(@cut_times, pulse.link, met.time)
-    and met.time + travel_time(delay, @percent_of(blocker)) >= sender.time
-  prove is_crossing == @is_oncoming(sender, blocker)
-  is_front = is_crossing or (met.time >= sender.time and not is_ahead)
-  if is_front and is_same_wave { return :absorbed }
-  obstacle: Obstacle = if is_front { :collision } else { :wake }
-  :blocked(Block {
-    cell: link.to,
-    time,
-    cause: :pulse(pulse),
-    wave: sender.wave,
-    blocker,
-    obstacle,
-  })
-}
-
-// Of two pulses that reach one cell, says whether the first to arrive is ahead of the other: it
-// left the same cell earlier, or else overtook it on the same link.
-fn History.is_ahead_of(self, first: Pulse, other: Pulse) -> Bool {
-  first.link == other.link
-    or (first.sender < other.sender and @firings[first.sender].cell == @firings[other.sender].cell)
-}
-
-// Returns the firing that an arrival caused, or else the one that stopped it.
-fn History.firing_met(self, cell: Int, time: Int) -> FiringId {
-  claim result < @firings.size
-  claim every id, firing in @firings { (result == id) == occupies(firing, cell, time) }
-
-  @recovering_from(cell, time) else panic("whatever reaches a rested cell fires it")
-}
-
-// Returns, for each link, the longest delay of any link that goes the opposite way.
-fn return_delays(links: [Link]) -> List<Int?> {
-  claim are_return_delays(links, result)
-
-  var longest = Map<(Int, Int), Int>()
-  for at, link in links {
-    invariant every done in links[..at] {
-      longest.get((done.from, done.to)) is some(delay) and done.delay <= delay
-    }
-
-    invariant every (from, to), delay in longest {
-      any done in links[..at] { done.from == from and done.to == to and done.delay == delay }
-    }
-
-    edit delay = longest.get_or_insert((link.from, link.to), link.delay)
-    delay = max(delay, link.delay)
-  }
-
-  links.map(link => longest.get((link.to, link.from)))
 }

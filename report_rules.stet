@@ -136,44 +136,51 @@ spec fn has_its_cells(firings: [Firing], front: Front) -> Bool {
     }
 }
 
-// Whether `met` was caused by a pulse that left the same cell before this one did, or that
-// overtook it on the same link.
-spec fn is_led_by(firings: [Firing], pulse: Pulse, met: Firing) -> Bool {
-  met.cause is :pulse(leader)
-    and leader.sender < firings.size
+// Whether this cause is a pulse that left the same cell before this one did, or that overtook it on
+// the same link.
+spec fn is_ahead(firings: [Firing], cause: Cause, pulse: Pulse) -> Bool {
+  cause is :pulse(other)
+    and other.sender < firings.size
     and pulse.sender < firings.size
-    and (leader.sender < pulse.sender
-      or (leader.sender > pulse.sender and leader.link == pulse.link))
-    and firings[leader.sender].cell == firings[pulse.sender].cell
+    and (other.sender < pulse.sender or (other.sender > pulse.sender and other.link == pulse.link))
+    and firings[other.sender].cell == firings[pulse.sender].cell
 }
 
 // Whether a pulse fired the cell that it reached, or its wave came there by a faster path after the
-// pulse had left. `met` is the firing that occupied that cell when it arrived.
-spec fn goes_on(firings: [Firing], pulse: Pulse, met: Firing) -> Bool {
-  sender = firings.get(pulse.sender) else return false
-  met.cause == :pulse(pulse)
-    or (met.wave == sender.wave and met.time > sender.time and not is_led_by(firings, pulse, met))
+// pulse had left, or in a tie with it. `met` is the firing that occupied that cell when it arrived.
+spec fn History.goes_on(self, pulse: Pulse, met: Int) -> Bool {
+  sender = @firings.get(pulse.sender) else return false
+  link = @tissue.links.get(pulse.link) else return false
+  firing = @firings.get(met) else return false
+  is_tie = met > pulse.sender
+    and firing.time == arrival_time(@tissue, @firings, pulse.sender, link)
+    and firing.cause is :pulse(_)
+  firing.cause == :pulse(pulse)
+    or (firing.wave == sender.wave
+      and (firing.time > sender.time or is_tie)
+      and not is_ahead(@firings, firing.cause, pulse))
 }
 
-// Whether a pulse from `blocker`, at another cell, was on its way to the sender's when the sender
-// fired.
-spec fn History.is_oncoming(self, sender: Firing, blocker: FiringId) -> Bool {
-  met = @firings.get(blocker) else return false
-  met.cell != sender.cell and any back in @tissue.links {
-    sends(@cuts, met, back)
+// Whether a pulse from `met`, at another cell, was on its way to the sender's when this one left.
+spec fn History.crosses(self, pulse: Pulse, met: FiringId) -> Bool {
+  sender = @firings.get(pulse.sender) else return false
+  firing = @firings.get(met) else return false
+  firing.cell != sender.cell and any back in @tissue.links {
+    sends(@cuts, firing, back)
       and back.to == sender.cell
-      and arrival_time(@tissue, @firings, blocker, back) >= sender.time
+      and arrival_time(@tissue, @firings, met, back) >= sender.time
   }
 }
 
-// What stops a pulse that reaches a cell which `blocker` occupies, or none if it isn't blocked.
-spec fn History.obstacle_to(self, pulse: Pulse, blocker: FiringId) -> Obstacle? {
+// What stops a pulse that reaches a cell which `met` occupies, or none if it isn't blocked.
+spec fn History.obstacle_to(self, pulse: Pulse, met: FiringId) -> Obstacle? {
   sender = @firings.get(pulse.sender) else return none
-  met = @firings.get(blocker) else return none
-  if goes_on(@firings, pulse, met) { return none }
-  is_behind = met.time < sender.time or blocker == pulse.sender or is_led_by(@firings, pulse, met)
-  if is_behind and not @is_oncoming(sender, blocker) { return :wake }
-  if met.wave == sender.wave { none } else { :collision }
+  firing = @firings.get(met) else return none
+  if @goes_on(pulse, met) { return none }
+  is_behind =
+    firing.time < sender.time or met == pulse.sender or is_ahead(@firings, firing.cause, pulse)
+  if is_behind and not @crosses(pulse, met) { return :wake }
+  if firing.wave == sender.wave { none } else { :collision }
 }
 
 // Whether this really happened, with every field as it's given.
@@ -206,30 +213,14 @@ spec fn History.comes_too_soon(self, pulse: Pulse) -> Bool {
     }
 }
 
-// Whether a pulse arrives at the very tick that another of its wave fires the cell, in a firing
-// that's listed after its sender. One that's ahead of it doesn't count.
-spec fn History.joins_its_wave(self, pulse: Pulse) -> Bool {
-  sender = @firings.get(pulse.sender) else return false
-  link = @tissue.links.get(pulse.link) else return false
-  any id, met in @firings {
-    id > pulse.sender
-      and met.cell == link.to
-      and met.time == arrival_time(@tissue, @firings, pulse.sender, link)
-      and met.wave == sender.wave
-      and met.cause is :pulse(_)
-      and not is_led_by(@firings, pulse, met)
-  }
-}
-
 // Whether this pulse was sent, and either went on or hasn't yet arrived.
 spec fn History.keeps_wave_alive(self, pulse: Pulse) -> Bool {
   sender = @firings.get(pulse.sender) else return false
   link = @tissue.links.get(pulse.link) else return false
   time = arrival_time(@tissue, @firings, pulse.sender, link)
   sends(@cuts, sender, link)
-    and (time > @until or @joins_its_wave(pulse) or any met in @firings {
-      occupies(met, link.to, time) and goes_on(@firings, pulse, met)
-    })
+    and (time > @until
+      or any met, firing in @firings { occupies(firing, link.to, time) and @goes_on(pulse, met) })
 }
 
 spec fn History.has_died_at(self, sender: FiringId) -> Bool {

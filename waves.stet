@@ -3,9 +3,10 @@
 
 pub module
 
-part rules, report_rules, engine, causes, pulses, fronts, blocks, deaths, reentry, circuits
-part loop_names
+part rules, report_rules, engine, causes, pulses, fronts, fates, blocks, deaths, reentry
+part circuits, loop_names
 part proofs/engine_state
+part proofs/pulse_fates
 part proofs/block_search
 part proofs/cause_tree
 part proofs/gathering

@@ -75,9 +75,7 @@ pub fn model_deaths(history: History) -> List<Death> {
     for position, link in history.tissue.links {
       if not model_sends(history.cuts, firing, link) { continue }
       pulse = Pulse { sender: id, link: position }
-      if arrival(history, id, link) > history.until
-          or goes_on(history, pulse)
-          or ties(history, pulse) {
+      if arrival(history, id, link) > history.until or goes_on(history, pulse) {
         is_alive = true
       } else if pulse_block(history, pulse) is some(block) {
         obstacles.push(block.obstacle)
@@ -111,26 +109,28 @@ fn pulse_block(history: History, pulse: Pulse) -> Block? {
   time = arrival(history, pulse.sender, link)
   blocker = latest_firing(history, link.to, time)
   met = history.firings[blocker]
-  is_crossing = met.cell != sender.cell and history.tissue.links.any(back => {
+  crosses = met.cell != sender.cell and history.tissue.links.any(back => {
     model_sends(history.cuts, met, back)
       and back.to == sender.cell
       and arrival(history, blocker, back) >= sender.time
   })
 
-  is_new = blocker != pulse.sender and met.time >= sender.time and not follows(history, pulse, met)
-  is_front = is_new or is_crossing
+  is_new =
+    blocker != pulse.sender and met.time >= sender.time and not is_ahead(history, met.cause, pulse)
+  is_front = is_new or crosses
   if is_front and met.wave == sender.wave { return none }
   obstacle: Obstacle = if is_front { :collision } else { :wake }
   Block { cell: link.to, time, cause: :pulse(pulse), wave: sender.wave, blocker, obstacle }
 }
 
-// Whether the pulse fired its cell, or its own wave got there first by a faster path.
+// Whether the pulse fired its cell, or its own wave got there by a faster path or in a tie.
 fn goes_on(history: History, pulse: Pulse) -> Bool {
   if history.firings.any(firing => firing.cause == :pulse(pulse)) { return true }
+  if ties(history, pulse) { return true }
   sender = history.firings[pulse.sender]
   link = history.tissue.links[pulse.link]
   met = history.firings[latest_firing(history, link.to, arrival(history, pulse.sender, link))]
-  met.wave == sender.wave and met.time > sender.time and not follows(history, pulse, met)
+  met.wave == sender.wave and met.time > sender.time and not is_ahead(history, met.cause, pulse)
 }
 
 // Whether a later firing of the pulse's own wave is caused by another that arrives just as it does.
@@ -140,17 +140,17 @@ fn ties(history: History, pulse: Pulse) -> Bool {
     (met.cell, met.wave) == (link.to, history.firings[pulse.sender].wave)
       and met.time == arrival(history, pulse.sender, link)
       and met.cause is :pulse(_)
-      and not follows(history, pulse, met)
+      and not is_ahead(history, met.cause, pulse)
   })
 }
 
-// Whether `met` came straight from the sender's cell, and left it first. One that came along the
-// pulse's own link is judged as if it had.
-fn follows(history: History, pulse: Pulse, met: Firing) -> Bool {
-  :pulse(first) = met.cause else return false
-  if first.link == pulse.link { return true }
-  (sender, leader) = (history.firings[pulse.sender], history.firings[first.sender])
-  leader.cell == sender.cell and leader.time < sender.time
+// Whether this cause came straight from the pulse's own cell, and left it first. One that came
+// along the pulse's own link is judged as if it had.
+fn is_ahead(history: History, cause: Cause, pulse: Pulse) -> Bool {
+  :pulse(other) = cause else return false
+  if other.link == pulse.link { return true }
+  (sender, other_sender) = (history.firings[pulse.sender], history.firings[other.sender])
+  other_sender.cell == sender.cell and other_sender.time < sender.time
 }
 
 fn latest_firing(history: History, cell: Int, time: Int) -> Int {
