@@ -1,6 +1,6 @@
 // The cuts that put links out of use partway through a run.
 
-import ./recovery { Ticks, max_ticks }
+import ./ticks { Ticks, max_ticks }
 import ./tissue { Link, Tissue }
 
 // From `time` on, no pulse sets out along any link between cells `a` and `b`, in either direction.

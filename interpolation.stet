@@ -1,6 +1,6 @@
 // Reads a value from the rows of a table, whatever it's a table of.
 
-import ./recovery { max_ticks }
+import ./ticks { max_ticks }
 
 pub data Point { rest: Int, value: Int }
 

@@ -1,12 +1,7 @@
-// Time, and the table that says how long a cell takes to recover.
+// The table that says how long a cell takes to recover.
 
 import ./interpolation { Point, is_line_rounded_up, read_rows }
-
-// The limit lets any two times be added in an Int. It's over 30 years of nanoseconds.
-pub const max_ticks = 1_000_000_000_000_000_000
-
-// A time or a length of time, in whatever unit the caller chooses.
-pub type Ticks = Int where 0 <= it <= max_ticks
+import ./ticks { Ticks, max_ticks }
 
 // A cell that has rested for `rest` ticks when it fires then needs `recovery` ticks to recover.
 pub data Row { rest: Int, recovery: Int }

@@ -1,7 +1,7 @@
 // The table that says how much longer a tired cell's pulses take.
 
 import ./interpolation { Point, is_line_rounded_up, read_rows }
-import ./recovery { Ticks, max_ticks }
+import ./ticks { Ticks, max_ticks }
 
 pub const max_percent = 1_000_000
 

@@ -2,8 +2,9 @@
 
 part regions
 
-import ./recovery { RecoveryTable, Ticks, max_ticks }
+import ./recovery { RecoveryTable }
 import ./slowing { Percent, SlowingTable, larger_percents_take_longer, slowed, travel_time }
+import ./ticks { Ticks, max_ticks }
 
 // Carries a pulse one way, from one cell to another, in `delay` ticks. Cells are numbered from 0.
 pub data Link { from: Int, to: Int, delay: Int }

@@ -19,11 +19,13 @@ import ./cuts {
 }
 import ./recovery
 import ./slowing { longer_links_take_longer, slowed, travel_time }
+import ./ticks
 import ./tissue
 
-pub const max_ticks = recovery.max_ticks
+pub const max_ticks = ticks.max_ticks
 
-pub type Ticks = recovery.Ticks
+pub type Ticks = ticks.Ticks
+
 pub type Row = recovery.Row
 pub type RecoveryTable = recovery.RecoveryTable
 pub type TableProblem = recovery.TableProblem
