@@ -1,6 +1,7 @@
 // The table that says how long a cell takes to recover.
 
 import ./interpolation { Point, is_line_rounded_up, read_rows }
+import ./table_rows { sort_and_check }
 import ./ticks { Ticks, max_ticks }
 
 // A cell that has rested for `rest` ticks when it fires then needs `recovery` ticks to recover.
@@ -45,15 +46,18 @@ pub fn RecoveryTable.new(rows: [Row]) -> RecoveryTable fails TableProblem {
   claim succeeds == is_usable(rows)
   claim if succeeds { is_permutation(result.rows, rows) }
 
-  if rows.is_empty() { fail :no_rows }
-  sorted = rows.sorted_by(row => row.rest)
-  for i, row in sorted {
-    if not 0 <= row.rest <= max_ticks { fail :bad_rest(row) }
-
-    // With no recovery at all, a cell could fire forever at one instant.
-    if not 1 <= row.recovery <= max_ticks { fail :bad_recovery(row) }
-    if i > 0 and sorted[i - 1].rest == row.rest and sorted[i - 1] != row {
-      fail :conflicting_rows(sorted[i - 1], row)
+  // With no recovery at all, a cell could fire forever at one instant.
+  sorted = sort_and_check(
+    rows,
+    min_value: 1,
+    max_value: max_ticks,
+    point_of: row => row.point(),
+  ) catch problem {
+    match problem {
+      :no_rows => fail :no_rows
+      :bad_rest(row) => fail :bad_rest(row)
+      :bad_value(row) => fail :bad_recovery(row)
+      :conflicting_rows(a, b) => fail :conflicting_rows(a, b)
     }
   }
 

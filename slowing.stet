@@ -1,6 +1,7 @@
 // The table that says how much longer a tired cell's pulses take.
 
 import ./interpolation { Point, is_line_rounded_up, read_rows }
+import ./table_rows { sort_and_check }
 import ./ticks { Ticks, max_ticks }
 
 pub const max_percent = 1_000_000
@@ -55,27 +56,22 @@ pub fn SlowingTable.new(rows: [SlowingRow]) -> SlowingTable fails SlowingProblem
   claim succeeds == is_usable(rows)
   claim if succeeds { is_permutation(result.rows, rows) }
 
-  if rows.is_empty() { fail :no_rows }
-  sorted = rows.sorted_by(row => row.rest)
-  var largest_percent: Percent = 100
-  for i, row in sorted {
-    invariant every done in sorted[..i] { 100 <= done.percent <= largest_percent }
-    invariant if i == 0 {
-      largest_percent == 100
-    } else {
-      any done in sorted[..i] { done.percent == largest_percent }
+  sorted = sort_and_check(
+    rows,
+    min_value: 100,
+    max_value: max_percent,
+    point_of: row => row.point(),
+  ) catch problem {
+    match problem {
+      :no_rows => fail :no_rows
+      :bad_rest(row) => fail :bad_rest(row)
+      :bad_value(row) => fail :bad_percent(row)
+      :conflicting_rows(a, b) => fail :conflicting_rows(a, b)
     }
-
-    if not 0 <= row.rest <= max_ticks { fail :bad_rest(row) }
-    percent = Percent.of(row.percent) else fail :bad_percent(row)
-    if i > 0 and sorted[i - 1].rest == row.rest and sorted[i - 1] != row {
-      fail :conflicting_rows(sorted[i - 1], row)
-    }
-
-    largest_percent = max(largest_percent, percent)
   }
 
-  SlowingTable { rows: sorted, largest_percent }
+  slowest = sorted.max_by(row => row.percent) else panic("a table has a row")
+  SlowingTable { rows: sorted, largest_percent: slowest.percent }
 }
 
 // Returns the percent for the pulses of a cell that fires after this much rest. A cell that has
