@@ -36,92 +36,70 @@ type Engine {
   routes: List<List<Size>>,
 }
 
-fn find_firings(
-  tissue: Tissue,
-  stimuli: [Stimulus],
-  cuts: [Cut],
-  cut_times: [Ticks?],
-  until: Ticks,
-  max_firings: Size?,
-) -> List<Firing> fails RunProblem {
-  proved require are_cut_times(cut_times, cuts, tissue.links)
-  proved require are_in_range(stimuli, tissue.cell_count)
+fn find_firings(inputs: Inputs, cut_times: [Ticks?], max_firings: Size?) -> List<Firing>
+    fails RunProblem {
+  proved require are_cut_times(cut_times, inputs.cuts, inputs.tissue.links)
+  proved require are_in_range(inputs.stimuli, inputs.tissue.cell_count)
   claim never panics
   claim if max_firings is some(limit) { fails or result.size <= limit } else { succeeds }
   claim if succeeds { is_in_time_order(result) and respects_recovery(result) }
-  claim if succeeds { follows_tables(tissue, result) }
-  claim if succeeds { settles_ties(tissue, stimuli, cuts, result) }
-  claim if succeeds { takes_turns(tissue, stimuli, cuts, result) }
-  claim if succeeds { loses_nothing(tissue, stimuli, cuts, result, until) }
+  claim if succeeds { follows_tables(inputs.tissue, result) }
+  claim if succeeds { settles_ties(inputs, result) }
+  claim if succeeds { takes_turns(inputs, result) }
+  claim if succeeds { loses_nothing(inputs, result) }
   claim if succeeds {
-    has_true_causes(tissue, stimuli, cuts, result) and senders_come_first(result)
+    has_true_causes(inputs, result) and senders_come_first(result)
   }
 
   claim if succeeds {
-    every firing in result { firing.cell < tissue.cell_count and firing.time <= until }
+    every firing in result {
+      firing.cell < inputs.tissue.cell_count and firing.time <= inputs.until
+    }
   }
 
-  recovered_at = List<Int?>.filled(tissue.cell_count, none)
-  var engine = Engine { recovered_at, routes: find_routes(tissue) }
-  engine.queue_stimuli(tissue, stimuli, cuts, until)
+  recovered_at = List<Int?>.filled(inputs.tissue.cell_count, none)
+  var engine = Engine { recovered_at, routes: find_routes(inputs.tissue) }
+  engine.queue_stimuli(inputs)
   spec stimulus_count = engine.queue.size
   while engine.queue.pop(comes_first) is some(arrival) {
     // This is why a limit on the firings is also a limit on memory.
     invariant engine.queue.size <= stimulus_count + engine.firings.size
 
-    invariant engine.has_sound_firings(tissue, stimuli, cuts, until)
-    invariant engine.has_sound_recoveries(tissue)
-    invariant engine.has_sound_queue(tissue, stimuli, cuts, until)
-    invariant engine.accounts_for_stimuli(stimuli, until)
-    invariant engine.accounts_for_pulses(tissue, cuts, until, none)
-    invariant settles_ties(tissue, stimuli, cuts, engine.firings)
-    invariant takes_turns(tissue, stimuli, cuts, engine.firings)
+    invariant engine.has_sound_firings(inputs)
+    invariant engine.has_sound_recoveries(inputs.tissue)
+    invariant engine.has_sound_queue(inputs)
+    invariant engine.accounts_for_stimuli(inputs)
+    invariant engine.accounts_for_pulses(inputs, none)
+    invariant settles_ties(inputs, engine.firings)
+    invariant takes_turns(inputs, engine.firings)
 
-    prove arrival.cell < tissue.cell_count
-    prove engine.accounts_for_pulses(tissue, cuts, until, arrival)
+    prove arrival.cell < inputs.tissue.cell_count
+    prove engine.accounts_for_pulses(inputs, arrival)
     if not engine.is_recovering(arrival.cell, arrival.time) {
       if max_firings is some(limit) and engine.firings.size >= limit {
         fail :too_many_firings(limit)
       }
 
-      proof first_arrival_wins(engine, arrival, tissue, stimuli, cuts, until)
-      proof first_arrival_is_next(engine, arrival, tissue, stimuli, cuts, until)
-      percent = engine.fire(arrival, tissue, stimuli, cuts, until)
-      engine.queue_next_pulse(
-        engine.firings.size - 1,
-        0,
-        percent,
-        tissue,
-        stimuli,
-        cuts,
-        cut_times,
-        until,
-      )
-      prove every id, link in tissue.links {
+      proof first_arrival_wins(engine, arrival, inputs)
+      proof first_arrival_is_next(engine, arrival, inputs)
+      percent = engine.fire(arrival, inputs)
+      engine.queue_next_pulse(engine.firings.size - 1, 0, percent, inputs, cut_times)
+      prove every id, link in inputs.tissue.links {
         if link.from == arrival.cell {
-          engine.accounts_for_pulse(engine.firings.size - 1, id, tissue, cuts, until, arrival)
+          engine.accounts_for_pulse(engine.firings.size - 1, id, inputs, arrival)
         }
       }
     }
 
     prove is_busy(engine.firings, arrival.cell, arrival.time)
-    prove engine.accounts_for_pulses(tissue, cuts, until, arrival)
-    prove engine.is_due(arrival, tissue, stimuli, cuts, until)
+    prove engine.accounts_for_pulses(inputs, arrival)
+    prove engine.is_due(arrival, inputs)
     if arrival.cause is :pulse(pulse) {
       proof longer_links_take_longer(arrival.percent)
-      engine.queue_next_pulse(
-        pulse.sender,
-        arrival.place + 1,
-        arrival.percent,
-        tissue,
-        stimuli,
-        cuts,
-        cut_times,
-        until,
-      )
+      engine.queue_next_pulse(pulse.sender, arrival.place + 1, arrival.percent, inputs, cut_times)
     }
 
-    proof rest_of_route_is_enough(engine, arrival, tissue, stimuli, cuts, until)
+    proof rest_of_route_is_enough(engine, arrival, inputs)
   }
 
   take engine.firings
@@ -155,16 +133,16 @@ fn Engine.enqueue(edit self, arrival: Arrival) {
   @queue.push(arrival, comes_first)
 }
 
-fn Engine.queue_stimuli(edit self, tissue: Tissue, stimuli: [Stimulus], cuts: [Cut], until: Ticks) {
+fn Engine.queue_stimuli(edit self, inputs: Inputs) {
   proved require @firings.size == 0 and @queue.size == 0
-  proved require are_in_range(stimuli, tissue.cell_count)
+  proved require are_in_range(inputs.stimuli, inputs.tissue.cell_count)
   claim never panics
-  claim @has_sound_queue(tissue, stimuli, cuts, until)
-  claim @accounts_for_stimuli(stimuli, until)
+  claim @has_sound_queue(inputs)
+  claim @accounts_for_stimuli(inputs)
 
-  for wave, stimulus in stimuli {
-    if stimulus.time > until { continue }
-    source = wave - stimuli.size
+  for wave, stimulus in inputs.stimuli {
+    if stimulus.time > inputs.until { continue }
+    source = wave - inputs.stimuli.size
     for place, cell in stimulus.cells {
       invariant every done in 0..place {
         @accounts_for(:stimulus(wave), done, stimulus.cells[done], stimulus.time)
@@ -176,38 +154,28 @@ fn Engine.queue_stimuli(edit self, tissue: Tissue, stimuli: [Stimulus], cuts: [C
 }
 
 // Returns the percent for the new firing's pulses.
-fn Engine.fire(
-  edit self,
-  arrival: Arrival,
-  tissue: Tissue,
-  stimuli: [Stimulus],
-  cuts: [Cut],
-  until: Ticks,
-) -> Percent {
-  proved require @has_sound_firings(tissue, stimuli, cuts, until)
-    and @has_sound_queue(tissue, stimuli, cuts, until)
-  proved require @is_due(arrival, tissue, stimuli, cuts, until)
+fn Engine.fire(edit self, arrival: Arrival, inputs: Inputs) -> Percent {
+  proved require @has_sound_firings(inputs) and @has_sound_queue(inputs)
+  proved require @is_due(arrival, inputs)
   proved require arrival.cell < @recovered_at.size
     and not @is_recovering(arrival.cell, arrival.time)
   proved require every other in @queue.items() { arrival.time <= other.time }
-  proved require @has_sound_recoveries(tissue)
-  proved require settles_ties(tissue, stimuli, cuts, @firings)
-    and wins_tie(tissue, stimuli, cuts, @firings, arrival.cause, arrival.cell, arrival.time)
-  proved require takes_turns(tissue, stimuli, cuts, @firings)
-    and @is_next(arrival, tissue, stimuli, cuts)
+  proved require @has_sound_recoveries(inputs.tissue)
+  proved require settles_ties(inputs, @firings)
+    and wins_tie(inputs, @firings, arrival.cause, arrival.cell, arrival.time)
+  proved require takes_turns(inputs, @firings) and @is_next(arrival, inputs)
   claim never panics
-  claim takes_turns(tissue, stimuli, cuts, @firings)
-  claim @has_sound_firings(tissue, stimuli, cuts, until)
-    and settles_ties(tissue, stimuli, cuts, @firings)
-  claim @has_sound_recoveries(tissue)
-  claim @has_sound_queue(tissue, stimuli, cuts, until)
+  claim takes_turns(inputs, @firings)
+  claim @has_sound_firings(inputs) and settles_ties(inputs, @firings)
+  claim @has_sound_recoveries(inputs.tissue)
+  claim @has_sound_queue(inputs)
   claim @firings.size == old @firings.size + 1 and (old @firings).is_prefix_of(@firings)
   claim @firings[@firings.size - 1].cause == arrival.cause
     and @firings[@firings.size - 1].cell == arrival.cell
     and @firings[@firings.size - 1].time == arrival.time
-  claim result == percent_for(tissue, @firings, @firings.size - 1)
+  claim result == percent_for(inputs.tissue, @firings, @firings.size - 1)
   claim is_busy(@firings, arrival.cell, arrival.time)
-  claim @accounts_for_all_of(old self, tissue, cuts, until)
+  claim @accounts_for_all_of(old self, inputs)
   claim every cell: Int {
     every time: Int {
       if is_busy(old @firings, cell, time) { is_busy(@firings, cell, time) }
@@ -216,7 +184,7 @@ fn Engine.fire(
 
   Arrival { time, cell, cause, .. } = arrival
   rest = @recovered_at[cell].map(end => time - end)
-  recovered_at = time + tissue.recovery_of(cell).recovery_after(rest)
+  recovered_at = time + inputs.tissue.recovery_of(cell).recovery_after(rest)
   @recovered_at[cell] = recovered_at
   firing = Firing { cell, time, recovered_at, cause, wave: @wave_of(cause) }
   spec before = @firings
@@ -229,7 +197,7 @@ fn Engine.fire(
     }
   }
 
-  tissue.percent_after(cell, rest)
+  inputs.tissue.percent_after(cell, rest)
 }
 
 // Queues the first of a firing's pulses that may fire a cell, from `start` in its route.
@@ -238,35 +206,33 @@ fn Engine.queue_next_pulse(
   sender: FiringId,
   start: Int,
   percent: Percent,
-  tissue: Tissue,
-  stimuli: [Stimulus],
-  cuts: [Cut],
+  inputs: Inputs,
   cut_times: [Ticks?],
-  until: Ticks,
 ) {
-  proved require @has_sound_firings(tissue, stimuli, cuts, until) and @has_sound_recoveries(tissue)
-  proved require are_routes(@routes, tissue) and @has_sound_queue(tissue, stimuli, cuts, until)
+  proved require @has_sound_firings(inputs) and @has_sound_recoveries(inputs.tissue)
+  proved require are_routes(@routes, inputs.tissue) and @has_sound_queue(inputs)
   proved require sender < @firings.size and 0 <= start <= @routes[@firings[sender].cell].size
-  proved require are_cut_times(cut_times, cuts, tissue.links)
-  proved require percent == percent_for(tissue, @firings, sender)
+  proved require are_cut_times(cut_times, inputs.cuts, inputs.tissue.links)
+  proved require percent == percent_for(inputs.tissue, @firings, sender)
   proved require every id in @routes[@firings[sender].cell][start..] {
-    @firings[@firings.size - 1].time <= arrival_time(tissue, @firings, sender, tissue.links[id])
+    @firings[@firings.size - 1].time
+      <= arrival_time(inputs.tissue, @firings, sender, inputs.tissue.links[id])
   }
 
   claim never panics
-  claim @has_sound_queue(tissue, stimuli, cuts, until) and @queue.size <= old @queue.size + 1
+  claim @has_sound_queue(inputs) and @queue.size <= old @queue.size + 1
   claim every other in old @queue.items() { @queue.items().has(other) }
-  claim @accounts_for_all_of(old self, tissue, cuts, until)
+  claim @accounts_for_all_of(old self, inputs)
   claim every id in @routes[@firings[sender].cell][start..] {
-    @accounts_for_pulse(sender, id, tissue, cuts, until, none)
+    @accounts_for_pulse(sender, id, inputs, none)
   }
 
   firing = @firings[sender]
   for place in start..@routes[firing.cell].size {
     id = @routes[firing.cell][place]
-    link = tissue.links[id]
+    link = inputs.tissue.links[id]
     travel = travel_time(link.delay, percent)
-    if travel > until - firing.time { return }
+    if travel > inputs.until - firing.time { return }
     time = firing.time + Int(travel)
 
     // Many pulses, such as those that go backward, are already sure to be stopped.

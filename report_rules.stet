@@ -186,7 +186,7 @@ spec fn History.obstacle_to(self, pulse: Pulse, met: FiringId) -> Obstacle? {
 // Whether this really happened, with every field as it's given.
 spec fn History.is_block(self, block: Block) -> Bool {
   block.time <= @until
-    and reaches(@tissue, @stimuli, @cuts, @firings, block.cause, block.wave, block.cell, block.time)
+    and reaches(@inputs(), @firings, block.cause, block.wave, block.cell, block.time)
     and block.blocker < @firings.size
     and occupies(@firings[block.blocker], block.cell, block.time)
     and match block.cause {

@@ -50,9 +50,7 @@ spec fn arrival_time(tissue: Tissue, firings: [Firing], sender: Int, link: Link)
 
 // Whether this cause really reaches this cell at this time, as part of this wave.
 spec fn reaches(
-  tissue: Tissue,
-  stimuli: [Stimulus],
-  cuts: [Cut],
+  inputs: Inputs,
   firings: [Firing],
   cause: Cause,
   wave: Int,
@@ -60,25 +58,22 @@ spec fn reaches(
   time: Int,
 ) -> Bool {
   match cause {
-    :stimulus(id) =>
-      id == wave and id < stimuli.size and stimuli[id].time == time and stimuli[id].cells.has(cell)
+    :stimulus(id) => id == wave
+      and id < inputs.stimuli.size
+      and inputs.stimuli[id].time == time
+      and inputs.stimuli[id].cells.has(cell)
     :pulse(pulse) => pulse.sender < firings.size
-      and tissue.links.get(pulse.link) is some(link)
+      and inputs.tissue.links.get(pulse.link) is some(link)
       and firings[pulse.sender].wave == wave
-      and sends(cuts, firings[pulse.sender], link)
+      and sends(inputs.cuts, firings[pulse.sender], link)
       and cell == link.to
-      and time == arrival_time(tissue, firings, pulse.sender, link)
+      and time == arrival_time(inputs.tissue, firings, pulse.sender, link)
   }
 }
 
-spec fn has_true_causes(
-  tissue: Tissue,
-  stimuli: [Stimulus],
-  cuts: [Cut],
-  firings: [Firing],
-) -> Bool {
+spec fn has_true_causes(inputs: Inputs, firings: [Firing]) -> Bool {
   every firing in firings {
-    reaches(tissue, stimuli, cuts, firings, firing.cause, firing.wave, firing.cell, firing.time)
+    reaches(inputs, firings, firing.cause, firing.wave, firing.cell, firing.time)
   }
 }
 
@@ -101,36 +96,24 @@ spec fn outranks(a: Cause, b: Cause) -> Bool {
 }
 
 // Whether nothing that outranks this cause reaches the same cell at the same tick.
-spec fn wins_tie(
-  tissue: Tissue,
-  stimuli: [Stimulus],
-  cuts: [Cut],
-  firings: [Firing],
-  cause: Cause,
-  cell: Int,
-  time: Int,
-) -> Bool {
+spec fn wins_tie(inputs: Inputs, firings: [Firing], cause: Cause, cell: Int, time: Int) -> Bool {
   every rival: Cause {
     every wave: WaveId {
-      if reaches(tissue, stimuli, cuts, firings, rival, wave, cell, time) {
-        not outranks(rival, cause)
-      }
+      if reaches(inputs, firings, rival, wave, cell, time) { not outranks(rival, cause) }
     }
   }
 }
 
-spec fn settles_ties(tissue: Tissue, stimuli: [Stimulus], cuts: [Cut], firings: [Firing]) -> Bool {
+spec fn settles_ties(inputs: Inputs, firings: [Firing]) -> Bool {
   every firing in firings {
-    wins_tie(tissue, stimuli, cuts, firings, firing.cause, firing.cell, firing.time)
+    wins_tie(inputs, firings, firing.cause, firing.cell, firing.time)
   }
 }
 
 // Whether this firing could be the next after `earlier`. It's of a rested cell, and whatever
 // arrives sooner, outranks it or is listed before it in its stimulus finds its own cell busy.
 spec fn is_next(
-  tissue: Tissue,
-  stimuli: [Stimulus],
-  cuts: [Cut],
+  inputs: Inputs,
   earlier: [Firing],
   cause: Cause,
   wave: Int,
@@ -139,25 +122,20 @@ spec fn is_next(
 ) -> Bool {
   opaque
 
-  reaches(tissue, stimuli, cuts, earlier, cause, wave, cell, time)
+  reaches(inputs, earlier, cause, wave, cell, time)
     and not is_busy(earlier, cell, time)
-    and passes_nothing_over(tissue, stimuli, cuts, earlier, cause, time)
-    and if cause is :stimulus(id) { is_first_rested(stimuli[id].cells, earlier, cell, time) }
+    and passes_nothing_over(inputs, earlier, cause, time)
+    and if cause is :stimulus(id) {
+      is_first_rested(inputs.stimuli[id].cells, earlier, cell, time)
+    }
 }
 
-spec fn passes_nothing_over(
-  tissue: Tissue,
-  stimuli: [Stimulus],
-  cuts: [Cut],
-  earlier: [Firing],
-  cause: Cause,
-  time: Int,
-) -> Bool {
+spec fn passes_nothing_over(inputs: Inputs, earlier: [Firing], cause: Cause, time: Int) -> Bool {
   every rival: Cause {
     every wave: WaveId {
       every cell: Int {
         every rival_time: Int {
-          if reaches(tissue, stimuli, cuts, earlier, rival, wave, cell, rival_time)
+          if reaches(inputs, earlier, rival, wave, cell, rival_time)
               and (rival_time < time or (rival_time == time and outranks(rival, cause))) {
             is_busy(earlier, cell, rival_time)
           }
@@ -175,18 +153,9 @@ spec fn is_first_rested(cells: [Int], firings: [Firing], cell: Int, time: Int) -
 }
 
 // This settles the order of the firings, even within one tick.
-spec fn takes_turns(tissue: Tissue, stimuli: [Stimulus], cuts: [Cut], firings: [Firing]) -> Bool {
+spec fn takes_turns(inputs: Inputs, firings: [Firing]) -> Bool {
   every id, firing in firings {
-    is_next(
-      tissue,
-      stimuli,
-      cuts,
-      firings[..id],
-      firing.cause,
-      firing.wave,
-      firing.cell,
-      firing.time,
-    )
+    is_next(inputs, firings[..id], firing.cause, firing.wave, firing.cell, firing.time)
   }
 }
 
@@ -259,23 +228,17 @@ spec fn is_busy(firings: [Firing], cell: Int, time: Int) -> Bool {
 }
 
 // No stimulus or pulse reaches a rested cell and leaves it rested.
-spec fn loses_nothing(
-  tissue: Tissue,
-  stimuli: [Stimulus],
-  cuts: [Cut],
-  firings: [Firing],
-  until: Int,
-) -> Bool {
-  (every stimulus in stimuli {
+spec fn loses_nothing(inputs: Inputs, firings: [Firing]) -> Bool {
+  (every stimulus in inputs.stimuli {
     every cell in stimulus.cells {
-      stimulus.time > until or is_busy(firings, cell, stimulus.time)
+      stimulus.time > inputs.until or is_busy(firings, cell, stimulus.time)
     }
   })
     and every sender, firing in firings {
-      every link in tissue.links {
-        not sends(cuts, firing, link)
-          or arrival_time(tissue, firings, sender, link) > until
-          or is_busy(firings, link.to, arrival_time(tissue, firings, sender, link))
+      every link in inputs.tissue.links {
+        not sends(inputs.cuts, firing, link)
+          or arrival_time(inputs.tissue, firings, sender, link) > inputs.until
+          or is_busy(firings, link.to, arrival_time(inputs.tissue, firings, sender, link))
       }
     }
 }

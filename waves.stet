@@ -79,15 +79,22 @@ pub type History {
   claim is_in_time_order(@firings)
   claim respects_recovery(@firings)
   claim follows_tables(@tissue, @firings)
-  claim has_true_causes(@tissue, @stimuli, @cuts, @firings) and senders_come_first(@firings)
+  claim has_true_causes(@inputs(), @firings) and senders_come_first(@firings)
   claim every firing in @firings { not defies_a_cut(@cuts, @firings, firing.cause, firing.cell) }
-  claim settles_ties(@tissue, @stimuli, @cuts, @firings)
-  claim takes_turns(@tissue, @stimuli, @cuts, @firings)
-  claim loses_nothing(@tissue, @stimuli, @cuts, @firings, @until)
+  claim settles_ties(@inputs(), @firings)
+  claim takes_turns(@inputs(), @firings)
+  claim loses_nothing(@inputs(), @firings)
   claim every firing in @firings { firing.cell < @tissue.cell_count and firing.time <= @until }
   claim @firings_by_cell.size == @tissue.cell_count and is_index_by_cell(@firings_by_cell, @firings)
   claim are_in_range(@stimuli, @tissue.cell_count)
   claim are_cut_times(@cut_times, @cuts, @tissue.links)
+
+// What a run was given, borrowed from its History or from the call that's making one.
+type Inputs { tissue: read Tissue, stimuli: [Stimulus], cuts: [Cut], until: Ticks }
+
+spec fn History.inputs(self) -> Inputs {
+  Inputs { tissue: @tissue, stimuli: @stimuli, cuts: @cuts, until: @until }
+}
 
 pub data UnknownCell { wave: WaveId, cell: Int }
 
@@ -197,7 +204,7 @@ fn make_history(
 
   end = Ticks.of(until) else fail :bad_time(until)
   check_stimuli(stimuli, tissue.cell_count)
-  firings = find_firings(tissue, stimuli, cuts, cut_times, end, max_firings)
+  firings = find_firings(Inputs { tissue, stimuli, cuts, until: end }, cut_times, max_firings)
   firings_by_cell = index_by_cell(firings, tissue.cell_count)
   History { tissue, stimuli, cuts, until: end, firings, firings_by_cell, cut_times }
 }

@@ -3,21 +3,15 @@
 part of waves
 
 // The firings so far keep the rules, and `recovered_at` is up to date with them.
-spec fn Engine.has_sound_firings(
-  self,
-  tissue: Tissue,
-  stimuli: [Stimulus],
-  cuts: [Cut],
-  until: Int,
-) -> Bool {
+spec fn Engine.has_sound_firings(self, inputs: Inputs) -> Bool {
   is_in_time_order(@firings)
     and respects_recovery(@firings)
-    and has_true_causes(tissue, stimuli, cuts, @firings)
+    and has_true_causes(inputs, @firings)
     and senders_come_first(@firings)
-    and @recovered_at.size == tissue.cell_count
+    and @recovered_at.size == inputs.tissue.cell_count
     and every firing in @firings {
-      firing.cell < tissue.cell_count
-        and firing.time <= until
+      firing.cell < inputs.tissue.cell_count
+        and firing.time <= inputs.until
         and @recovered_at[firing.cell] is some(end)
         and firing.recovered_at <= end
     }
@@ -49,39 +43,26 @@ spec fn is_route(route: [Size], cell: Int, links: [Link]) -> Bool {
 }
 
 // Whether this arrival has a true cause, and could be the next to fire.
-spec fn Engine.is_due(
-  self,
-  arrival: Arrival,
-  tissue: Tissue,
-  stimuli: [Stimulus],
-  cuts: [Cut],
-  until: Int,
-) -> Bool {
+spec fn Engine.is_due(self, arrival: Arrival, inputs: Inputs) -> Bool {
   if arrival.cause is :pulse(pulse) and pulse.sender >= @firings.size { return false }
   wave = @wave_of(arrival.cause)
-  reaches(tissue, stimuli, cuts, @firings, arrival.cause, wave, arrival.cell, arrival.time)
-    and arrival.time <= until
+  reaches(inputs, @firings, arrival.cause, wave, arrival.cell, arrival.time)
+    and arrival.time <= inputs.until
     and (@firings.size == 0 or @firings[@firings.size - 1].time <= arrival.time)
     and match arrival.cause {
-      :stimulus(_) => arrival.source == wave - stimuli.size
-        and stimuli[wave].cells.get(arrival.place) == arrival.cell
+      :stimulus(_) => arrival.source == wave - inputs.stimuli.size
+        and inputs.stimuli[wave].cells.get(arrival.place) == arrival.cell
       :pulse(pulse) => arrival.source == pulse.sender
-        and arrival.percent == percent_for(tissue, @firings, pulse.sender)
+        and arrival.percent == percent_for(inputs.tissue, @firings, pulse.sender)
         and @routes.get(@firings[pulse.sender].cell) is some(route)
         and arrival.place < route.size
         and route[arrival.place] == pulse.link
     }
 }
 
-spec fn Engine.has_sound_queue(
-  self,
-  tissue: Tissue,
-  stimuli: [Stimulus],
-  cuts: [Cut],
-  until: Int,
-) -> Bool {
+spec fn Engine.has_sound_queue(self, inputs: Inputs) -> Bool {
   is_heap(@queue.items(), comes_first)
-    and every arrival in @queue.items() { @is_due(arrival, tissue, stimuli, cuts, until) }
+    and every arrival in @queue.items() { @is_due(arrival, inputs) }
 }
 
 // Whether something that reaches this cell at this time has been dealt with, or is yet to be.
@@ -94,24 +75,19 @@ spec fn Engine.accounts_for(self, cause: Cause, place: Int, cell: Int, time: Int
   }
 }
 
-spec fn Engine.accounts_for_stimuli(self, stimuli: [Stimulus], until: Int) -> Bool {
-  every wave, stimulus in stimuli {
+spec fn Engine.accounts_for_stimuli(self, inputs: Inputs) -> Bool {
+  every wave, stimulus in inputs.stimuli {
     every place, cell in stimulus.cells {
-      stimulus.time > until or @accounts_for(:stimulus(wave), place, cell, stimulus.time)
+      stimulus.time > inputs.until or @accounts_for(:stimulus(wave), place, cell, stimulus.time)
     }
   }
 }
 
 // The same, just after `taken` has left the queue.
-spec fn Engine.accounts_for_other_stimuli(
-  self,
-  stimuli: [Stimulus],
-  until: Int,
-  taken: Arrival,
-) -> Bool {
-  every wave, stimulus in stimuli {
+spec fn Engine.accounts_for_other_stimuli(self, inputs: Inputs, taken: Arrival) -> Bool {
+  every wave, stimulus in inputs.stimuli {
     every place, cell in stimulus.cells {
-      stimulus.time > until
+      stimulus.time > inputs.until
         or (taken.cause == :stimulus(wave) and taken.place == place)
         or @accounts_for(:stimulus(wave), place, cell, stimulus.time)
     }
@@ -130,47 +106,33 @@ spec fn Engine.accounts_for_pulse(
   self,
   sender: Int,
   id: Int,
-  tissue: Tissue,
-  cuts: [Cut],
-  until: Int,
+  inputs: Inputs,
   taken: Arrival?,
 ) -> Bool {
   if not 0 <= sender < @firings.size { return false }
-  link = tissue.links.get(id) else return false
-  time = arrival_time(tissue, @firings, sender, link)
-  time > until
-    or is_cut(cuts, link, @firings[sender].time)
+  link = inputs.tissue.links.get(id) else return false
+  time = arrival_time(inputs.tissue, @firings, sender, link)
+  time > inputs.until
+    or is_cut(inputs.cuts, link, @firings[sender].time)
     or is_busy(@firings, link.to, time)
     or (taken is some(arrival) and stands_for(arrival, sender, id, time))
     or any arrival in @queue.items() { stands_for(arrival, sender, id, time) }
 }
 
-spec fn Engine.accounts_for_pulses(
-  self,
-  tissue: Tissue,
-  cuts: [Cut],
-  until: Int,
-  taken: Arrival?,
-) -> Bool {
+spec fn Engine.accounts_for_pulses(self, inputs: Inputs, taken: Arrival?) -> Bool {
   every sender, firing in @firings {
-    every id, link in tissue.links {
-      if link.from == firing.cell { @accounts_for_pulse(sender, id, tissue, cuts, until, taken) }
+    every id, link in inputs.tissue.links {
+      if link.from == firing.cell { @accounts_for_pulse(sender, id, inputs, taken) }
     }
   }
 }
 
-spec fn Engine.accounts_for_all_of(
-  self,
-  before: Engine,
-  tissue: Tissue,
-  cuts: [Cut],
-  until: Int,
-) -> Bool {
+spec fn Engine.accounts_for_all_of(self, before: Engine, inputs: Inputs) -> Bool {
   every sender: Int {
     every id: Int {
       every taken: Arrival? {
-        if before.accounts_for_pulse(sender, id, tissue, cuts, until, taken) {
-          @accounts_for_pulse(sender, id, tissue, cuts, until, taken)
+        if before.accounts_for_pulse(sender, id, inputs, taken) {
+          @accounts_for_pulse(sender, id, inputs, taken)
         }
       }
     }
@@ -178,80 +140,51 @@ spec fn Engine.accounts_for_all_of(
 }
 
 // Anything else that reaches a rested cell at the same tick is still to come, behind this arrival.
-proof fn first_arrival_wins(
-  engine: Engine,
-  arrival: Arrival,
-  tissue: Tissue,
-  stimuli: [Stimulus],
-  cuts: [Cut],
-  until: Int,
-) {
-  require are_routes(engine.routes, tissue), engine.has_sound_queue(tissue, stimuli, cuts, until)
-  require engine.is_due(arrival, tissue, stimuli, cuts, until)
+proof fn first_arrival_wins(engine: Engine, arrival: Arrival, inputs: Inputs) {
+  require are_routes(engine.routes, inputs.tissue), engine.has_sound_queue(inputs)
+  require engine.is_due(arrival, inputs)
   require is_minimum(arrival, engine.queue.items(), comes_first)
   require not is_busy(engine.firings, arrival.cell, arrival.time)
-  require engine.accounts_for_pulses(tissue, cuts, until, arrival)
-  require engine.accounts_for_other_stimuli(stimuli, until, arrival)
+  require engine.accounts_for_pulses(inputs, arrival)
+  require engine.accounts_for_other_stimuli(inputs, arrival)
 
-  claim wins_tie(tissue, stimuli, cuts, engine.firings, arrival.cause, arrival.cell, arrival.time)
+  claim wins_tie(inputs, engine.firings, arrival.cause, arrival.cell, arrival.time)
 
   prove every pulse: Pulse {
     every wave: WaveId {
-      if reaches(
-        tissue,
-        stimuli,
-        cuts,
-        engine.firings,
-        :pulse(pulse),
-        wave,
-        arrival.cell,
-        arrival.time,
-      ) {
-        engine.accounts_for_pulse(pulse.sender, pulse.link, tissue, cuts, until, arrival)
+      if reaches(inputs, engine.firings, :pulse(pulse), wave, arrival.cell, arrival.time) {
+        engine.accounts_for_pulse(pulse.sender, pulse.link, inputs, arrival)
           and not outranks(:pulse(pulse), arrival.cause)
       }
     }
   }
 }
 
-spec fn Engine.is_next(
-  self,
-  arrival: Arrival,
-  tissue: Tissue,
-  stimuli: [Stimulus],
-  cuts: [Cut],
-) -> Bool {
+spec fn Engine.is_next(self, arrival: Arrival, inputs: Inputs) -> Bool {
   if arrival.cause is :pulse(pulse) and pulse.sender >= @firings.size { return false }
   wave = @wave_of(arrival.cause)
-  is_next(tissue, stimuli, cuts, @firings, arrival.cause, wave, arrival.cell, arrival.time)
+  is_next(inputs, @firings, arrival.cause, wave, arrival.cell, arrival.time)
 }
 
 // Whatever should come before this arrival has already left the queue.
-proof fn first_arrival_is_next(
-  engine: Engine,
-  arrival: Arrival,
-  tissue: Tissue,
-  stimuli: [Stimulus],
-  cuts: [Cut],
-  until: Int,
-) {
-  require are_routes(engine.routes, tissue), engine.has_sound_queue(tissue, stimuli, cuts, until)
-  require engine.is_due(arrival, tissue, stimuli, cuts, until)
+proof fn first_arrival_is_next(engine: Engine, arrival: Arrival, inputs: Inputs) {
+  require are_routes(engine.routes, inputs.tissue), engine.has_sound_queue(inputs)
+  require engine.is_due(arrival, inputs)
   require is_minimum(arrival, engine.queue.items(), comes_first)
   require not is_busy(engine.firings, arrival.cell, arrival.time)
-  require engine.accounts_for_pulses(tissue, cuts, until, arrival)
-  require engine.accounts_for_other_stimuli(stimuli, until, arrival)
-  claim engine.is_next(arrival, tissue, stimuli, cuts)
+  require engine.accounts_for_pulses(inputs, arrival)
+  require engine.accounts_for_other_stimuli(inputs, arrival)
+  claim engine.is_next(arrival, inputs)
 
   prove every sender, firing in engine.firings {
-    every id, link in tissue.links {
-      time = arrival_time(tissue, engine.firings, sender, link)
-      if sends(cuts, firing, link)
+    every id, link in inputs.tissue.links {
+      time = arrival_time(inputs.tissue, engine.firings, sender, link)
+      if sends(inputs.cuts, firing, link)
           and (time < arrival.time
             or (time == arrival.time
               and arrival.cause is :pulse(pulse)
               and (sender < pulse.sender or (sender == pulse.sender and id < pulse.link)))) {
-        engine.accounts_for_pulse(sender, id, tissue, cuts, until, arrival)
+        engine.accounts_for_pulse(sender, id, inputs, arrival)
           and is_busy(engine.firings, link.to, time)
       }
     }
@@ -259,22 +192,15 @@ proof fn first_arrival_is_next(
 }
 
 // A pulse that has been dealt with needn't stand for the rest of its route, once the queue does.
-proof fn rest_of_route_is_enough(
-  engine: Engine,
-  arrival: Arrival,
-  tissue: Tissue,
-  stimuli: [Stimulus],
-  cuts: [Cut],
-  until: Int,
-) {
-  require are_routes(engine.routes, tissue), engine.is_due(arrival, tissue, stimuli, cuts, until)
+proof fn rest_of_route_is_enough(engine: Engine, arrival: Arrival, inputs: Inputs) {
+  require are_routes(engine.routes, inputs.tissue), engine.is_due(arrival, inputs)
   require is_busy(engine.firings, arrival.cell, arrival.time)
-  require engine.accounts_for_pulses(tissue, cuts, until, arrival)
+  require engine.accounts_for_pulses(inputs, arrival)
   require if arrival.cause is :pulse(pulse) {
     every id in engine.routes[engine.firings[pulse.sender].cell][arrival.place + 1..] {
-      engine.accounts_for_pulse(pulse.sender, id, tissue, cuts, until, none)
+      engine.accounts_for_pulse(pulse.sender, id, inputs, none)
     }
   }
 
-  claim engine.accounts_for_pulses(tissue, cuts, until, none)
+  claim engine.accounts_for_pulses(inputs, none)
 }

@@ -32,50 +32,37 @@ proof fn go_on_alike(a: History, b: History, first: Int, id: Int) {
 
   earlier = a.firings[..id]
   x = a.firings[id]
-  prove reaches(a.tissue, a.stimuli, a.cuts, earlier, x.cause, x.wave, x.cell, x.time)
+  prove reaches(a.inputs(), earlier, x.cause, x.wave, x.cell, x.time)
 
   // What fires `x` arrives in `b` too, and `b` loses nothing, so it can't have ended here.
   prove id < b.firings.size
   y = b.firings[id]
-  only_one_is_next(a.tissue, a.stimuli, a.cuts, b.cuts, earlier, x, y, first)
+  only_one_is_next(a, b, earlier, x, y, first)
   same_recovery_end(a.firings, b.firings, id, x.cell)
 }
 
 proof fn only_one_is_next(
-  tissue: Tissue,
-  stimuli: [Stimulus],
-  x_cuts: [Cut],
-  y_cuts: [Cut],
+  a: History,
+  b: History,
   earlier: [Firing],
   x: Firing,
   y: Firing,
   first: Int,
 ) {
-  require every cut in x_cuts { first <= cut.time }
-  require every cut in y_cuts { first <= cut.time }
-  require every firing in earlier { firing.time < first }
-  require is_next(tissue, stimuli, x_cuts, earlier, x.cause, x.wave, x.cell, x.time)
-  require is_next(tissue, stimuli, y_cuts, earlier, y.cause, y.wave, y.cell, y.time)
+  require are_alike_before(a, b, first), every firing in earlier { firing.time < first }
+  require is_next(a.inputs(), earlier, x.cause, x.wave, x.cell, x.time)
+  require is_next(b.inputs(), earlier, y.cause, y.wave, y.cell, y.time)
   claim x.time == y.time and x.cause == y.cause and x.wave == y.wave and x.cell == y.cell
 
-  reaches_either_way(tissue, stimuli, x_cuts, y_cuts, earlier, x, first)
-  reaches_either_way(tissue, stimuli, y_cuts, x_cuts, earlier, y, first)
+  reaches_either_way(a, b, earlier, x, first)
+  reaches_either_way(b, a, earlier, y, first)
 }
 
 // A cut that comes after all of these firings stops none of their pulses.
-proof fn reaches_either_way(
-  tissue: Tissue,
-  stimuli: [Stimulus],
-  cuts: [Cut],
-  later_cuts: [Cut],
-  earlier: [Firing],
-  next: Firing,
-  first: Int,
-) {
-  require every cut in later_cuts { first <= cut.time }
-  require every firing in earlier { firing.time < first }
-  require reaches(tissue, stimuli, cuts, earlier, next.cause, next.wave, next.cell, next.time)
-  claim reaches(tissue, stimuli, later_cuts, earlier, next.cause, next.wave, next.cell, next.time)
+proof fn reaches_either_way(a: History, b: History, earlier: [Firing], next: Firing, first: Int) {
+  require are_alike_before(a, b, first), every firing in earlier { firing.time < first }
+  require reaches(a.inputs(), earlier, next.cause, next.wave, next.cell, next.time)
+  claim reaches(b.inputs(), earlier, next.cause, next.wave, next.cell, next.time)
 }
 
 proof fn same_recovery_end(a: [Firing], b: [Firing], count: Int, cell: Int) {
