@@ -24,6 +24,12 @@ fn comes_first(a: Arrival, b: Arrival) -> Bool {
 }
 
 type Engine {
+  // The code takes the stimuli from here just once, to queue them. Only the proofs read the cuts.
+  inputs: Inputs,
+
+  // What the code reads in place of the cuts: the tick at which each link is cut.
+  cut_times: [Ticks?],
+
   // Of each firing's pulses, this holds only the next to arrive.
   queue: Heap<Arrival> = Heap(),
   firings: List<Firing> = [],
@@ -58,48 +64,23 @@ fn find_firings(inputs: Inputs, cut_times: [Ticks?], max_firings: Size?) -> List
   }
 
   recovered_at = List<Int?>.filled(inputs.tissue.cell_count, none)
-  var engine = Engine { recovered_at, routes: find_routes(inputs.tissue) }
-  engine.queue_stimuli(inputs)
+  var engine = Engine { inputs, cut_times, recovered_at, routes: find_routes(inputs.tissue) }
+  engine.queue_stimuli()
   spec stimulus_count = engine.queue.size
   while engine.queue.pop(comes_first) is some(arrival) {
     // This is why a limit on the firings is also a limit on memory.
     invariant engine.queue.size <= stimulus_count + engine.firings.size
+    invariant engine.is_sound(none)
 
-    invariant engine.has_sound_firings(inputs)
-    invariant engine.has_sound_recoveries(inputs.tissue)
-    invariant engine.has_sound_queue(inputs)
-    invariant engine.accounts_for_stimuli(inputs)
-    invariant engine.accounts_for_pulses(inputs, none)
-    invariant settles_ties(inputs, engine.firings)
-    invariant takes_turns(inputs, engine.firings)
-
-    prove arrival.cell < inputs.tissue.cell_count
-    prove engine.accounts_for_pulses(inputs, arrival)
     if not engine.is_recovering(arrival.cell, arrival.time) {
       if max_firings is some(limit) and engine.firings.size >= limit {
         fail :too_many_firings(limit)
       }
 
-      proof first_arrival_wins(engine, arrival, inputs)
-      proof first_arrival_is_next(engine, arrival, inputs)
-      percent = engine.fire(arrival, inputs)
-      engine.queue_next_pulse(engine.firings.size - 1, 0, percent, inputs, cut_times)
-      prove every id, link in inputs.tissue.links {
-        if link.from == arrival.cell {
-          engine.accounts_for_pulse(engine.firings.size - 1, id, inputs, arrival)
-        }
-      }
+      engine.fire_and_send(arrival)
     }
 
-    prove is_busy(engine.firings, arrival.cell, arrival.time)
-    prove engine.accounts_for_pulses(inputs, arrival)
-    prove engine.is_due(arrival, inputs)
-    if arrival.cause is :pulse(pulse) {
-      proof longer_links_take_longer(arrival.percent)
-      engine.queue_next_pulse(pulse.sender, arrival.place + 1, arrival.percent, inputs, cut_times)
-    }
-
-    proof rest_of_route_is_enough(engine, arrival, inputs)
+    engine.move_past(arrival)
   }
 
   take engine.firings
@@ -133,16 +114,16 @@ fn Engine.enqueue(edit self, arrival: Arrival) {
   @queue.push(arrival, comes_first)
 }
 
-fn Engine.queue_stimuli(edit self, inputs: Inputs) {
+fn Engine.queue_stimuli(edit self) {
   proved require @firings.size == 0 and @queue.size == 0
-  proved require are_in_range(inputs.stimuli, inputs.tissue.cell_count)
+  proved require are_in_range(@inputs.stimuli, @inputs.tissue.cell_count)
   claim never panics
-  claim @has_sound_queue(inputs)
-  claim @accounts_for_stimuli(inputs)
+  claim @has_sound_queue()
+  claim @accounts_for_stimuli(none)
 
-  for wave, stimulus in inputs.stimuli {
-    if stimulus.time > inputs.until { continue }
-    source = wave - inputs.stimuli.size
+  for wave, stimulus in @inputs.stimuli {
+    if stimulus.time > @inputs.until { continue }
+    source = wave - @inputs.stimuli.size
     for place, cell in stimulus.cells {
       invariant every done in 0..place {
         @accounts_for(:stimulus(wave), done, stimulus.cells[done], stimulus.time)
@@ -153,29 +134,63 @@ fn Engine.queue_stimuli(edit self, inputs: Inputs) {
   }
 }
 
+// Fires the rested cell that this arrival reaches, and queues the first of its pulses.
+fn Engine.fire_and_send(edit self, arrival: Arrival) {
+  proved require @is_sound(arrival) and @is_due(arrival)
+  proved require is_minimum(arrival, @queue.items(), comes_first)
+  proved require arrival.cell < @recovered_at.size
+    and not @is_recovering(arrival.cell, arrival.time)
+  claim never panics
+  claim @is_sound(arrival) and @is_due(arrival) and is_busy(@firings, arrival.cell, arrival.time)
+  claim @firings.size == old @firings.size + 1 and @queue.size <= old @queue.size + 1
+
+  proof first_arrival_wins(self, arrival)
+  proof first_arrival_is_next(self, arrival)
+  percent = @fire(arrival)
+  @queue_next_pulse(@firings.size - 1, 0, percent)
+  prove every id, link in @inputs.tissue.links {
+    if link.from == arrival.cell { @accounts_for_pulse(@firings.size - 1, id, arrival) }
+  }
+}
+
+// Once a pulse has arrived, the next from the same sender takes its place in the queue.
+fn Engine.move_past(edit self, arrival: Arrival) {
+  proved require @is_sound(arrival) and @is_due(arrival)
+  proved require is_busy(@firings, arrival.cell, arrival.time)
+  claim never panics
+  claim @is_sound(none) and @queue.size <= old @queue.size + 1
+
+  if arrival.cause is :pulse(pulse) {
+    proof longer_links_take_longer(arrival.percent)
+    @queue_next_pulse(pulse.sender, arrival.place + 1, arrival.percent)
+  }
+
+  proof rest_of_route_is_enough(self, arrival)
+}
+
 // Returns the percent for the new firing's pulses.
-fn Engine.fire(edit self, arrival: Arrival, inputs: Inputs) -> Percent {
-  proved require @has_sound_firings(inputs) and @has_sound_queue(inputs)
-  proved require @is_due(arrival, inputs)
+fn Engine.fire(edit self, arrival: Arrival) -> Percent {
+  proved require @has_sound_firings() and @has_sound_queue()
+  proved require @is_due(arrival)
   proved require arrival.cell < @recovered_at.size
     and not @is_recovering(arrival.cell, arrival.time)
   proved require every other in @queue.items() { arrival.time <= other.time }
-  proved require @has_sound_recoveries(inputs.tissue)
-  proved require settles_ties(inputs, @firings)
-    and wins_tie(inputs, @firings, arrival.cause, arrival.cell, arrival.time)
-  proved require takes_turns(inputs, @firings) and @is_next(arrival, inputs)
+  proved require @has_sound_recoveries()
+  proved require settles_ties(@inputs, @firings)
+    and wins_tie(@inputs, @firings, arrival.cause, arrival.cell, arrival.time)
+  proved require takes_turns(@inputs, @firings) and @is_next(arrival)
   claim never panics
-  claim takes_turns(inputs, @firings)
-  claim @has_sound_firings(inputs) and settles_ties(inputs, @firings)
-  claim @has_sound_recoveries(inputs.tissue)
-  claim @has_sound_queue(inputs)
+  claim takes_turns(@inputs, @firings)
+  claim @has_sound_firings() and settles_ties(@inputs, @firings)
+  claim @has_sound_recoveries()
+  claim @has_sound_queue()
   claim @firings.size == old @firings.size + 1 and (old @firings).is_prefix_of(@firings)
   claim @firings[@firings.size - 1].cause == arrival.cause
     and @firings[@firings.size - 1].cell == arrival.cell
     and @firings[@firings.size - 1].time == arrival.time
-  claim result == percent_for(inputs.tissue, @firings, @firings.size - 1)
+  claim result == percent_for(@inputs.tissue, @firings, @firings.size - 1)
   claim is_busy(@firings, arrival.cell, arrival.time)
-  claim @accounts_for_all_of(old self, inputs)
+  claim @accounts_for_all_of(old self)
   claim every cell: Int {
     every time: Int {
       if is_busy(old @firings, cell, time) { is_busy(@firings, cell, time) }
@@ -184,7 +199,7 @@ fn Engine.fire(edit self, arrival: Arrival, inputs: Inputs) -> Percent {
 
   Arrival { time, cell, cause, .. } = arrival
   rest = @recovered_at[cell].map(end => time - end)
-  recovered_at = time + inputs.tissue.recovery_of(cell).recovery_after(rest)
+  recovered_at = time + @inputs.tissue.recovery_of(cell).recovery_after(rest)
   @recovered_at[cell] = recovered_at
   firing = Firing { cell, time, recovered_at, cause, wave: @wave_of(cause) }
   spec before = @firings
@@ -197,47 +212,41 @@ fn Engine.fire(edit self, arrival: Arrival, inputs: Inputs) -> Percent {
     }
   }
 
-  inputs.tissue.percent_after(cell, rest)
+  @inputs.tissue.percent_after(cell, rest)
 }
 
-// Queues the first of a firing's pulses that may fire a cell, from `start` in its route.
-fn Engine.queue_next_pulse(
-  edit self,
-  sender: FiringId,
-  start: Int,
-  percent: Percent,
-  inputs: Inputs,
-  cut_times: [Ticks?],
-) {
-  proved require @has_sound_firings(inputs) and @has_sound_recoveries(inputs.tissue)
-  proved require are_routes(@routes, inputs.tissue) and @has_sound_queue(inputs)
+// Queues the first of a firing's pulses that may fire a cell, from `start` in its route. A run
+// takes about a fifth longer if this isn't inlined.
+inline fn Engine.queue_next_pulse(edit self, sender: FiringId, start: Int, percent: Percent) {
+  proved require @has_sound_firings() and @has_sound_recoveries()
+  proved require are_routes(@routes, @inputs.tissue) and @has_sound_queue()
   proved require sender < @firings.size and 0 <= start <= @routes[@firings[sender].cell].size
-  proved require are_cut_times(cut_times, inputs.cuts, inputs.tissue.links)
-  proved require percent == percent_for(inputs.tissue, @firings, sender)
+  proved require are_cut_times(@cut_times, @inputs.cuts, @inputs.tissue.links)
+  proved require percent == percent_for(@inputs.tissue, @firings, sender)
   proved require every id in @routes[@firings[sender].cell][start..] {
     @firings[@firings.size - 1].time
-      <= arrival_time(inputs.tissue, @firings, sender, inputs.tissue.links[id])
+      <= arrival_time(@inputs.tissue, @firings, sender, @inputs.tissue.links[id])
   }
 
   claim never panics
-  claim @has_sound_queue(inputs) and @queue.size <= old @queue.size + 1
+  claim @has_sound_queue() and @queue.size <= old @queue.size + 1
   claim every other in old @queue.items() { @queue.items().has(other) }
-  claim @accounts_for_all_of(old self, inputs)
+  claim @accounts_for_all_of(old self)
   claim every id in @routes[@firings[sender].cell][start..] {
-    @accounts_for_pulse(sender, id, inputs, none)
+    @accounts_for_pulse(sender, id, none)
   }
 
   firing = @firings[sender]
   for place in start..@routes[firing.cell].size {
     id = @routes[firing.cell][place]
-    link = inputs.tissue.links[id]
+    link = @inputs.tissue.links[id]
     travel = travel_time(link.delay, percent)
-    if travel > inputs.until - firing.time { return }
+    if travel > @inputs.until - firing.time { return }
     time = firing.time + Int(travel)
 
     // Many pulses, such as those that go backward, are already sure to be stopped.
     if @is_recovering(link.to, time) { continue }
-    if not is_in_use(cut_times, id, firing.time) { continue }
+    if not is_in_use(@cut_times, id, firing.time) { continue }
     cause: Cause = :pulse(Pulse { sender, link: id })
     @enqueue(Arrival { time, source: sender, place, cell: link.to, cause, percent })
 

@@ -148,7 +148,7 @@ spec fn passes_nothing_over(inputs: Inputs, earlier: [Firing], cause: Cause, tim
 // Whether all that's listed before this cell is busy.
 spec fn is_first_rested(cells: [Int], firings: [Firing], cell: Int, time: Int) -> Bool {
   any place in 0..cells.size {
-    cells[place] == cell and every ahead in 0..place { is_busy(firings, cells[ahead], time) }
+    cells[place] == cell and every other in 0..place { is_busy(firings, cells[other], time) }
   }
 }
 
