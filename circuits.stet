@@ -1,14 +1,21 @@
 // Gathers reentries by the loop of cells that they went around.
+//
+// A long run can have millions of reentries around loops of thousands of cells, so walking every
+// loop would take quadratic time. But a reentry that has a *twin*, an earlier one around the same
+// cells, can just join its twin's circuit. So there are three ways to place one, tried in turn:
+//
+// 1. The step before. While a wave keeps to one loop, as on a ring, each reentry's twin is the one
+//    that's a step behind it. That's the cheapest way, and most runs need little else.
+// 2. A name. A wave that keeps changing its path, as around cells that skip turns, comes back to
+//    old loops with no step before. loop_names.stet knows such a loop again without walking it.
+//    Names are costly, so they're only used once the walks have cost too much.
+// 3. A walk. This always works, and it's the only way to get the cells of a new circuit.
 
 part of waves
 
 // `cells` are in the order that the wave goes, starting from the lowest, and the last leads back to
 // the first. `reentries` are in time order.
 pub data Circuit { cells: List<Size>, reentries: List<Reentry> }
-
-// Naming a step costs as much as walking several. So loops are only named once walking them has
-// taken more steps than this for each firing so far.
-const max_steps_per_firing = 16
 
 // Returns the circuits in the order that they first closed. Every reentry is in exactly one.
 pub fn History.circuits(self) -> List<Circuit> {
@@ -36,7 +43,7 @@ fn History.gather(self, reentries: [Reentry]) -> List<Circuit> {
 
   // For each reentry so far, the position of its circuit.
   var placed = List<Size>()
-  var loop_names = LoopNames {}, is_naming = false, steps_walked = 0
+  var twins = TwinFinder {}
   for at, reentry in reentries {
     // The circuits are right for the reentries so far, and both indexes agree with them.
     invariant every circuit in circuits { is_circuit(@firings, circuit) }
@@ -45,20 +52,16 @@ fn History.gather(self, reentries: [Reentry]) -> List<Circuit> {
     invariant are_placed_in(@firings, reentries[..at], placed, circuits)
 
     // Each name stands for just the steps that it was given to.
-    invariant loop_names.is_right_for(@firings, reentries)
+    invariant twins.is_right_for(@firings, reentries)
 
     spec before = circuits
     prove every circuit in circuits {
       every done in circuit.reentries { done.later < reentry.later }
     }
 
-    // A loop is only walked if it has no twin: an earlier reentry around the same cells.
-    var twin = @step_before(reentries, at)
-    if twin is none and is_naming { twin = loop_names.find_twin(@firings, reentries, at) }
-    position = twin.map(other => placed[other]) else {
-      cells = @circuit_cells(reentry)
-      steps_walked += cells.size
-      if steps_walked > max_steps_per_firing * reentry.later { is_naming = true }
+    position = twins.find(self, reentries, at).map(twin => placed[twin]) else {
+      cells = @walk_loop(reentry)
+      twins.count_walk(cells.size, firing_count: reentry.later)
       found = positions.get_or_insert(cells, circuits.size)
       if found == circuits.size { circuits.push(Circuit { cells, reentries: [] }) }
       found
@@ -72,26 +75,8 @@ fn History.gather(self, reentries: [Reentry]) -> List<Circuit> {
   circuits
 }
 
-// Finds the reentry whose ends are each one step before this one's. Every reentry but the first has
-// one while a wave keeps to the same loop.
-fn History.step_before(self, reentries: [Reentry], at: Size) -> Size? {
-  proved require at < reentries.size and reentries.strictly_sorted((a, b) => a.later < b.later)
-  proved require every reentry in reentries { is_reentry(@firings, reentry) }
-  claim if result is some(twin) {
-    twin < at and are_twins(@firings, reentries[twin], reentries[at])
-  }
-
-  reentry = reentries[at]
-  earlier = try @firings[reentry.earlier].sender()
-  later = try @firings[reentry.later].sender()
-
-  // A firing ends at most one reentry, so this one can't be any further back.
-  start = max(0, at - (reentry.later - later))
-  twin = start + reentries[start..at].partition_point(other => other.later < later)
-  if reentries[twin].earlier == earlier and reentries[twin].later == later { twin } else { none }
-}
-
-fn History.circuit_cells(self, reentry: Reentry) -> List<Size> {
+// Returns the cells of a reentry's loop, as a Circuit lists them.
+fn History.walk_loop(self, reentry: Reentry) -> List<Size> {
   proved require is_reentry(@firings, reentry)
   claim is_tidy_ring(result)
   claim goes_around(@firings, reentry.earlier, reentry.later, result)

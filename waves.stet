@@ -4,7 +4,7 @@
 pub module
 
 part rules, report_rules, engine, causes, pulses, fronts, fates, blocks, deaths, reentry
-part circuits, loop_names
+part circuits, twins, loop_names
 part proofs/engine_state
 part proofs/pulse_fates
 part proofs/block_search

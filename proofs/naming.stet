@@ -61,6 +61,10 @@ spec fn LoopNames.is_right_for(self, firings: [Firing], reentries: [Reentry]) ->
   }
 }
 
+spec fn TwinFinder.is_right_for(self, firings: [Firing], reentries: [Reentry]) -> Bool {
+  if @names is some(names) { names.is_right_for(firings, reentries) } else { true }
+}
+
 proof fn chains_join(firings: [Firing], start: Int, middle: Int, end: Int) {
   require senders_come_first(firings),
     leads_to(firings, start, middle),
