@@ -1,9 +1,23 @@
 // Tells that a loop has been seen before, without walking around it.
 //
-// A stretch of steps gets a number, its name, which stands for one step or for two shorter
-// stretches. Where they begin and end depends only on their cells, so each turn of a wave reuses
-// the names from the turns before. As in a skip list, about 2 ln n of them then cover a loop of n
-// steps.
+// A *stretch* is some steps in a row from a chain of causes. It gets a number, its *name*, which
+// stands for one step or for two shorter stretches. Each cell has a fixed *rank*, and each firing
+// keeps the stretch back to the last cell of a higher rank. A loop's *cover* is the names of the
+// stretches that make it up, from its end back to its start.
+//
+// Say that a wave goes around cells 0 to 5, whose ranks are in this order:
+//
+//   cell      0        1      2    3      4    5
+//   rank      4        6      1    5      2    3
+//   stretch   3-4-5-0  (all)  1-2  1-2-3  3-4  3-4-5
+//
+// The name of 3-4-5-0 stands for those of 3-4-5 and 5-0. Nothing outranks cell 1, so its stretch
+// goes all the way back to the stimulus. That doesn't fit inside a loop, so a cover takes just its
+// last step. The loop from cell 0 to cell 0 is then covered by 3-4-5-0, 1-2-3 and 0-1.
+//
+// Those depend only on the cells, so every later turn from cell 0 has the same three names, and one
+// lookup finds the first reentry that had them. As in a skip list, about 2 ln n names cover a loop
+// of n steps.
 
 part of waves
 
