@@ -1,8 +1,7 @@
 // Measures what README.md says of the time that `blocks()` takes. It needs a quiet machine:
 //   stet build slow/blocks_speed.stet -o tmp/blocks_speed && tmp/blocks_speed
-import waves { Link, RecoveryTable, Row, SlowingRow, SlowingTable, Stimulus, Tissue }
-
-fn steady(recovery: Int) -> RecoveryTable { RecoveryTable([Row { rest: 0, recovery }]) }
+import waves { Link, SlowingRow, SlowingTable, Stimulus, Tissue }
+import /tests/tissues { closed_strip, fixed_recovery }
 
 // Prints the times for waves that start at cell 0, one every 20 ticks, and returns whether they're
 // within the README's figure.
@@ -18,19 +17,14 @@ fn measure(what: Str, take tissue: Tissue, wave_count: Size, until: Int) -> Bool
   blocks_time <= 2us * pulses
 }
 
-fn closed_strip(rows: Size) -> Tissue {
-  ends = List.filled_by(2, x => Link { from: (rows - 1) * 2 + x, to: x, delay: 1 })
-  Tissue(2 * rows, Link.sheet(2, rows, 1) + ends, steady(rows / 2))
-}
-
 fn sheet(side: Size, take slowing: SlowingTable? = none) -> Tissue {
-  Tissue.varied(side * side, Link.sheet(side, side, 1), steady(9), slowing)
+  Tissue.varied(side * side, Link.sheet(side, side, 1), fixed_recovery(9), slowing)
 }
 
 // Every cell is linked to every cell, so the waves never stop.
 fn tangle(size: Size) -> Tissue {
   links = List.filled_by(size * size, i => Link { from: i / size, to: i % size, delay: 1 + i % 7 })
-  Tissue(size, links, steady(5))
+  Tissue(size, links, fixed_recovery(5))
 }
 
 fn main() -> u8 {

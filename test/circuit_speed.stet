@@ -1,19 +1,15 @@
 // Times `circuits()` on long runs whose waves keep changing their path.
 import random
-import waves { Circuit, History, Link, RecoveryTable, Region, Row, Stimulus, Tissue }
+import waves { Circuit, History, Link, Region, Stimulus, Tissue }
+import /tests/tissues { closed_strip, fixed_recovery }
 
 data Failed { what: Text }
-
-fn steady(recovery: Int) -> RecoveryTable { RecoveryTable([Row { rest: 0, recovery }]) }
 
 // A wave goes around and around a closed strip two cells wide, and the slow cells miss every other
 // turn.
 fn run_strip(rows: Size, slow_cells: [Int], until: Int) -> History {
-  ends = List.filled_by(2, x => Link { from: (rows - 1) * 2 + x, to: x, delay: 1 })
-  links = Link.sheet(2, rows, 1) + ends
-  slow = Region { cells: slow_cells, recovery: steady(rows * 3 / 2) }
-  strip = Tissue.varied(2 * rows, links, steady(rows / 2), regions: [slow])
-  waves.run(strip, [Stimulus { time: 0, cells: [0] }], until)
+  slow = Region { cells: slow_cells, recovery: fixed_recovery(rows * 3 / 2) }
+  waves.run(closed_strip(rows, [slow]), [Stimulus { time: 0, cells: [0] }], until)
 }
 
 fn run_random_strip(seed: Int) -> History {
@@ -39,8 +35,8 @@ fn run_random_fan(seed: Int) -> History {
   }
 
   gap = 2 * length
-  gate = Region { cells: [1], recovery: steady(gap) }
-  fan = Tissue.varied(length + branches, links, steady(1), regions: [gate])
+  gate = Region { cells: [1], recovery: fixed_recovery(gap) }
+  fan = Tissue.varied(length + branches, links, fixed_recovery(1), regions: [gate])
   waves.run(fan, List.filled_by(400, i => Stimulus { time: i * gap, cells: [0] }), 400 * gap)
 }
 

@@ -1,7 +1,6 @@
 // Runs large tissues, on which any step that took quadratic time would never finish.
-import waves {
-  Cut, History, Link, RecoveryTable, Region, Row, SlowingRow, SlowingTable, Stimulus, Tissue,
-}
+import waves { Cut, History, Link, Region, SlowingRow, SlowingTable, Stimulus, Tissue }
+import /tests/tissues { closed_strip, fixed_recovery }
 
 data WrongCount { what: Text, found: Int, expected: Int }
 
@@ -10,7 +9,7 @@ fn check(what: Str, found: Int, expected: Int) {
 }
 
 fn run_from_cell_0(cell_count: Int, take links: List<Link>, recovery: Int, until: Int) -> History {
-  tissue = Tissue(cell_count, links, RecoveryTable([Row { rest: 0, recovery }]))
+  tissue = Tissue(cell_count, links, fixed_recovery(recovery))
   waves.run(tissue, [Stimulus { time: 0, cells: [0] }], until)
 }
 
@@ -25,11 +24,8 @@ fn check_loop(cell_count: Size, turns: Int) {
   check("links in the chain", history.chain_to(history.firings.size - 1).size, cell_count * turns)
 }
 
-// A wave goes around a closed strip that's two cells wide.
 fn check_strip(rows: Size, turns: Int) {
-  ends = List.filled_by(2, x => Link { from: (rows - 1) * 2 + x, to: x, delay: 1 })
-  links = Link.sheet(2, rows, 1) + ends
-  history = run_from_cell_0(2 * rows, links, recovery: rows / 2, until: rows * turns)
+  history = waves.run(closed_strip(rows), [Stimulus { time: 0, cells: [0] }], until: rows * turns)
   check("firings", history.firings.size, 2 * rows * turns + 1)
   check("circuits", history.circuits().size, 2)
   check("blocks", history.blocks().size, 0)
@@ -60,7 +56,7 @@ fn check_star(spokes: Size) {
 
 // Every cell of a line starts a wave of its own, and is then stimulated again too soon.
 fn check_crowd(cell_count: Size) {
-  recovery = RecoveryTable([Row { rest: 0, recovery: 9 }])
+  recovery = fixed_recovery(9)
   line = Tissue(cell_count, Link.sheet(cell_count, 1, delay: 2), recovery)
   var stimuli = List.filled_by(cell_count, cell => Stimulus { time: 0, cells: [cell] })
   stimuli.push(Stimulus { time: 1, cells: List.filled_by(2 * cell_count, i => i / 2) })
@@ -78,14 +74,14 @@ fn check_crowd(cell_count: Size) {
 fn check_regions(side: Size) {
   regions = List.filled_by(side, y => Region {
     cells: List.filled_by(side, x => y * side + x),
-    recovery: RecoveryTable([Row { rest: 0, recovery: 9 + y % 2 }]),
+    recovery: fixed_recovery(9 + y % 2),
     slowing: SlowingTable([
       SlowingRow { rest: 0, percent: 200 },
       SlowingRow { rest: side + y + 9, percent: 100 },
     ]),
   })
 
-  unused = RecoveryTable([Row { rest: 0, recovery: 1 }])
+  unused = fixed_recovery(1)
   sheet = Tissue.varied(side * side, Link.sheet(side, side, 1), unused, regions: regions)
   edge = List.filled_by(side, y => y * side)
   stimuli = [Stimulus { time: 0, cells: edge }, Stimulus { time: 10, cells: edge }]
@@ -100,7 +96,7 @@ fn check_regions(side: Size) {
 // A table has as many rows as the tissue has links, and one cell fires as often.
 fn check_long_table(size: Size) {
   slowing = SlowingTable(List.filled_by(size, rest => SlowingRow { rest, percent: 200 }))
-  recovery = RecoveryTable([Row { rest: 0, recovery: 1 }])
+  recovery = fixed_recovery(1)
   links = List.filled_by(size, cell => Link { from: cell, to: cell, delay: 1 })
   tissue = Tissue.varied(size, links, recovery, slowing)
   history = waves.run(tissue, [Stimulus { time: 0, cells: [0] }], until: 2 * size - 1)
@@ -111,8 +107,7 @@ fn check_long_table(size: Size) {
 // Two flat waves run along the rows of a sheet. Between them, every row is cut at each of the last
 // few columns.
 fn check_cuts(side: Size, columns: Size) {
-  sheet =
-    Tissue(side * side, Link.sheet(side, side, 1), RecoveryTable([Row { rest: 0, recovery: 9 }]))
+  sheet = Tissue(side * side, Link.sheet(side, side, 1), fixed_recovery(9))
   edge = List.filled_by(side, y => y * side)
   stimuli = [Stimulus { time: 0, cells: edge }, Stimulus { time: side, cells: edge }]
   cuts = List.filled_by(side * columns, i => {
@@ -132,7 +127,7 @@ fn check_cuts(side: Size, columns: Size) {
 fn check_cut_star(spokes: Size) {
   var links = List<Link>()
   for cell in 1..=spokes { links += Link.both_ways(0, cell, delay: 1) }
-  star = Tissue(spokes + 1, links, RecoveryTable([Row { rest: 0, recovery: 9 }]))
+  star = Tissue(spokes + 1, links, fixed_recovery(9))
   cuts = List.filled_by(spokes, i => Cut { a: 0, b: i + 1, time: i % 2 })
   history = waves.run_with_cuts(star, [Stimulus { time: 0, cells: [0] }], cuts, until: 5)
   check("firings", history.firings.size, 1 + spokes / 2)

@@ -1,6 +1,7 @@
 import random
 import waves { Circuit, History, Link, RecoveryTable, Region, Row, Tissue }
 import ./helpers { Setup, one_way, one_way_loop, poke, random_runs, recovery_table, steady }
+import ./tissues { closed_strip }
 
 fn circuit_cells(history: History) -> List<List<Size>> {
   history.circuits().map(circuit => circuit.cells)
@@ -111,9 +112,7 @@ test "circuits match that walk where a long loop keeps changing, so that loops a
     recovery: recovery_table([(0, 1400)]),
   }
 
-  links = Link.sheet(2, 800, 1) + [one_way(1598, 0), one_way(1599, 1)]
-  strip = Tissue.varied(1600, links, recovery_table([(0, 400)]), regions: [slow])
-  history = waves.run(strip, [poke(0, 0)], 6000)
+  history = waves.run(closed_strip(800, [slow]), [poke(0, 0)], 6000)
   circuits = history.circuits()
   expect circuits.size > 100 and circuits == walk_circuits(history)
 }

@@ -4,6 +4,7 @@ import random
 import waves {
   Cut, History, Link, RecoveryTable, Region, Row, SlowingRow, SlowingTable, Stimulus, Tissue,
 }
+import ./tissues { fixed_recovery }
 
 pub fn recovery_table(rows: [(Int, Int)]) -> RecoveryTable {
   RecoveryTable(rows.map(((rest, recovery)) => Row { rest, recovery }))
@@ -15,12 +16,12 @@ pub fn slowing_table(rows: [(Int, Int)]) -> SlowingTable {
 
 // Makes a tissue whose recovery doesn't depend on the rest.
 pub fn steady(cell_count: Int, links: [Link], recovery: Int) -> Tissue {
-  Tissue(cell_count, links, RecoveryTable([Row { rest: 0, recovery }]))
+  Tissue(cell_count, links, fixed_recovery(recovery))
 }
 
 // Makes a tissue that has a steady recovery, and this slowing table.
 pub fn tiring(cell_count: Int, links: [Link], recovery: Int, slowing: [(Int, Int)]) -> Tissue {
-  Tissue.varied(cell_count, links, recovery_table([(0, recovery)]), slowing: slowing_table(slowing))
+  Tissue.varied(cell_count, links, fixed_recovery(recovery), slowing: slowing_table(slowing))
 }
 
 pub fn one_way(from: Int, to: Int, delay: Int = 1) -> Link { Link { from, to, delay } }
