@@ -1,11 +1,6 @@
 import waves { Block, Cause, History, Link, Obstacle, Pulse, RecoveryTable, Row, Stimulus, Tissue }
-import ./helpers { Cell, Setup, busy_setup, one_way, poke, random_runs, steady }
+import ./helpers { Cell, Setup, blocks, busy_setup, one_way, poke, random_runs, steady }
 import ./model { arrival, model_blocks }
-
-// Returns each block's time, cell and obstacle.
-fn blocks(history: History) -> List<(Int, Int, Obstacle)> {
-  history.blocks().map(block => (Int(block.time), Int(block.cell), block.obstacle))
-}
 
 test "nothing blocks a wave that crosses a rested sheet" {
   cells: List<Int> = if each(true, false) { [5] } else { [0, 4, 8, 8] }
@@ -20,7 +15,7 @@ test "a pulse that goes backward isn't a block, even along a faster link" {
 
 test "two waves that cross on a link block each other" {
   history = waves.run(steady(4, Link.sheet(4, 1, 2), 9), [poke(0, 0), poke(1, 3)], 99)
-  expect blocks(history) == [(4, 2, :collision), (5, 1, :collision)]
+  expect blocks(history) == [(0, 4, 2, :collision), (1, 5, 1, :collision)]
 }
 
 test "a pulse that comes too soon runs into the earlier wave's wake" {
@@ -32,13 +27,13 @@ test "a pulse that comes too soon runs into the earlier wave's wake" {
 
 test "on a loop that's too short, a wave runs into its own wake" {
   ring = [one_way(0, 1), one_way(1, 2), one_way(2, 0)]
-  expect blocks(waves.run(steady(3, ring, 4), [poke(0, 0)], 99)) == [(3, 0, :wake)]
-  expect blocks(waves.run(steady(1, [one_way(0, 0)], 4), [poke(0, 0)], 99)) == [(1, 0, :wake)]
+  expect blocks(waves.run(steady(3, ring, 4), [poke(0, 0)], 99)) == [(0, 3, 0, :wake)]
+  expect blocks(waves.run(steady(1, [one_way(0, 0)], 4), [poke(0, 0)], 99)) == [(0, 1, 0, :wake)]
 }
 
 test "a stimulus is blocked at a cell that's firing or recovering" {
   history = waves.run(steady(1, [], 9), [poke(5, 0), poke(0, 0), poke(0, 0), poke(7, 0)], 6)
-  expect blocks(history) == [(0, 0, :collision), (5, 0, :wake)]
+  expect blocks(history) == [(2, 0, 0, :collision), (0, 5, 0, :wake)]
   expect history.blocks().map(block => block.cause) == [:stimulus(2), :stimulus(0)]
 }
 
@@ -76,21 +71,21 @@ test "a wave is still a front while the slowest of its parallel pulses is on its
   recovery = RecoveryTable([Row { rest: 0, recovery: 3 }, Row { rest: 1, recovery: 9 }])
   tissue = Tissue(2, [one_way(0, 1, 1), one_way(0, 1, 8), one_way(1, 0)], recovery)
   stimuli: List<Stimulus> = [Stimulus { time: 0, cells: [0, 1] }, poke(9, 1), poke(12, 1)]
-  expect blocks(waves.run(tissue, stimuli, 13)) == [(13, 0, :collision)]
+  expect blocks(waves.run(tissue, stimuli, 13)) == [(2, 13, 0, :collision)]
 }
 
 test "a pulse that's blocked in a collision keeps its own wave's number" {
   history = waves.run(steady(2, Link.both_ways(0, 1, 2), 9), [poke(0, 0), poke(1, 1)], 99)
-  expect blocks(history) == [(2, 1, :collision), (3, 0, :collision)]
+  expect blocks(history) == [(0, 2, 1, :collision), (1, 3, 0, :collision)]
   expect history.blocks().map(block => (block.wave, block.blocker)) == [(0, 1), (1, 0)]
 }
 
 test "a wave runs into its own wake along a link of any delay" {
   delay = each(0, 2, 7)
   ring = [one_way(0, 1), one_way(1, 2), one_way(2, 0, delay)]
-  expect blocks(waves.run(steady(3, ring, 20), [poke(0, 0)], 99)) == [(2 + delay, 0, :wake)]
+  expect blocks(waves.run(steady(3, ring, 20), [poke(0, 0)], 99)) == [(0, 2 + delay, 0, :wake)]
   expect blocks(waves.run(steady(1, [one_way(0, 0, delay)], 20), [poke(0, 0)], 99))
-    == [(delay, 0, :wake)]
+    == [(0, delay, 0, :wake)]
 }
 
 test "a stimulus that names a cell twice is blocked there once" {
@@ -99,7 +94,7 @@ test "a stimulus that names a cell twice is blocked there once" {
     Stimulus { time: 3, cells: [1, 0, 1] },
   ]
 
-  expect blocks(waves.run(steady(2, [], 9), stimuli, 99)) == [(3, 1, :wake), (3, 0, :wake)]
+  expect blocks(waves.run(steady(2, [], 9), stimuli, 99)) == [(1, 3, 1, :wake), (1, 3, 0, :wake)]
 }
 
 // Cell 0 fires at ticks 0, 9 and 12, and passes each on to cell 1. That has had some rest by the
@@ -118,8 +113,9 @@ fn run_train(delay: Int, is_one_wave: Bool) -> History {
 
 test "a pulse that follows another down a slow link dies in its wake" {
   delay = each(1, 3, 4, 10)
-  history = run_train(delay, is_one_wave: each(true, false))
-  expect blocks(history).last() == (12 + delay, 1, :wake)
+  (is_one_wave, wave) = each((true, 0), (false, 2))
+  history = run_train(delay, is_one_wave)
+  expect blocks(history).last() == (wave, 12 + delay, 1, :wake)
   expect history.deaths().any(death => {
     death.cell == 0 and death.time == 12 and death.ending == :blocked(:wake)
   })
@@ -129,7 +125,7 @@ test "a pulse that follows another around a self-link runs into its wake" {
   recovery = RecoveryTable([Row { rest: 0, recovery: 3 }, Row { rest: 1, recovery: 9 }])
   tissue = Tissue(1, [one_way(0, 0, 30)], recovery)
   history = waves.run(tissue, [poke(0, 0), poke(9, 0), poke(12, 0), poke(29, 0)], 42)
-  expect blocks(history) == [(30, 0, :collision), (42, 0, :wake)]
+  expect blocks(history) == [(0, 30, 0, :collision), (2, 42, 0, :wake)]
 }
 
 type LongDelay = Int where 2 <= it <= 30

@@ -1,22 +1,10 @@
 // Runs in which links are cut partway through.
 
-import waves {
-  Cut, CutProblem, Ending, History, Link, Obstacle, Pulse, Region, RunProblem, Tissue, max_ticks,
-}
+import waves { Cut, CutProblem, History, Link, Pulse, Region, RunProblem, Tissue, max_ticks }
 import ./helpers {
-  Setup, cut, one_way, poke, random_runs, recovery_table, steady, timeline, tiring,
+  Setup, blocks, cut, deaths, one_way, poke, random_runs, recovery_table, steady, timeline, tiring,
 }
 import ./model { arrival, model_cut_time, model_sends }
-
-// Returns each death's wave, time, cell and ending.
-fn deaths(history: History) -> List<(Int, Int, Int, Ending)> {
-  history.deaths().map(death => (Int(death.wave), Int(death.time), Int(death.cell), death.ending))
-}
-
-// Returns each block's wave, time, cell and obstacle.
-fn blocks(history: History) -> List<(Int, Int, Int, Obstacle)> {
-  history.blocks().map(block => (Int(block.wave), Int(block.time), Int(block.cell), block.obstacle))
-}
 
 fn run_loop(cut_time: Int) -> History {
   links = [one_way(0, 1, 10), one_way(1, 2, 10), one_way(2, 0, 10)]

@@ -1,12 +1,7 @@
 import random
-import waves { Death, Ending, History, Link, Stimulus, Tissue }
-import ./helpers { Setup, one_way, poke, random_runs, recovery_table, steady, timeline }
+import waves { Death, Link, Stimulus, Tissue }
+import ./helpers { Setup, deaths, one_way, poke, random_runs, recovery_table, steady, timeline }
 import ./model { model_deaths }
-
-// Returns each death's cell and ending.
-fn deaths(history: History) -> List<(Int, Ending)> {
-  history.deaths().map(death => (Int(death.cell), death.ending))
-}
 
 test "a wave from the middle of a sheet dies only in the corners" {
   history = waves.run(steady(25, Link.sheet(5, 5, 1), 9), [poke(0, 12)], 99)
@@ -15,16 +10,17 @@ test "a wave from the middle of a sheet dies only in the corners" {
 
 test "a flat wave dies all along the far edge" {
   history = waves.run(steady(6, Link.sheet(3, 2, 1), 9), [Stimulus { time: 0, cells: [0, 3] }], 99)
-  expect deaths(history) == [(2, :dead_end), (5, :dead_end)]
+  expect deaths(history) == [(0, 2, 2, :dead_end), (0, 2, 5, :dead_end)]
 }
 
 test "a wave on a ring dies where its two arms meet" {
-  expect deaths(waves.run(steady(6, Link.ring(6, 1), 9), [poke(0, 0)], 99)) == [(3, :dead_end)]
+  expect deaths(waves.run(steady(6, Link.ring(6, 1), 9), [poke(0, 0)], 99))
+    == [(0, 3, 3, :dead_end)]
 }
 
 test "two waves that collide both die" {
   history = waves.run(steady(5, Link.sheet(5, 1, 1), 9), [poke(0, 0), poke(0, 4)], 99)
-  expect deaths(history) == [(3, :blocked(:collision)), (2, :blocked(:collision))]
+  expect deaths(history) == [(1, 1, 3, :blocked(:collision)), (0, 2, 2, :blocked(:collision))]
   expect history.deaths().map(death => death.wave) == [1, 0]
 }
 
@@ -32,12 +28,12 @@ test "a wave that meets both a wake and a front dies of the wake" {
   first = each(1, 2)
   tissue = steady(3, [one_way(0, first), one_way(0, 3 - first)], 9)
   history = waves.run(tissue, [poke(0, 1), poke(3, 0), poke(3, 2)], 99)
-  expect deaths(history).has((0, :blocked(:wake)))
+  expect deaths(history).has((1, 3, 0, :blocked(:wake)))
 }
 
 test "a branch that its own wave overtakes hasn't died" {
   links = [one_way(0, 1), one_way(1, 2, 4), one_way(0, 2, 3)]
-  expect deaths(waves.run(steady(3, links, 9), [poke(0, 0)], 99)) == [(2, :dead_end)]
+  expect deaths(waves.run(steady(3, links, 9), [poke(0, 0)], 99)) == [(0, 3, 2, :dead_end)]
 }
 
 test "with delays of 0, a wave hasn't died where its pulse arrives just as the next cell fires" {
@@ -49,14 +45,14 @@ test "with delays of 0, a wave hasn't died where its pulse arrives just as the n
 
 test "with delays of 0, a wave from a sheet's corner dies only in the far corner" {
   history = waves.run(steady(900, Link.sheet(30, 30, 0), 9), [poke(0, 0)], 200)
-  expect history.blocks().is_empty() and deaths(history) == [(899, :dead_end)]
+  expect history.blocks().is_empty() and deaths(history) == [(0, 0, 899, :dead_end)]
 }
 
 test "a pulse doesn't go on by reaching an earlier firing, or one that a stimulus caused" {
   pair = steady(2, Link.both_ways(0, 1, 0), 5)
-  expect deaths(waves.run(pair, [poke(0, 0)], 200)) == [(1, :dead_end)]
+  expect deaths(waves.run(pair, [poke(0, 0)], 200)) == [(0, 0, 1, :dead_end)]
   expect deaths(waves.run(pair, [Stimulus { time: 0, cells: [0, 1] }], 200))
-    == [(0, :dead_end), (1, :dead_end)]
+    == [(0, 0, 0, :dead_end), (0, 0, 1, :dead_end)]
 }
 
 test "a pulse that arrives just as another wave fires its cell dies of the collision" {
@@ -64,14 +60,15 @@ test "a pulse that arrives just as another wave fires its cell dies of the colli
   history = waves.run(tissue, [poke(0, 0), poke(0, 1)], 200)
   expect history.blocks().map(block => (block.wave, block.cell, block.obstacle))
     == [(1, 2, :collision)]
-  expect deaths(history) == [(1, :blocked(:collision)), (2, :dead_end)]
+  expect deaths(history) == [(1, 0, 1, :blocked(:collision)), (0, 0, 2, :dead_end)]
   expect history.deaths().map(death => death.wave) == [1, 0]
 }
 
 test "a pulse that arrives a tick after a firing at its sender's own tick hasn't gone on" {
   links = [one_way(0, 1, 0), one_way(0, 2, 0), one_way(1, 2)]
   history = waves.run(steady(3, links, 5), [poke(0, 0)], 200)
-  expect history.blocks().is_empty() and deaths(history) == [(1, :dead_end), (2, :dead_end)]
+  expect history.blocks().is_empty()
+    and deaths(history) == [(0, 0, 1, :dead_end), (0, 0, 2, :dead_end)]
 }
 
 test "a pulse that arrives together with one that's ahead of it hasn't gone on" {
@@ -87,8 +84,8 @@ test "a pulse that arrives together with one that's ahead of it hasn't gone on" 
 test "a wave isn't dead while a pulse is on its way" {
   tissue = steady(2, [one_way(0, 1, 5)], 9)
   stimuli = [poke(0, 1), poke(1, 0)]
-  expect deaths(waves.run(tissue, stimuli, 5)) == [(1, :dead_end)]
-  expect deaths(waves.run(tissue, stimuli, 6)) == [(1, :dead_end), (0, :blocked(:wake))]
+  expect deaths(waves.run(tissue, stimuli, 5)) == [(0, 0, 1, :dead_end)]
+  expect deaths(waves.run(tissue, stimuli, 6)) == [(0, 0, 1, :dead_end), (1, 1, 0, :blocked(:wake))]
 }
 
 test "a longer run takes back no death and no block" (setup: Setup) {
@@ -124,7 +121,8 @@ test "a branch that was overtaken still dies if another wave has since fired the
   // Wave 0 fires cell 2 at tick 2, and wave 1 fires it at 8. The pulse from cell 1 arrives at 9.
   links = [one_way(0, 1), one_way(1, 2, 8), one_way(0, 2, 2)]
   history = waves.run(steady(3, links, 3), [poke(0, 0), poke(8, 2)], 99)
-  expect deaths(history) == [(1, :blocked(:collision)), (2, :dead_end), (2, :dead_end)]
+  expect deaths(history)
+    == [(0, 1, 1, :blocked(:collision)), (0, 2, 2, :dead_end), (1, 8, 2, :dead_end)]
 }
 
 test "deaths and their endings match a model of the notes" (setup: Setup, seed: u64) {

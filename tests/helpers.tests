@@ -1,8 +1,9 @@
-// Short ways to set up a run, and small random ones.
+// Short ways to set up a run and read its reports, and small random ones.
 
 import random
 import waves {
-  Cut, History, Link, RecoveryTable, Region, Row, SlowingRow, SlowingTable, Stimulus, Tissue,
+  Cut, Ending, History, Link, Obstacle, RecoveryTable, Region, Row, SlowingRow, SlowingTable,
+  Stimulus, Tissue,
 }
 import ./tissues { fixed_recovery }
 
@@ -38,6 +39,16 @@ pub fn one_way_loop(cells: [Int]) -> List<Link> {
 // Returns each firing's time and cell.
 pub fn timeline(history: History) -> List<(Int, Int)> {
   history.firings.map(firing => (Int(firing.time), Int(firing.cell)))
+}
+
+// Returns each death's wave, time, cell and ending.
+pub fn deaths(history: History) -> List<(Int, Int, Int, Ending)> {
+  history.deaths().map(death => (Int(death.wave), Int(death.time), Int(death.cell), death.ending))
+}
+
+// Returns each block's wave, time, cell and obstacle.
+pub fn blocks(history: History) -> List<(Int, Int, Int, Obstacle)> {
+  history.blocks().map(block => (Int(block.wave), Int(block.time), Int(block.cell), block.obstacle))
 }
 
 // There are few cells and short times, so that ties, blocks and loops are common.
