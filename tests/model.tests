@@ -1,8 +1,10 @@
-// What NOTES.md says of tables, cuts, pulses, blocks and deaths, worked out slowly. It reads only a
-// run's tissue, stimuli, cuts and firings, so that it shares no index or helper with the code that
-// it checks.
+// What README.md and NOTES.md say of tables, cuts, firings, pulses, blocks and deaths, worked out
+// slowly. It reads only a run's tissue, stimuli, cuts and firings, so that it shares no index or
+// helper with the code that it checks.
 
-import waves { Block, Cause, Cut, Death, Ending, Firing, History, Link, Obstacle, Pulse, Tissue }
+import waves {
+  Block, Cause, Cut, Death, Ending, Firing, History, Link, Obstacle, Pulse, Stimulus, Tissue,
+}
 
 fn read_table(rows: [(Int, Int)], rest: Int?) -> Int {
   ticks = rest else Int.max_value()
@@ -11,7 +13,7 @@ fn read_table(rows: [(Int, Int)], rest: Int?) -> Int {
   low.1 + ((high.1 - low.1) * (ticks - low.0)).ceil_div(high.0 - low.0)
 }
 
-pub fn model_recovery(tissue: Tissue, cell: Int, rest: Int?) -> Int {
+fn model_recovery(tissue: Tissue, cell: Int, rest: Int?) -> Int {
   region = tissue.regions.first_where(region => region.cells.has(cell))
   recovery = region?.recovery else tissue.recovery
   read_table(recovery.rows.map(row => (row.rest, row.recovery)), rest)
@@ -28,7 +30,7 @@ pub fn model_sends(cuts: [Cut], firing: Firing, link: Link) -> Bool {
   link.from == firing.cell and firing.time < (model_cut_time(cuts, link) else Int.max_value())
 }
 
-pub fn model_arrival(tissue: Tissue, firings: [Firing], sender: Int, link: Link) -> Int {
+fn model_arrival(tissue: Tissue, firings: [Firing], sender: Int, link: Link) -> Int {
   region = tissue.regions.first_where(region => region.cells.has(link.from))
   slowing = (region?.slowing else tissue.slowing) else return firings[sender].time + link.delay
   rows = slowing.rows.map(row => (row.rest, row.percent))
@@ -42,6 +44,54 @@ pub fn arrival(history: History, sender: Int, link: Link) -> Int {
 pub fn model_rest(firings: [Firing], id: Int) -> Int? {
   previous = try firings[..id].last_where(other => other.cell == firings[id].cell)
   firings[id].time - previous.recovered_at
+}
+
+// Returns the firings by stepping through every tick.
+pub fn model_firings(tissue: Tissue, stimuli: [Stimulus], cuts: [Cut], until: Int) -> List<Firing> {
+  var firings = List<Firing>()
+  for time in 0..=until {
+    for wave, stimulus in stimuli {
+      if stimulus.time != time { continue }
+      for cell in stimulus.cells {
+        model_reach(edit firings, tissue, cell, time, :stimulus(wave), wave)
+      }
+    }
+
+    var sender = 0
+    while sender < firings.size {
+      from = firings[sender]
+      for id, link in tissue.links {
+        if model_sends(cuts, from, link) and model_arrival(tissue, firings, sender, link) == time {
+          model_reach(
+            edit firings,
+            tissue,
+            link.to,
+            time,
+            :pulse(Pulse { sender, link: id }),
+            from.wave,
+          )
+        }
+      }
+
+      sender += 1
+    }
+  }
+
+  firings
+}
+
+fn model_reach(
+  edit firings: List<Firing>,
+  tissue: Tissue,
+  cell: Int,
+  time: Int,
+  cause: Cause,
+  wave: Int,
+) {
+  rest = firings.last_where(firing => firing.cell == cell).map(firing => time - firing.recovered_at)
+  if rest is some(ticks) and ticks < 0 { return }
+  recovered_at = time + model_recovery(tissue, cell, rest)
+  firings.push(Firing { cell, time, recovered_at, cause, wave })
 }
 
 // Returns the blocks by stepping through every tick.

@@ -1,7 +1,7 @@
 import tasks
-import waves { Cause, Cut, Firing, History, Link, Pulse, RecoveryTable, Row, Stimulus, Tissue }
+import waves { History, Link, Pulse, RecoveryTable, Row, Stimulus, Tissue }
 import ./helpers { Setup, busy_setup, one_way, poke, random_runs, steady, timeline }
-import ./model { model_arrival, model_recovery, model_sends }
+import ./model { model_firings }
 
 test "a pulse travels down a line, and doesn't come back" {
   history = waves.run(steady(3, Link.sheet(3, 1, 2), 10), [poke(5, 0)], 100)
@@ -94,51 +94,4 @@ test "a run matches a model that steps through every tick" (setup: Setup, seed: 
     expect history.firings
       == model_firings(history.tissue, history.stimuli, history.cuts, history.until)
   }
-}
-
-fn model_firings(tissue: Tissue, stimuli: [Stimulus], cuts: [Cut], until: Int) -> List<Firing> {
-  var firings = List<Firing>()
-  for time in 0..=until {
-    for wave, stimulus in stimuli {
-      if stimulus.time != time { continue }
-      for cell in stimulus.cells {
-        model_reach(edit firings, tissue, cell, time, :stimulus(wave), wave)
-      }
-    }
-
-    var sender = 0
-    while sender < firings.size {
-      from = firings[sender]
-      for id, link in tissue.links {
-        if model_sends(cuts, from, link) and model_arrival(tissue, firings, sender, link) == time {
-          model_reach(
-            edit firings,
-            tissue,
-            link.to,
-            time,
-            :pulse(Pulse { sender, link: id }),
-            from.wave,
-          )
-        }
-      }
-
-      sender += 1
-    }
-  }
-
-  firings
-}
-
-fn model_reach(
-  edit firings: List<Firing>,
-  tissue: Tissue,
-  cell: Int,
-  time: Int,
-  cause: Cause,
-  wave: Int,
-) {
-  rest = firings.last_where(firing => firing.cell == cell).map(firing => time - firing.recovered_at)
-  if rest is some(ticks) and ticks < 0 { return }
-  recovered_at = time + model_recovery(tissue, cell, rest)
-  firings.push(Firing { cell, time, recovered_at, cause, wave })
 }
