@@ -107,13 +107,3 @@ fn History.has_pulse_after(self, sender: FiringId, time: Int) -> Bool {
       and is_in_use(@cut_times, id, firing.time)
   })
 }
-
-fn index_by_cell(firings: [Firing], cell_count: Size) -> List<List<FiringId>> {
-  proved require every firing in firings { firing.cell < cell_count }
-  claim never panics
-  claim result.size == cell_count and is_index_by_cell(result, firings)
-
-  var by_cell = List.filled(cell_count, List<FiringId>())
-  for id, firing in firings { by_cell[firing.cell].push(id) }
-  by_cell
-}

@@ -53,7 +53,8 @@ pub fn Tissue.varied(
   region_by_cell = index_regions(regions, plain.cell_count)
   var longest_travel: Ticks = 0
   for link in plain.links {
-    percent = slowing_of(link.from, slowing, regions, region_by_cell)?.largest_percent else 100
+    percent =
+      slowing_by_index(link.from, slowing, regions, region_by_cell)?.largest_percent else 100
     travel = travel_time(link.delay, percent)
     if travel > max_ticks { fail VariationProblem.slow_link(link, percent) }
     longest_travel = max(longest_travel, Int(travel))
@@ -63,14 +64,19 @@ pub fn Tissue.varied(
 }
 
 // The slowing table that a cell should use, found by a search of the regions.
-pub spec fn slowing_for(cell: Int, slowing: SlowingTable?, regions: [Region]) -> SlowingTable? {
+pub spec fn slowing_by_search(
+  cell: Int,
+  slowing: SlowingTable?,
+  regions: [Region],
+) -> SlowingTable? {
   regions.first_where(region => region.cells.has(cell))?.slowing else slowing
 }
 
 // Whether no link takes longer than this, at the largest percent in its sender's table.
 spec fn take_at_most(limit: Int, links: [Link], slowing: SlowingTable?, regions: [Region]) -> Bool {
   every link in links {
-    slowed(link.delay, slowing_for(link.from, slowing, regions)?.largest_percent else 100) <= limit
+    slowed(link.delay, slowing_by_search(link.from, slowing, regions)?.largest_percent else 100)
+      <= limit
   }
 }
 
@@ -120,7 +126,9 @@ fn region_of(cell: Int, regions: [Region], by_cell: [Size?]) -> read Region? {
   regions[try id]
 }
 
-fn slowing_of(
+// Finds a cell's slowing table. It takes the parts of a tissue, since `Tissue.varied` needs it
+// before there is one.
+fn slowing_by_index(
   cell: Int,
   slowing: SlowingTable?,
   regions: [Region],
@@ -128,7 +136,7 @@ fn slowing_of(
 ) -> read SlowingTable? {
   proved require is_region_index(by_cell, regions)
   claim never panics
-  claim identical(result, slowing_for(cell, slowing, regions))
+  claim identical(result, slowing_by_search(cell, slowing, regions))
 
   if region_of(cell, regions, by_cell) is some(region) and region.slowing is some(own) {
     return own
@@ -156,14 +164,14 @@ internal fn Tissue.recovery_of(self, cell: Int) -> read RecoveryTable {
 // Returns the percent for the pulses that a cell sends if it fires after this much rest.
 internal fn Tissue.percent_after(self, cell: Int, rest: Int?) -> Percent {
   claim never panics
-  claim result == (slowing_for(cell, @slowing, @regions)?.percent_after(rest) else 100)
+  claim result == (slowing_by_search(cell, @slowing, @regions)?.percent_after(rest) else 100)
   claim every link in @links {
     if link.from == cell { slowed(link.delay, result) <= @longest_travel }
   } by {
     larger_percents_take_longer(
       link.delay,
       result,
-      slowing_for(cell, @slowing, @regions)?.largest_percent else 100,
+      slowing_by_search(cell, @slowing, @regions)?.largest_percent else 100,
     )
   }
 
@@ -172,5 +180,5 @@ internal fn Tissue.percent_after(self, cell: Int, rest: Int?) -> Percent {
 
 // Returns the slowing table that a cell uses, if any.
 internal fn Tissue.slowing_of(self, cell: Int) -> read SlowingTable? {
-  slowing_of(cell, @slowing, @regions, @region_by_cell)
+  slowing_by_index(cell, @slowing, @regions, @region_by_cell)
 }

@@ -111,7 +111,8 @@ pub RunProblem is Shown {
 }
 
 // Starts with every cell rested, and follows the stimuli, which may be in any order. A wave that
-// reenters never stops by itself, so `max_firings` can keep a long run from filling the memory.
+// reenters may go on until the run's end, and every firing is kept, so `max_firings` can keep a
+// long run from filling the memory.
 pub fn run(
   take tissue: Tissue,
   take stimuli: List<Stimulus>,
@@ -218,4 +219,14 @@ fn check_stimuli(stimuli: [Stimulus], cell_count: Size) fails RunProblem {
       fail :unknown_cell(UnknownCell { wave, cell })
     }
   }
+}
+
+fn index_by_cell(firings: [Firing], cell_count: Size) -> List<List<FiringId>> {
+  proved require every firing in firings { firing.cell < cell_count }
+  claim never panics
+  claim result.size == cell_count and is_index_by_cell(result, firings)
+
+  var by_cell = List.filled(cell_count, List<FiringId>())
+  for id, firing in firings { by_cell[firing.cell].push(id) }
+  by_cell
 }

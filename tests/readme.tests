@@ -28,7 +28,7 @@ fn run_spiral(has_slowing: Bool, has_region: Bool) -> History {
   waves.run(sheet, [Stimulus { time: 0, cells: edge }, Stimulus { time: 270, cells: edge }], 3000)
 }
 
-test "two stimuli at the same edge start a spiral that keeps turning" {
+test "two stimuli at the same edge start a spiral that's still turning at tick 3,000" {
   history = run_spiral(has_slowing: true, has_region: true)
   expect history.firings.size == 18_150 and not history.is_finished()
   expect not history.circuits().is_empty()
