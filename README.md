@@ -1,10 +1,26 @@
 # waves
-A Stet package that sends pulses through cells that fire and then have to recover, as in a stadium
-wave, a chemical spiral or heart muscle. You supply linked cells, travel delays, timed stimuli and a
-recovery table. It tells you where the wave fronts are, where waves were blocked or died, and which
-loops keep the activity going.
+This Stet package simulates waves in cells that fire and then have to recover, as in a stadium wave,
+a chemical spiral or heart muscle. Use it to see where waves go, why they stop, and which loops keep
+them going.
 
-Add it to a project with `stet add DIR local/waves`, where DIR is this folder. Then:
+You link cells into a *tissue*, and start each *wave* with a timed *stimulus*. A cell that fires
+sends a *pulse* along each of its links, and a pulse fires the cell that it reaches unless that cell
+is still recovering. The package remembers what caused each firing, and reports these things:
+
+- A wave's *front* is the cells that are firing or still have a pulse on its way.
+- A *block* is a pulse or a stimulus that was stopped. In a *collision* it met another wave's front,
+  and in a *wake* it met the recovering cells behind any front.
+- A *death* is a firing from which a wave got no further, because of a block or a dead end. The wave
+  may live on elsewhere.
+- A *reentry* is a chain of causes that comes back to a cell, with no smaller loop inside it. The
+  loop of cells that it went around is a *circuit*.
+
+[NOTES.md](NOTES.md) has the exact rules for blocks, deaths and ties.
+
+## A first run
+Add the package to your project with `stet add DIR local/waves`, where DIR is this folder. Save this
+program as ring.stet, and run it with `stet run ring.stet`. It starts three waves on a ring of 12
+cells.
 
 ```stet
 import local/waves { Link, RecoveryTable, Row, Stimulus, Tissue }
@@ -32,14 +48,49 @@ wave 2 is at [5]
 it goes around [0, 1, 2, 3, 4, 5, 6, 7, 8, 9, 10, 11]
 ```
 
-demo/main.stet starts a spiral on a sheet, draws it, and finds the loop at its core. To see it, run
-`stet build demo/main.stet -o tmp/demo && tmp/demo`.
+The first two waves spread both ways, and die where their arms meet. The third is blocked on one
+side, so it travels one way and keeps going around.
 
-## A spiral from two stimuli at one edge
-Real spirals start where one patch recovers later than its neighbors, and last because pulses travel
-slowly through barely rested cells. `Tissue.varied` takes a slowing table and regions to say so.
-Here the second wave is blocked by the patch, goes around it, and is still turning at tick 3,000.
-Without the slowing, or without the region, it has died out by tick 690.
+For a picture of a spiral, run `stet run demo/main.stet` in this folder.
+
+## What you supply
+Times are whole ticks, in any unit that you like, and cells are numbered from 0.
+
+- A `Link` carries pulses one way, after a delay that may be 0. `Link.both_ways`, `Link.ring` and
+  `Link.sheet` make lists of links.
+- A `RecoveryTable` gives the length of a recovery for the *rest* before it, which is the time since
+  the cell last recovered. Between rows it's a straight line, rounded up, and outside them it's
+  flat. A cell's first firing uses the row with the longest rest.
+- A `SlowingTable` is optional, and is read in the same way. A pulse takes the percent of its link's
+  delay that its sender's table gives, rounded up, so it may overtake a slower one.
+- A `Region` gives some cells their own `recovery` table, `slowing` table or both. What it leaves
+  out comes from the tissue. `Tissue.varied` takes a slowing table and regions.
+- A `Stimulus` fires some cells at one time. All that traces back to it is one wave, whose number is
+  the stimulus's position in your list.
+- A `Cut`, for `run_with_cuts`, covers every link between two cells, both ways. A cell that fires at
+  or after its time sends nothing along them, but a pulse that's on its way still arrives. Cuts may
+  be in any order, and a link's earliest counts.
+
+A cell can fire again at the very tick that it recovers. So two cells will echo if they recover
+within the round trip between them.
+
+## What you get
+A run returns a `History`. Its `firings` are in time order, and a firing's id is its position there.
+
+- `fronts_at(time)`, `blocks()`, `deaths()`, `reentries()` and `circuits()` give the reports above.
+  Circuits come in the order that they first closed, and blocks, deaths and reentries in time order.
+- `chain_to(id)` gives the firings that led to this one, and `loop_of(reentry)` gives those around a
+  loop. `cells_of` turns ids into cells, and `firings_by_cell` lists each cell's ids.
+- `recovering_from(cell, time)` gives the firing that a cell is recovering from, and
+  `rest_before(id)` gives the rest before a firing. Each is none if there isn't one.
+- `arrival_of(pulse)` says when a pulse arrives, even if that's after the run's end, and
+  `cut_time(link)` says when a link is cut, if it is.
+- `is_finished()` says whether every stimulus and pulse has arrived.
+
+## A spiral
+Spirals start where one patch recovers later than its neighbors, and last because pulses travel
+slowly through barely rested cells. Here the second wave is blocked by the patch, goes around it,
+and is still turning at tick 3,000. Without the slowing or the region, it dies out by tick 690.
 
 ```stet
 import local/waves { Link, RecoveryTable, Region, Row, SlowingRow, SlowingTable, Stimulus, Tissue }
@@ -76,7 +127,7 @@ fn main() {
 wave 1 first reenters at tick 684, in cell 852
 ```
 
-## Trying a cut on that spiral
+## Judging a cut
 To try a cut, let the spiral form first, and give `run_with_cuts` the same tissue and stimuli. This
 spiral stops by itself at tick 17,831, so in a long enough run any cut would pass for a cure. Judge
 each by when activity ends, beside the uncut run. Add `Cut` to the import above, and this to the end
@@ -120,162 +171,67 @@ the most has all 18 from tick 753 to 895. If all 46 of its steps are cut at 1,50
 until 7,824. Start from the circuits that have reentries near the tick of your cut, and then try
 each cut as above.
 
-## What you supply
-- **Times** are whole ticks from 0 to 10^18, in any unit that you like. Cells are numbered from 0.
-- **A `Link`** carries pulses one way, after a delay that may be 0. `Link.both_ways`, `Link.ring`
-  and `Link.sheet` make lists of them, which you can join and filter.
-- **A `RecoveryTable`** gives the length of a recovery, at least 1, for the rest before it. Rest
-  runs from the end of a cell's last recovery until it fires. Between rows the table is a straight
-  line, rounded up, and outside them it's flat. A cell that has never fired counts as fully rested.
-- **A `SlowingTable`** is read in the same way, and gives a percent from 100 to 1,000,000. A pulse
-  takes that percent of its link's delay, rounded up to a whole tick, for the rest that its sender
-  had before firing. With no table it takes just the delay. A pulse may overtake a slower one.
-- **A `Region`** is a list of cells with its own `recovery` table, `slowing` table or both. What it
-  leaves out comes from the tissue. A pulse is slowed by its sender's table, wherever it goes.
-- **A `Stimulus`** fires some cells at one time. All that traces back to it is one *wave*, which is
-  numbered by the stimulus's position in your list.
-- **A `Cut`** names two cells and a time, and covers every link between them, both ways. A cell that
-  fires at or after that time sends nothing along those links, but a pulse that's already on its way
-  still arrives. `run_with_cuts` takes a list of them in any order, and a link's earliest counts.
+## Limits and speed
+**Refusals.** Times, rests and delays go from 0 to 10^18, recoveries from 1 to 10^18, and percents
+from 100 to 1,000,000. A call fails with a message if a number is out of range or a cell isn't
+there. It also refuses a table with no rows or conflicting ones, a cell in two regions, a cut that
+covers no link, and a link that would take over 10^18 ticks at the largest percent in its sender's
+table, even if no run would reach that percent. Asking a `History` about something that isn't in the
+run panics, and that includes a pulse that a cut kept from being sent.
 
-A cell can fire again at the very tick that it recovers. So if a recovery is no longer than the
-round trip along a two-way link, its two cells will echo.
-
-The tables, `Tissue` and `run` fail with a message if a number is out of range. `Tissue.varied` also
-refuses a cell that's in two regions, and a link that would take more than 10^18 ticks at the
-largest percent in its sender's table. `run_with_cuts` also refuses a cut whose time is out of
-range, or whose cells aren't there or have no link between them.
-
-A wave that reenters may never stop, and every firing is kept, so you can pass `max_firings` to make
-a run fail before it fills the memory. A spiral on a million cells took 7 seconds and 1.3 GB for 12
-million firings. Regions and slowing add little to a run's time or memory. Ten thousand cuts in a
-million cells add about a fifth to the time of a run of 6 million firings, and 36 MB.
-
-## What you get
-`waves.run` and `waves.run_with_cuts` return a `History`. A firing's id is its position in
-`firings`.
-
-| Ask for | To get |
-|-|-|
-| `firings`, `firings_by_cell` | Each firing in time order, with its cell, cause, wave and the end of its recovery; and each cell's ids |
-| `chain_to(id)` | The firings that led from a stimulus to this one. `cells_of` turns ids into cells |
-| `rest_before(id)` | How long the cell had rested before this firing, or none if it's the cell's first |
-| `arrival_of(pulse)` | The tick at which a `Pulse { sender, link }` arrives, even if that's after the run's end. Every report uses this time |
-| `cut_time(link)` | The tick at which the link at this position in `tissue.links` is cut, or none if no cut covers it |
-| `fronts_at(time)` | For each wave, the cells that fire at that tick or still have a pulse on its way |
-| `recovering_from(cell, time)` | The firing that a cell is recovering from, or none if it's rested |
-| `blocks()` | The pulses and stimuli that were stopped by another wave's front (a collision), or by the recovering cells behind any front (a wake) |
-| `deaths()` | The firings from which a wave got no further, because of a collision, a wake or a dead end. The wave may live on elsewhere |
-| `reentries()`, `loop_of(reentry)` | Each time that a chain of causes came back to a cell, with no smaller loop in between; and the firings around that loop |
-| `circuits()` | Those reentries, gathered by their loop of cells. Their times say when the wave was on that loop, and a spiral that wanders has many circuits |
-| `is_finished()` | Whether every stimulus and pulse has arrived. If not, the waves may still die out soon after |
-
-Asking about a time, a cell, a link, a firing or a pulse that isn't in the run is a mistake, and
-panics. That includes a pulse that a cut kept from being sent.
-
-`fronts_at` looks at every firing within the tissue's `longest_travel` before that time. That's the
-longest that any link could take, at the largest percent in its sender's table. So one very slow
-link or very large percent makes each call slow, even if no pulse is slowed that much. If you then
-draw every tick, the time grows with the square of the run's length.
-
-`blocks` has taken from about as long as the run to 25 times as long, so plan by the number of
-pulses instead, which is one for each link of each firing. It searches a cell's firings for every
-pulse, even if none is blocked, and that's slowest where many cells each fire hundreds of times.
-There may also be a block to store for every pulse. slow/blocks_speed.stet measured these:
-
-| Tissue | Firings of each cell | Pulses | Run | `blocks` |
-|-|-:|-:|-:|-:|
-| A sheet of 1,000 by 1,000 | 5 | 20 million | 2 s | 2 s |
-| A sheet of 100 by 100 | 1,000 | 40 million | 2 s | 9 s |
-| The same, with slowing | 1,000 | 40 million | 2 s | 11 s |
-| 100 cells that are all linked | 1,000 | 10 million | 0.05 s | 0.5 s |
-| A closed strip of 2 by 10,000 | 500 | 30 million | 0.5 s | 9 s |
-
-The slowest rate seen was on a spiral of 90,000 cells with slowing, whose 30 million pulses took 37
-seconds. So on a machine like that one, allow 2 seconds for each million pulses. However short the
-run, `blocks` also goes through all the tissue's links, in about a second for every 4 million.
-
-`circuits` takes time about in step with the firings and with the cells that its answer lists, even
-if the wave keeps changing its path. On a closed strip where some cells skip turns, 8 million
-firings gave 3,748 circuits with 42 million cells in 3 seconds. There's one limit. A circuit's loop
-may be walked again for each different cell at which a wave first closes it. That matters if waves
-start at many places and each closes many long circuits. With 200 starting places and 200 circuits
-of 20,000 cells, 12 million firings took 8 seconds.
+**Time and memory.** These figures are from one machine.
+- A run keeps every firing, and a wave that reenters may never stop, so pass `max_firings` to make
+  it fail before it fills the memory. That doesn't limit the size of a report. A spiral on a million
+  cells took 7 seconds and 1.3 GB for 12 million firings. Regions and slowing add little, and ten
+  thousand cuts added about a fifth to the time.
+- A cut link still costs time whenever its cell fires. With 100,000 cut links from a cell that fires
+  20,000 times, the run, `blocks()` and `deaths()` take 4 to 7 seconds each.
+- `blocks()` can take 25 times as long as the run. Allow 2 seconds for each million pulses, and 1
+  for every 4 million links. slow/blocks_speed.stet measures it.
+- `fronts_at` looks back over every firing within the tissue's `longest_travel`, which is the
+  longest that any pulse could take. So one very slow link or very large percent makes every call
+  slow, even if no pulse takes that long.
+- `circuits()` lists every cell of every circuit. With 4,000 cuts along a closed strip of 80,000
+  rows, 624,763 firings give 2,002 circuits that list 164 million cells, in 3 GB.
+- `circuits()` takes time in step with the firings and its answer, but may walk a loop again for
+  each cell at which a wave first closes it. With 200 starting places and 200 circuits of 20,000
+  cells, 12 million firings took 8 seconds.
 
 ## What's proved
-The proofs assume that memory doesn't run out. Each report and `chain_to` is proved to come to an
-end. `run` isn't, so its rules are about the runs that return. What's said of `run` holds for
-`run_with_cuts` too. Words such as block, wake and death mean just what NOTES.md says, and are
-defined for the proofs in rules.stet, report_rules.stet and cuts.stet.
+These hold for every input, with or without cuts, unless memory runs out. The reports are proved to
+come to an end. A run isn't, so its rules are about the runs that return.
 
-**What you supply**
-- Both tables, `Tissue` and `run` refuse numbers that are out of range, and a table refuses rows
-  that conflict, or having none. `Tissue.varied` also refuses a region's cell that isn't there, a
-  cell in two regions, and a link that its sender's table could make too slow. `run_with_cuts` also
-  refuses a cut whose time is out of range, or that covers no link. All else is accepted, unless you
-  pass `max_firings`. Then no run returns more firings than that.
-- `recovery_after` gives a row's own recovery at its rest, the straight line rounded up between
-  rows, and the nearest row outside them. A cell that has never fired gets the row with the longest
-  rest. `percent_after` reads a slowing table in the same way.
-- A cell uses its region's tables, and the tissue's where it has no region or that leaves one out.
-- A tissue's `links_from` lists each link once, and its `longest_delay` is the longest. No pulse
-  takes longer than its `longest_travel`.
-- `Link.ring` and `Link.sheet` join all neighbors both ways, and no other cells, with the delay that
-  you asked for. No link is repeated, except in a ring of one or two cells.
+- A cell never fires while it's recovering. Firings are in time order, and ties go as NOTES.md says.
+- Each recovery and each pulse takes just the time that its cell's own table gives, as described
+  above. No pulse takes less than its link's delay, or more than `longest_travel`.
+- Every firing traces back to one supplied stimulus, along real links and in those times.
+  `chain_to` returns that chain.
+- No stimulus or pulse is lost. Each that arrives during the run finds its cell firing or
+  recovering.
+- A cell that fires at or after a link's cut sends nothing along it. Before the first cut, the
+  firings are just those of the same run with no cuts.
+- A reentry is reported just when a chain of causes passes through the same cell twice, with no
+  smaller loop inside. `loop_of` gives that loop, and each reentry is in exactly one circuit.
+- Fronts, blocks, deaths and the other answers are just as described here and in NOTES.md, with
+  nothing missing and nothing twice. Nothing is reported as blocked at a cell that it fired, and no
+  wave as dead at a firing that caused another or still has a pulse on its way. A firing that sends
+  no pulse is always reported as a dead end.
+- Input is refused just as listed above, unless you pass `max_firings`. Then no run returns more
+  firings than that, and its queue grows by at most one pulse for each.
+- `Link.ring` and `Link.sheet` join all neighbors both ways with your delay, and no other cells.
+- Making a table or a tissue can't panic, and nor can a run, `blocks`, `deaths` or `is_finished`.
+  Nor can `fronts_at`, `recovering_from`, `rest_before`, `arrival_of`, `cut_time` or `chain_to`, if
+  you ask about something that's in the run.
 
-**A run**
-- A cell never fires while it's recovering, and firings are in time order.
-- Each recovery is what that cell's own table gives for the rest before it.
-- Each pulse takes its link's delay times the percent that its sender's table gives for that
-  firing's rest, rounded up. That's never less than the delay, and just the delay with no table.
-- Every firing traces back through its recorded causes to one supplied stimulus, along real links
-  and in exactly those times. `chain_to` returns that chain.
-- No stimulus or pulse is lost, however pulses pass one another. Each that arrives during the run
-  finds its cell firing or recovering.
-- When several reach a rested cell at once, the cause is the one that NOTES.md names. The firings
-  within one tick are in the order that it gives.
-- A cell that fires at or after a link's cut sends no pulse along it, so nothing is fired or blocked
-  that way. Every other pulse is sent, and arrives even if its link is cut meanwhile.
-- Before the tick of the first cut, the firings are just those of the same run with no cuts, in the
-  same order and with the same causes.
-- A run's queue of waiting pulses grows by at most one for each firing, so `max_firings` limits that
-  too. It doesn't limit the size of a report.
-
-**What it reports.** Each of these has all that it should, nothing else and nothing twice, with
-every field right. They all use the same times of arrival, and count only the pulses that were sent.
-- `firings_by_cell`, `rest_before`, `arrival_of`, `cut_time`, `recovering_from` and `fronts_at`.
-- `is_finished`: whether every stimulus and pulse has arrived by the run's end. If it's false, the
-  waves may still die out soon after.
-- `blocks`, in time order, with the obstacle and the order within a tick that NOTES.md gives.
-  Nothing is reported as blocked at a cell that it fired. If a link has no link back, a pulse that's
-  stopped by another along it is always reported, as a wake, whichever of them set out first. With a
-  link back, as in a ring or a sheet, it may instead be a collision, or not be reported.
-- `deaths`, in time order, with the ending that NOTES.md gives. A firing that's reported as a death
-  caused no other, and has no pulse still on its way. A firing that sends no pulse, as when its
-  links have all been cut, is always reported, as a dead end.
-- `reentries`, in time order: the chains of causes that come back to a cell with no smaller loop
-  inside. `loop_of` returns that chain.
-- `circuits`, in the order that they first closed. Each reentry is in exactly one, and went around
-  its cells. No two have the same cells in the same order.
-
-**Panics.** The tables, `Tissue`, `Tissue.varied` and `run` can't panic. Nor can `blocks`, `deaths`
-or `is_finished`, or `fronts_at`, `recovering_from`, `rest_before`, `arrival_of`, `cut_time` or
-`chain_to` if you ask about something that's in the run.
-
-## What's checked at run time
-- `reentries` and `circuits` aren't proved free of panics. Their proof rests on a check, made on
-  every call, that their walk comes to each firing by way of its sender. A bug there would panic,
-  and not give a wrong answer.
-- Each question is checked to be about a time, a cell, a link, a firing or a pulse of the run.
-  `loop_of` checks that the reentry's earlier firing led to its later one, and is of the same cell.
+`reentries` and `circuits` aren't proved free of panics. Their proof rests on a check that's made on
+every call, so a bug there would panic, and not give a wrong answer. `loop_of` likewise checks on
+every call that the reentry it's given closes a loop.
 
 ## What's only tested
-- That a run fails at `max_firings` only if it needs more, and which problem a refusal names.
-- The order of one stimulus's blocks.
-- That the examples above print what they show, in test/readme.py.
-- That `longest_travel` is no longer than it has to be.
-- That large runs finish quickly, in test/large.stet. One has a million cells in a thousand regions,
-  and one has ten thousand cuts. test/circuit_speed.stet times `circuits`.
+- A run fails at `max_firings` only if it needs more, and a refusal names the right problem.
+- One stimulus's blocks come in the order of its cells.
+- `longest_travel` is no longer than it has to be.
+- The examples above print what they show, and large runs finish quickly.
 
-Small random runs, with and without regions, slowing and cuts, are also compared with slow models of
-the firings, rests, arrivals, cut times, fronts, blocks, deaths, reentries and circuits.
+Small random runs are also compared with slow models. To check a change, run
+`stet prove --thorough` and then `stet test --thorough --scripts`.
