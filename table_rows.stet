@@ -15,7 +15,10 @@ pub fn sort_and_check<R: Owned + Copy>(
   point_of: pure fn(R) -> Point,
 ) -> List<R> fails RowProblem<R> {
   if rows.is_empty() { fail :no_rows }
-  sorted = rows.sorted_by(row => point_of(row).rest)
+
+  // `sorted_by` would store a key for each row, which takes longer.
+  var sorted = copy rows
+  sorted.sort_with((a, b) => point_of(a).rest < point_of(b).rest)
   for i, row in sorted {
     Point { rest, value } = point_of(row)
     if not 0 <= rest <= max_ticks { fail :bad_rest(row) }
